@@ -1,0 +1,82 @@
+// Reads a CSV sheet as a spreadsheet saves it, and words its mistakes for the person who typed it.
+import csv
+import time
+import unicode
+import ./projection { Count, PositiveCount, max_count }
+
+// Each problem is a whole message, such as `stock.csv line 3: units is blank`.
+pub data InvalidSheet { problems: List<Text> }
+
+pub data InvalidRow { reason: Text }
+
+pub type Row { reader: read csv.Reader }
+
+// Passes each row to `handle`. A bad row doesn't stop the rest, so that one run shows them all.
+pub fn each_row(file: Str, text: Str, columns: [Str], handle: fn(Row) fails InvalidRow) {
+  var problems = List<Text>()
+  {
+    var reader = csv.named_reader(text, csv.guess_separator(text))
+    reader.rename_columns(name => name.trim().lower_ascii().replace(" ", "_"))
+    absent = columns.filter(column => not reader.names.has(column))
+    if not absent.is_empty() {
+      fail InvalidSheet { problems: absent.map(column => "{file}: there's no {column} column") }
+    }
+
+    while reader.next() {
+      if reader.row.all(cell => cell.is_blank()) { continue }
+      handle(Row { reader }) catch e { problems.push("{file} line {reader.line}: {e.reason}") }
+    }
+  } catch csv.ParseError(e) {
+    problems.push("{file} line {e.line}: {e.kind.message()}")
+  }
+
+  if not problems.is_empty() { fail InvalidSheet { problems } }
+}
+
+pub fn Row.cell(self, column: Str) -> Str {
+  unicode.trim(@reader.get(column) else panic("each_row was told of every column that's read"))
+}
+
+// The failure for a cell, as in `units "ten" isn't a whole number`.
+pub fn Row.invalid(self, column: Str, complaint: Str) -> InvalidRow {
+  cell = @cell(column)
+  reason = if cell.is_empty() { "{column} is blank" } else { "{column} \"{cell}\" {complaint}" }
+  InvalidRow { reason }
+}
+
+// A cell that isn't blank, and is safe to print on one line.
+pub fn Row.name(self, column: Str) -> Text {
+  cell = @cell(column)
+  if cell.is_empty() or cell.chars.any(c => c.is_unsafe_to_print()) {
+    fail @invalid(column, "has a line break or another control character")
+  }
+
+  cell
+}
+
+// A name in the form that's compared, so that "Ahero" and "AHERO" are one clinic.
+pub fn Row.key(self, column: Str) -> Text { unicode.name_key(@name(column)) }
+
+pub fn Row.count(self, column: Str) -> Count { @count_from(0, column) }
+
+pub fn Row.positive_count(self, column: Str) -> PositiveCount { @count_from(1, column) }
+
+fn Row.count_from(self, least: Count, column: Str) -> Count {
+  if @cell(column).to_int() is some(number) and least <= number <= max_count { return number }
+  fail @invalid(column, "isn't a whole number from {least} to {max_count}")
+}
+
+// Only the year-first form is read, since 03/04/2027 could be in either of two months.
+pub fn Row.date(self, column: Str) -> time.Date {
+  time.Date.parse(@cell(column)) else fail @invalid(column, "isn't a date such as 2027-03-31")
+}
+
+// The last date on which goods may be used, or none if they don't expire. Many packs give only a
+// month, which means its last day.
+pub fn Row.expiry(self, column: Str) -> time.Date? {
+  cell = @cell(column)
+  if cell.equals_no_case_ascii("never") { return none }
+  if time.YearMonth.parse(cell) is some(month) { return month.last_day() }
+  if time.Date.parse(cell) is some(date) { return date }
+  fail @invalid(column, "isn't a date such as 2027-03-31, a month such as 2027-03, or \"never\"")
+}

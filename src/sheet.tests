@@ -1,0 +1,41 @@
+fn read_packs(text: Str) -> List<Text> {
+  var packs = List<Text>()
+  each_row("packs.csv", text, ["item_name", "units", "expires"], row => {
+    expiry = if row.expiry("expires") is some(date) { "{date}" } else { "-" }
+    packs.push("{row.name("item_name")} {row.positive_count("units")} {expiry}")
+  }) catch e {
+    return e.problems
+  }
+
+  packs
+}
+
+test "a sheet is read as a spreadsheet saves it" {
+  text = "\u{feff}Units; Item Name ;Remarks;EXPIRES\r\n 5 ;Gloves, large;;2028-02\r\n;;;\r\n"
+  expect read_packs(text + "7;Gauze;damp;Never\r\n") == ["Gloves, large 5 2028-02-29", "Gauze 7 -"]
+}
+
+test "every bad row is reported, with its line" {
+  text = """
+    item_name,units,expires
+    ,1,never
+    a,0,never
+    a,1000000001,never
+    a,1,03/04/2027
+    a\tb,1,never
+    a,"1
+    """
+  expect read_packs(text) == [
+    "packs.csv line 2: item_name is blank",
+    `packs.csv line 3: units "0" isn't a whole number from 1 to 1000000000`,
+    `packs.csv line 4: units "1000000001" isn't a whole number from 1 to 1000000000`,
+    `packs.csv line 5: expires "03/04/2027" isn't a date such as 2027-03-31, a month such as 2027-03, or "never"`,
+    "packs.csv line 6: item_name \"a\tb\" has a line break or another control character",
+    "packs.csv line 7: a quote isn't closed",
+  ]
+}
+
+test "missing columns are named" {
+  expect read_packs("units,expires\n") == ["packs.csv: there's no item_name column"]
+  expect read_packs("").size == 3
+}
