@@ -1,0 +1,55 @@
+// What the supplies officer has entered, once it has been checked and its names looked up.
+import time
+import ./projection { Count, Day, Lot, PositiveCount, Usage }
+
+pub type FacilityId = index of County.facilities
+pub type ItemId = index of County.items
+pub type ShelfId = index of County.shelves
+pub type BatchId = index of County.batches
+
+pub type Storage = ordinary | chilled
+
+// A clinic, or the hospital.
+pub data Facility { name: Text }
+
+pub data Item { name: Text, units_per_carton: PositiveCount, storage: Storage }
+
+// One item at one facility.
+pub data Shelf {
+  facility: FacilityId,
+  item: ItemId,
+  usage: Usage,
+  batches: List<BatchId> = [],
+  deliveries: List<Lot> = [],
+}
+
+// The part of a maker's batch that's on one shelf today. `expired` is the day after its expiry
+// date.
+pub data Batch { shelf: ShelfId, number: Text, units: Count, expired: Day }
+
+// The planning period runs from today up to, but not including, the day `period_end`.
+pub data County {
+  today: time.Date,
+  period_end: Day,
+  facilities: List<Facility>,
+  hospital: FacilityId,
+  items: List<Item> = [],
+  shelves: List<Shelf> = [],
+  batches: List<Batch> = [],
+}
+
+pub fn County.day_of(self, date: time.Date) -> Day { time.days_between(@today, date) }
+
+pub fn County.date_of(self, day: Int) -> time.Date {
+  @today.plus_days(day) else panic("a day that's shown is in the period or was read as a date")
+}
+
+// Some of a batch's units, usable from the day `ready`.
+pub fn Batch.lot(self, units: Count, ready: Day = 0) -> Lot {
+  Lot { units, ready, expired: @expired }
+}
+
+// What a shelf has if nothing moves: its batches, and then its deliveries.
+pub fn County.own_lots(self, shelf: ShelfId) -> List<Lot> {
+  shelf.batches.map(batch => @batches[batch].lot(batch.units)) + shelf.deliveries
+}

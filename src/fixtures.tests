@@ -1,0 +1,23 @@
+// A small county for tests, which give just the rows that they care about. Today is 2027-01-01.
+import time
+import ./county { County }
+import ./load { Sheets }
+import ./projection { Day }
+
+pub const today = time.Date { year: 2027, month: 1, day: 1 }
+
+fn sheet_of(header: Str, rows: [Str]) -> Text { "{header}\n{rows.join("\n")}\n" }
+
+pub fn sheets(usage: [Str] = [], stock: [Str] = [], deliveries: [Str] = []) -> Sheets {
+  Sheets {
+    facilities: "facility,kind\nHospital,hospital\nAhero,clinic\nBondo,clinic\nChiga,clinic\n",
+    items: "item,units_per_carton,storage\nGloves,10,ordinary\nVaccine,10,chilled\n",
+    usage: sheet_of("facility,item,units,days", usage),
+    stock: sheet_of("facility,item,batch,units,expires", stock),
+    deliveries: sheet_of("facility,item,date,units,expires", deliveries),
+  }
+}
+
+pub fn county_of(entered: Sheets, days: Day = 30) -> County {
+  load.load(entered, today, days).county
+}

@@ -1,0 +1,146 @@
+// Builds a County from the text of the officer's sheets.
+import time
+import ./county {
+  Batch, BatchId, County, Facility, FacilityId, Item, ItemId, Shelf, ShelfId, Storage,
+}
+import ./projection { Day, Lot, Usage, end_of_time }
+import ./sheet { InvalidRow, InvalidSheet, Row }
+
+// The text of each file.
+pub data Sheets { facilities: Text, items: Text, usage: Text, stock: Text, deliveries: Text }
+
+pub data Loaded { county: County, warnings: List<Text> }
+
+// The county so far, with the indexes that later sheets look names up in.
+type Loader {
+  county: County,
+  facility_ids: Map<Text, FacilityId>,
+  item_ids: Map<Text, ItemId> = Map(),
+  shelf_ids: Map<(FacilityId, ItemId), ShelfId> = Map(),
+  warnings: List<Text> = [],
+}
+
+// Stops after the first sheet that has mistakes, since they'd cause false ones in those that
+// follow.
+pub fn load(sheets: Sheets, today: time.Date, period_end: Day) -> Loaded {
+  var loader = read_facilities(sheets.facilities, today, period_end)
+  loader.read_items(sheets.items)
+  loader.read_usage(sheets.usage)
+  loader.read_stock(sheets.stock)
+  loader.read_deliveries(sheets.deliveries)
+  Loaded { county: loader.county, warnings: loader.warnings }
+}
+
+fn read_facilities(text: Str, today: time.Date, period_end: Day) -> Loader {
+  var facilities = List<Facility>(), facility_ids = Map<Text, FacilityId>()
+  var hospitals = List<FacilityId>()
+  sheet.each_row("facilities.csv", text, ["facility", "kind"], row => {
+    id = FacilityId(facilities.size)
+    add_name(edit facility_ids, row, "facility", id)
+    facilities.push(Facility { name: row.name("facility") })
+    match row.key("kind") {
+      "hospital" => hospitals.push(id)
+      "clinic" => {}
+      else => fail row.invalid("kind", "isn't hospital or clinic")
+    }
+  })
+
+  [hospital] = hospitals else fail InvalidSheet {
+    problems: ["facilities.csv: exactly one facility has to be of the kind hospital"],
+  }
+
+  Loader { county: County { today, period_end, facilities, hospital }, facility_ids }
+}
+
+fn add_name<Id>(edit ids: Map<Text, Id>, row: Row, column: Str, take id: Id) {
+  key = row.key(column)
+  if ids.has(key) { fail row.invalid(column, "is listed twice") }
+  ids[key] = id
+}
+
+fn Loader.read_items(edit self, text: Str) {
+  sheet.each_row("items.csv", text, ["item", "units_per_carton", "storage"], row => {
+    units_per_carton = row.positive_count("units_per_carton")
+    storage = Storage.from_name(row.key("storage"))
+      else fail row.invalid("storage", "isn't ordinary or chilled")
+    add_name(edit @item_ids, row, "item", ItemId(@county.items.size))
+    @county.items.push(Item { name: row.name("item"), units_per_carton, storage })
+  })
+}
+
+fn Loader.read_usage(edit self, text: Str) {
+  sheet.each_row("usage.csv", text, ["facility", "item", "units", "days"], row => {
+    (facility, item) = (@facility(row), @item(row))
+    if @shelf_ids.has((facility, item)) {
+      fail row.invalid("item", "is listed twice for this facility")
+    }
+
+    usage = Usage { units: row.count("units"), days: row.positive_count("days") }
+    @shelf_ids[(facility, item)] = ShelfId(@county.shelves.size)
+    @county.shelves.push(Shelf { facility, item, usage })
+  })
+}
+
+fn Loader.read_stock(edit self, text: Str) {
+  var seen = Set<(ShelfId, Text)>()
+  sheet.each_row("stock.csv", text, ["facility", "item", "batch", "units", "expires"], row => {
+    shelf = @shelf(row)
+    if not seen.add((shelf, row.key("batch"))) {
+      fail row.invalid("batch", "is listed twice for this facility and item")
+    }
+
+    batch = Batch {
+      shelf,
+      number: row.name("batch"),
+      units: row.count("units"),
+      expired: @expired(row),
+    }
+
+    @county.shelves[shelf].batches.push(BatchId(@county.batches.size))
+    @county.batches.push(batch)
+  })
+}
+
+fn Loader.read_deliveries(edit self, text: Str) {
+  sheet.each_row("deliveries.csv", text, ["facility", "item", "date", "units", "expires"], row => {
+    shelf = @shelf(row)
+    date = row.date("date")
+    lot = Lot {
+      units: row.positive_count("units"),
+      ready: @county.day_of(date),
+      expired: if row.cell("expires").is_empty() { end_of_time } else { @expired(row) },
+    }
+
+    if lot.expired <= lot.ready { fail row.invalid("expires", "is before the delivery's date") }
+
+    // It either came, and is in the stock count, or it's late, and nobody should rely on it.
+    if lot.ready < 0 {
+      @warnings.push(
+        "the delivery of {shelf.item.name} to {shelf.facility.name} was due on {date}, and isn't counted"
+      )
+    } else {
+      @county.shelves[shelf].deliveries.push(lot)
+    }
+  })
+}
+
+fn Loader.facility(self, row: Row) -> FacilityId {
+  @facility_ids.get(row.key("facility"))
+    else fail row.invalid("facility", "isn't in facilities.csv")
+}
+
+fn Loader.item(self, row: Row) -> ItemId {
+  @item_ids.get(row.key("item")) else fail row.invalid("item", "isn't in items.csv")
+}
+
+// A forgotten usage rate mustn't be read as zero, or all of that stock would look spare.
+fn Loader.shelf(self, row: Row) -> ShelfId {
+  (facility, item) = (@facility(row), @item(row))
+  @shelf_ids.get((facility, item)) else fail InvalidRow {
+    reason: "usage.csv has no row for {item.name} at {facility.name} (enter 0 units if it uses none)",
+  }
+}
+
+fn Loader.expired(self, row: Row) -> Day {
+  if row.expiry("expires") is some(date) { @county.day_of(date) + 1 } else { end_of_time }
+}

@@ -1,0 +1,80 @@
+import ./fixtures { county_of, sheets, today }
+
+fn problems(entered: Sheets) -> List<Text> {
+  _ = county_of(entered) catch e { return e.problems }
+  []
+}
+
+test "stock and deliveries become lots, however their names are typed" {
+  entered = sheets(
+    usage: ["Ahero,Gloves,1,1"],
+    stock: ["AHERO, gloves ,G1,25,2027-01-01", "Ahero,Gloves,G2,5,never"],
+    deliveries: [
+      "Ahero,Gloves,2026-12-31,99,",
+      "Ahero,Gloves,2027-01-01,40,2027-01",
+      "Ahero,Gloves,2027-01-11,50,",
+    ],
+  )
+
+  loaded = load(entered, today, 30)
+  expect loaded.county.own_lots(ShelfId(0)) == [
+    Lot { units: 25, ready: 0, expired: 1 },
+    Lot { units: 5, ready: 0, expired: end_of_time },
+    Lot { units: 40, ready: 0, expired: 31 },
+    Lot { units: 50, ready: 10, expired: end_of_time },
+  ]
+  expect loaded.warnings
+    == ["the delivery of Gloves to Ahero was due on 2026-12-31, and isn't counted"]
+}
+
+test "a county has one hospital" {
+  facilities = "facility,kind\n" + each("A,clinic", "A,hospital\nB,hospital")
+  expect problems(Sheets { ..sheets(), facilities })
+    == ["facilities.csv: exactly one facility has to be of the kind hospital"]
+}
+
+test "repeated names and unknown kinds are refused" {
+  expect problems(Sheets { ..sheets(), facilities: "facility,kind\nA,hospital\na,clinic\nB,depot" })
+    == [
+      `facilities.csv line 3: facility "a" is listed twice`,
+      `facilities.csv line 4: kind "depot" isn't hospital or clinic`,
+    ]
+
+  items = "item,units_per_carton,storage\nA,1,Chilled\nA,2,chilled\nB,1,frozen\nC,1,"
+  expect problems(Sheets { ..sheets(), items }) == [
+    `items.csv line 3: item "A" is listed twice`,
+    `items.csv line 4: storage "frozen" isn't ordinary or chilled`,
+    "items.csv line 5: storage is blank",
+  ]
+}
+
+test "a usage rate names a known facility and item, once" {
+  usage = ["Ahero,Gloves,1,1", "Ahero,Gloves,2,1", "Aero,Gloves,1,1", "Ahero,Glove,1,1"]
+  expect problems(sheets(usage)) == [
+    `usage.csv line 3: item "Gloves" is listed twice for this facility`,
+    `usage.csv line 4: facility "Aero" isn't in facilities.csv`,
+    `usage.csv line 5: item "Glove" isn't in items.csv`,
+  ]
+}
+
+test "stock needs a usage rate and an expiry, and isn't counted twice" {
+  stock = [
+    "Bondo,Gloves,G1,5,never",
+    "Ahero,Gloves,G1,5,never",
+    "Ahero,Gloves,g1,5,never",
+    "Ahero,Gloves,G2,5,",
+  ]
+  expect problems(sheets(["Ahero,Gloves,1,1"], stock)) == [
+    "stock.csv line 2: usage.csv has no row for Gloves at Bondo (enter 0 units if it uses none)",
+    `stock.csv line 4: batch "g1" is listed twice for this facility and item`,
+    "stock.csv line 5: expires is blank",
+  ]
+}
+
+test "a delivery has to bring something usable" {
+  deliveries = ["Ahero,Gloves,2027-01-05,0,", "Ahero,Gloves,2027-01-05,9,2027-01-04"]
+  expect problems(sheets(usage: ["Ahero,Gloves,1,1"], deliveries: deliveries)) == [
+    `deliveries.csv line 2: units "0" isn't a whole number from 1 to 1000000000`,
+    `deliveries.csv line 3: expires "2027-01-04" is before the delivery's date`,
+  ]
+}
