@@ -6,6 +6,7 @@ pub type FacilityId = index of County.facilities
 pub type ItemId = index of County.items
 pub type ShelfId = index of County.shelves
 pub type BatchId = index of County.batches
+pub type TripId = index of County.trips
 
 pub type Storage = ordinary | chilled
 
@@ -27,6 +28,12 @@ pub data Shelf {
 // date.
 pub data Batch { shelf: ShelfId, number: Text, units: Count, expired: Day }
 
+// Room on a vehicle, in cartons.
+pub data Space { ordinary: Count, cold: Count }
+
+// One vehicle's journey on one day. `spare[i]` is its spare space from stop i to the next.
+pub data Trip { name: Text, driver: Text, day: Day, stops: List<FacilityId>, spare: List<Space> }
+
 // The planning period runs from today up to, but not including, the day `period_end`.
 pub data County {
   today: time.Date,
@@ -36,6 +43,7 @@ pub data County {
   items: List<Item> = [],
   shelves: List<Shelf> = [],
   batches: List<Batch> = [],
+  trips: List<Trip> = [],  // those in the period, by date
 }
 
 pub fn County.day_of(self, date: time.Date) -> Day { time.days_between(@today, date) }

@@ -1,13 +1,21 @@
 // Builds a County from the text of the officer's sheets.
 import time
+import unicode
 import ./county {
-  Batch, BatchId, County, Facility, FacilityId, Item, ItemId, Shelf, ShelfId, Storage,
+  Batch, BatchId, County, Facility, FacilityId, Item, ItemId, Shelf, ShelfId, Space, Storage, Trip,
 }
 import ./projection { Day, Lot, Usage, end_of_time }
 import ./sheet { InvalidRow, InvalidSheet, Row }
 
 // The text of each file.
-pub data Sheets { facilities: Text, items: Text, usage: Text, stock: Text, deliveries: Text }
+pub data Sheets {
+  facilities: Text,
+  items: Text,
+  usage: Text,
+  stock: Text,
+  deliveries: Text,
+  trips: Text,
+}
 
 pub data Loaded { county: County, warnings: List<Text> }
 
@@ -28,6 +36,7 @@ pub fn load(sheets: Sheets, today: time.Date, period_end: Day) -> Loaded {
   loader.read_usage(sheets.usage)
   loader.read_stock(sheets.stock)
   loader.read_deliveries(sheets.deliveries)
+  loader.read_trips(sheets.trips)
   Loaded { county: loader.county, warnings: loader.warnings }
 }
 
@@ -124,9 +133,41 @@ fn Loader.read_deliveries(edit self, text: Str) {
   })
 }
 
-fn Loader.facility(self, row: Row) -> FacilityId {
-  @facility_ids.get(row.key("facility"))
-    else fail row.invalid("facility", "isn't in facilities.csv")
+// Each row is one leg. A trip is the rows with one name and one date, so a weekly run can keep its
+// name without cartons being left on board from one week to the next.
+fn Loader.read_trips(edit self, text: Str) {
+  var trips = Map<(Text, Day), Trip>()
+  columns = ["trip", "date", "driver", "from", "to", "ordinary_space", "cold_space"]
+  sheet.each_row("trips.csv", text, columns, row => {
+    day = @county.day_of(row.date("date"))
+    (from, to) = (@facility(row, "from"), @facility(row, "to"))
+    edit trip = trips.get_or_insert((row.key("trip"), day), Trip {
+      name: row.name("trip"),
+      driver: row.name("driver"),
+      day,
+      stops: [from],
+      spare: [],
+    })
+
+    reached = trip.stops[trip.stops.size - 1]
+    trip.stops.push(to)  // Even after a mistake below, the next row carries on from here.
+    if from != reached {
+      fail row.invalid("from", "isn't {reached.name}, where this trip's previous leg ended")
+    }
+
+    if row.key("driver") != unicode.name_key(trip.driver) {
+      fail row.invalid("driver", "isn't {trip.driver}, who drives this trip's first leg")
+    }
+
+    trip.spare.push(Space { ordinary: row.count("ordinary_space"), cold: row.count("cold_space") })
+  })
+
+  trips.retain((_, trip) => 0 <= trip.day < @county.period_end)
+  @county.trips = trips.values().sorted_by(trip => trip.day)
+}
+
+fn Loader.facility(self, row: Row, column: Str = "facility") -> FacilityId {
+  @facility_ids.get(row.key(column)) else fail row.invalid(column, "isn't in facilities.csv")
 }
 
 fn Loader.item(self, row: Row) -> ItemId {

@@ -1,4 +1,4 @@
-import ./fixtures { county_of, sheets, today }
+import ./fixtures { ahero, bondo, chiga, county_of, hospital, sheets, today }
 
 fn problems(entered: Sheets) -> List<Text> {
   _ = county_of(entered) catch e { return e.problems }
@@ -76,5 +76,33 @@ test "a delivery has to bring something usable" {
   expect problems(sheets(usage: ["Ahero,Gloves,1,1"], deliveries: deliveries)) == [
     `deliveries.csv line 2: units "0" isn't a whole number from 1 to 1000000000`,
     `deliveries.csv line 3: expires "2027-01-04" is before the delivery's date`,
+  ]
+}
+
+test "legs with one name and date are a trip, and only the period's trips are kept" {
+  trips = [
+    "Lab run,2027-01-30,Akinyi,Hospital,Ahero,4,1",
+    "Lab run,2027-01-01,Otieno,Bondo,Chiga,9,9",
+    "lab run,2027-01-30,akinyi,Ahero,Bondo,2,0",
+    "Lab run,2027-01-31,Akinyi,Hospital,Ahero,4,1",
+    "Lab run,2026-12-31,Akinyi,Hospital,Ahero,4,1",
+  ]
+  kept = county_of(sheets(trips: trips)).trips
+  expect kept.map(trip => trip.day) == [0, 29]
+  expect kept[0].stops == [bondo, chiga] and kept[1].stops == [hospital, ahero, bondo]
+  expect kept[1].spare == [Space { ordinary: 4, cold: 1 }, Space { ordinary: 2, cold: 0 }]
+}
+
+test "a trip's legs join up, and have one driver" {
+  trips = [
+    "T,2027-01-05,Akinyi,Hospital,Ahero,4,1",
+    "T,2027-01-05,Akinyi,Bondo,Chiga,4,1",
+    "T,2027-01-05,Otieno,Chiga,Bondo,4,1",
+    "T,2027-01-05,Akinyi,Bondo,Hospital,4,-1",
+  ]
+  expect problems(sheets(trips: trips)) == [
+    `trips.csv line 3: from "Bondo" isn't Ahero, where this trip's previous leg ended`,
+    `trips.csv line 4: driver "Otieno" isn't Akinyi, who drives this trip's first leg`,
+    `trips.csv line 5: cold_space "-1" isn't a whole number from 0 to 1000000000`,
   ]
 }

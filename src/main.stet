@@ -28,6 +28,7 @@ fn read_sheets(folder: Path) -> Sheets {
     usage: io.read_text("{folder}/usage.csv"),
     stock: io.read_text("{folder}/stock.csv"),
     deliveries: io.read_text("{folder}/deliveries.csv"),
+    trips: io.read_text("{folder}/trips.csv"),
   }
 }
 

@@ -9,6 +9,7 @@ fn with_sheets(entered: Sheets, scene: fn()) {
     write_file("county/usage.csv", entered.usage)
     write_file("county/stock.csv", entered.stock)
     write_file("county/deliveries.csv", entered.deliveries)
+    write_file("county/trips.csv", entered.trips)
     scene()
   })
 }
