@@ -31,6 +31,14 @@ pub data Batch { shelf: ShelfId, number: Text, units: Count, expired: Day }
 // Room on a vehicle, in cartons.
 pub data Space { ordinary: Count, cold: Count }
 
+// The part of the space that goods of this kind travel in.
+pub fn Space.holding(self, storage: Storage) -> edit Count {
+  match storage {
+    :ordinary => @ordinary
+    :chilled => @cold
+  }
+}
+
 // One vehicle's journey on one day. `spare[i]` is its spare space from stop i to the next.
 pub data Trip { name: Text, driver: Text, day: Day, stops: List<FacilityId>, spare: List<Space> }
 

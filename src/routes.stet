@@ -15,6 +15,17 @@ pub fn Route.departure(self, county: County) -> Day { @first.trip.day }
 // The first day on which the carton can be used. A vehicle may come late, so it's the next one.
 pub fn Route.ready(self, county: County) -> Day { @last().trip.day + 1 }
 
+pub fn Route.joins(self, county: County, from: FacilityId, to: FacilityId) -> Bool {
+  onward = @onward else return @first.joins(county, from, to)
+  @first.joins(county, from, county.hospital)
+    and onward.joins(county, county.hospital, to)
+    and @first.trip.day < onward.trip.day
+}
+
+fn Ride.joins(self, county: County, from: FacilityId, to: FacilityId) -> Bool {
+  @board < @alight and @trip.stops.get(@board) == from and @trip.stops.get(@alight) == to
+}
+
 fn Ride.leg_count(self) -> Int { @alight - @board }
 
 // The rides between each two facilities, with the earliest and then the shortest first.
