@@ -1,0 +1,85 @@
+// What each shelf has once transfers are made, and the two rules that protect it.
+import ./county { County, ShelfId }
+import ./plan { Plan }
+import ./projection { Day, Lot, end_of_time, project }
+
+// `kept` has a lot for each of the shelf's batches and deliveries. Cartons that will leave are set
+// aside today, so they're in none of them. `last_departure` is the day that the last one leaves.
+pub data Stock {
+  shelf: ShelfId,
+  kept: List<Lot>,
+  received: List<Lot> = [],
+  last_departure: Day? = none,
+}
+
+pub fn Stock.lots(self) -> List<Lot> { @kept + @received }
+
+pub fn Stock.receive(edit self, lot: Lot) {
+  claim @received.sum(each => each.units) == (old @received).sum(each => each.units) + lot.units
+
+  // Like lots are joined, so that projecting stays quick however many cartons come.
+  like = @received.find_where(other => {
+    other.ready == lot.ready
+      and other.expired == lot.expired
+      and other.units + lot.units <= projection.max_count
+  })
+
+  if like is some(at) { @received[at].units += lot.units } else { @received.push(lot) }
+}
+
+pub fn Stock.note_departure(edit self, day: Day) {
+  @last_departure = max(day, @last_departure else day)
+}
+
+// Works out every shelf from the plan alone.
+pub fn after(plan: Plan) -> SideTable<ShelfId, Stock> {
+  county = plan.county
+  var stocks = SideTable<ShelfId, Stock>()
+  for id: ShelfId, shelf in county.shelves {
+    kept = shelf.batches.map(batch => county.batches[batch].lot(plan.units_kept(batch)))
+    stocks.push(Stock { shelf: id, kept: kept + shelf.deliveries })
+  }
+
+  for transfer in plan.transfers {
+    batch = county.batches[transfer.batch]
+    stocks[batch.shelf].note_departure(transfer.route.departure(county))
+    stocks[transfer.to].receive(batch.lot(transfer.units(county), transfer.route.ready(county)))
+  }
+
+  stocks
+}
+
+// A shelf that gives on the day `departure` has to cover itself until its next delivery after that,
+// or for good if it expects none. It also covers the whole period, or the transfer would only move
+// a shortage from one facility to another.
+fn covered_until(deliveries: [Lot], departure: Day, period_end: Day) -> Day {
+  claim result >= period_end
+  claim result == end_of_time or deliveries.any(delivery => departure < delivery.ready <= result)
+
+  next =
+    deliveries.filter(delivery => delivery.ready > departure).min_by(delivery => delivery.ready)
+  max(period_end, next?.ready else end_of_time)
+}
+
+// The giver's rule: what has left causes no shortage while the shelf has to cover itself. Cartons
+// that it's due to receive don't count, since their trip could be called off.
+pub fn Stock.keeps_what_it_needs(self, county: County) -> Bool {
+  departure = @last_departure else return true
+  until = covered_until(@shelf.deliveries, departure, county.period_end)
+  project(@kept, @shelf.usage, until).units_short()
+    == project(county.own_lots(@shelf), @shelf.usage, until).units_short()
+}
+
+// The receiver's rule: every unit that comes is used before it expires, and none of the shelf's own
+// stock expires in its place.
+pub fn Stock.uses_what_it_receives(self, county: County) -> Bool {
+  @received.is_empty()
+    or project(@lots(), @shelf.usage, end_of_time).unused.sum()
+      == project(@kept, @shelf.usage, end_of_time).unused.sum()
+}
+
+pub fn harms_nobody(plan: Plan) -> Bool {
+  after(plan).items.all(stock => {
+    stock.keeps_what_it_needs(plan.county) and stock.uses_what_it_receives(plan.county)
+  })
+}

@@ -1,0 +1,48 @@
+import ./county { BatchId, TripId }
+import ./fixtures { county_of, sheets }
+import ./routes { Ride, Route }
+
+// Whether Ahero may send Bondo a carton of ten from the first batch, on January 10. Each uses one
+// glove a day, and the period is the first 30 days of January.
+fn may_send(stock: [Str], deliveries: [Str] = []) -> Bool {
+  usage = ["Ahero,Gloves,1,1", "Bondo,Gloves,1,1"]
+  entered = county_of(sheets(usage, stock, deliveries, ["T,2027-01-10,Akinyi,Ahero,Bondo,9,9"]))
+  route = Route { first: Ride { trip: TripId(0), board: 0, alight: 1 } }
+  var decided = Plan(entered)
+  decided.send_carton(BatchId(0), ShelfId(1), route)
+  harms_nobody(decided)
+}
+
+test "a giver keeps enough for the 59 days to its next delivery, past the end of the period" {
+  deliveries = ["Ahero,Gloves,2027-06-01,99,", "Ahero,Gloves,2027-03-01,99,"]
+  expect may_send(["Ahero,Gloves,G1,69,never"], deliveries)
+  expect not may_send(["Ahero,Gloves,G1,68,never"], deliveries)
+}
+
+test "a delivery that comes by the day the carton leaves isn't the next one" {
+  deliveries = ["Ahero,Gloves,2027-01-10,1,", "Ahero,Gloves,2027-03-01,99,"]
+  expect may_send(["Ahero,Gloves,G1,68,never"], deliveries)
+  expect not may_send(["Ahero,Gloves,G1,67,never"], deliveries)
+}
+
+test "a giver isn't left short later in the period" {
+  expect may_send(["Ahero,Gloves,G1,30,never"], ["Ahero,Gloves,2027-01-12,10,"])
+  expect not may_send(["Ahero,Gloves,G1,30,never"], ["Ahero,Gloves,2027-01-12,9,"])
+}
+
+test "with no delivery to come, only what would expire is spare" {
+  expect may_send(["Ahero,Gloves,G1,375,2027-12-31"])
+  expect not may_send(["Ahero,Gloves,G1,374,2027-12-31"])
+}
+
+test "a carton is used from the day after it comes, up to its expiry date" {
+  expect may_send(["Ahero,Gloves,G1,99,2027-01-20"])
+  expect not may_send(["Ahero,Gloves,G1,99,2027-01-19"])
+}
+
+test "a carton mustn't make the receiver's own stock or delivery expire" {
+  spare = "Ahero,Gloves,G1,99,2027-01-20"
+  expect may_send([spare, "Bondo,Gloves,G2,15,2027-01-25"])
+  expect not may_send([spare, "Bondo,Gloves,G2,16,2027-01-25"])
+  expect not may_send([spare], ["Bondo,Gloves,2027-01-15,500,2027-12-31"])
+}
