@@ -36,6 +36,12 @@ fn Lot.is_usable_on(self, day: Day) -> Bool { @ready <= day < @expired }
 
 pub fn Projection.units_short(self) -> Int { @gaps.sum(gap => gap.units) }
 
+// The first day, from the day `from` on, on which a unit is missing.
+pub fn Projection.next_shortage(self, usage: Usage, from: Day) -> Int? {
+  gap = try @gaps.first_where(each => each.last >= from)
+  max(gap.first, usage.day_of_unit(usage.needed_before(from) + 1))
+}
+
 // Projects the days from today up to, but not including, `end`. It jumps from one arrival or expiry
 // to the next, so a distant `end` costs nothing.
 pub fn project(lots: [Lot], usage: Usage, end: Day) -> Projection {

@@ -46,6 +46,11 @@ test "agrees with handing out one unit at a time" (
   projected = project(lots, Usage { units, days }, end)
   expect projected.unused == left
   expect projected.units_short() == missed_on.size
+  for from in 0..=end {
+    expect projected.next_shortage(Usage { units, days }, from)
+      == missed_on.first_where(day => day >= from)
+  }
+
   for gap in projected.gaps {
     expect missed_on.has(gap.first) and missed_on.has(gap.last)
     expect gap.units == missed_on.count(day => gap.first <= day <= gap.last)

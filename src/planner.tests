@@ -1,0 +1,64 @@
+import ./fixtures { county_of, sheets }
+
+fn planned(usage: [Str], held: [Str], trips: [Str], deliveries: [Str] = []) -> List<Text> {
+  entered = county_of(sheets(usage, held, deliveries, trips))
+  make_plan(entered).transfers.map(transfer => describe(entered, transfer))
+}
+
+fn describe(county: County, transfer: plan.Transfer) -> Text {
+  onward = if transfer.route.onward is some(ride) { " and {ride.trip.name}" } else { "" }
+  "{transfer.cartons} of {transfer.batch.number} to {transfer.to.facility.name}"
+    + " on {transfer.route.first.trip.name}{onward}"
+}
+
+test "a clinic gets only the cartons that it can use before they expire" {
+  expect planned(
+    ["Ahero,Gloves,1,1", "Bondo,Gloves,2,1"],
+    ["Ahero,Gloves,G1,500,2027-01-20"],
+    ["T,2027-01-03,Akinyi,Ahero,Bondo,9,0"],
+  ) == ["3 of G1 to Bondo on T"]
+}
+
+test "chilled cartons stay behind when the cold space is full" {
+  usage = ["Ahero,Vaccine,0,1", "Bondo,Vaccine,9,1"]
+  held = ["Ahero,Vaccine,V1,500,2027-06"]
+  expect planned(usage, held, ["T,2027-01-03,Akinyi,Ahero,Bondo,9,0"]).is_empty()
+  expect planned(usage, held, ["T,2027-01-03,Akinyi,Ahero,Bondo,9,2"]) == ["2 of V1 to Bondo on T"]
+}
+
+test "cartons pass through the hospital only until a direct trip can take over" {
+  trips = [
+    "In,2027-01-02,Akinyi,Ahero,Hospital,9,0",
+    "Out,2027-01-05,Otieno,Hospital,Bondo,9,0",
+    "Direct,2027-01-15,Otieno,Ahero,Bondo,9,0",
+  ]
+  expect planned(["Ahero,Gloves,0,1", "Bondo,Gloves,1,1"], ["Ahero,Gloves,G1,500,never"], trips)
+    == ["1 of G1 to Bondo on In and Out", "2 of G1 to Bondo on Direct"]
+}
+
+const round = ["T,2027-01-02,Akinyi,Ahero,Bondo,4,0", "T,2027-01-02,Akinyi,Bondo,Chiga,4,0"]
+
+test "clinics with nothing share scarce space, and one that still has stock waits" {
+  usage = ["Ahero,Gloves,0,1", "Bondo,Gloves,5,1", "Chiga,Gloves,5,1"]
+  spare = "Ahero,Gloves,G1,500,never"
+  expect planned(usage, [spare], round) == ["2 of G1 to Bondo on T", "2 of G1 to Chiga on T"]
+  expect planned(usage, [spare, "Bondo,Gloves,G2,60,never"], round) == ["4 of G1 to Chiga on T"]
+}
+
+test "stock that would be wasted goes before stock that will keep" {
+  held = [
+    "Ahero,Gloves,Fresh,500,never", "Ahero,Gloves,Old,25,2027-01-30",
+    "Ahero,Gloves,Expired,50,2026-12",
+  ]
+  expect planned(["Ahero,Gloves,0,1", "Bondo,Gloves,1,1"], held, round)
+    == ["2 of Old to Bondo on T", "1 of Fresh to Bondo on T"]
+}
+
+test "a clinic gives what's about to expire, and receives for the shortage that follows" {
+  expect planned(
+    ["Ahero,Gloves,0,1", "Bondo,Gloves,1,1", "Chiga,Gloves,5,1"],
+    ["Ahero,Gloves,Fresh,500,never", "Bondo,Gloves,Old,50,2027-01-10"],
+    round,
+    deliveries: ["Chiga,Gloves,2027-01-11,500,"],
+  ) == ["4 of Old to Chiga on T", "2 of Fresh to Bondo on T"]
+}
