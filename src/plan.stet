@@ -110,6 +110,8 @@ pub fn Plan.new(county: County) -> Plan {
   }
 }
 
+pub fn Plan.carton_count(self) -> Int { @transfers.sum(transfer => transfer.cartons) }
+
 pub fn Plan.units_kept(self, batch: BatchId) -> Count { @kept[Int(batch)] }
 
 pub fn Plan.has_room(self, ride: Ride, storage: Storage) -> Bool {

@@ -1,4 +1,5 @@
 // Decides the transfers, a carton at a time. Each goes to the earliest shortage that one can reach.
+// Space that's left then goes to cartons that would otherwise expire.
 import ./county { BatchId, County, ItemId, ShelfId }
 import ./plan { Plan }
 import ./projection { Lot, Projection, project }
@@ -11,7 +12,8 @@ data Spare { batch: BatchId, waste_saved: Int }
 // A shelf under the plan so far. The other fields are worked out from `stock`.
 data Standing { stock: Stock, projected: Projection, spares: List<Spare> }
 
-// A carton that could be sent. `relieves` is the first day of shortage that it would cover.
+// A carton that could be sent. `relieves` is the first day of shortage that it would cover, or the
+// period's end if there's none.
 data Offer { spare: Spare, to: ShelfId, route: Route, relieves: Int }
 
 type Planner {
@@ -26,7 +28,15 @@ pub fn make_plan(county: County) -> Plan {
   claim stock.harms_nobody(result)
 
   var planner = Planner(county)
-  planner.relieve_shortages()
+
+  // A shelf that has given a carton away may now be able to use another, so this goes round again.
+  loop {
+    sent = planner.decided.carton_count()
+    planner.relieve_shortages()
+    planner.prevent_waste()
+    if planner.decided.carton_count() == sent { break }
+  }
+
   if not stock.harms_nobody(planner.decided) { panic("each carton was checked before it was sent") }
   planner.decided
 }
@@ -66,6 +76,25 @@ fn Planner.best_relief(self, to: ShelfId) -> Offer? {
   }
 
   if best is some(offer) and offer.relieves < @county.period_end { offer } else { none }
+}
+
+// Moves cartons that would be wasted to shelves that will use them first, even if those aren't
+// short.
+fn Planner.prevent_waste(edit self) {
+  batches = List.filled_by(@county.batches.size, at => BatchId(at))
+  for batch in batches.sorted_by(each => @county.batches[each].expired) {
+    while @best_rescue(batch) is some(offer) { @send(offer) }
+  }
+}
+
+fn Planner.best_rescue(self, batch: BatchId) -> Offer? {
+  from = @county.batches[batch].shelf
+  spare =
+    try @standings[from].spares.first_where(each => each.batch == batch and each.waste_saved > 0)
+  var best: Offer? = none
+  for to in @shelves_of[@county.shelves[from].item] { @consider(spare, to, edit best) }
+
+  best
 }
 
 // Replaces `best` if there's a better way, within the rules, to send this carton to this shelf.

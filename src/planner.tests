@@ -62,3 +62,17 @@ test "a clinic gives what's about to expire, and receives for the shortage that 
     deliveries: ["Chiga,Gloves,2027-01-11,500,"],
   ) == ["4 of Old to Chiga on T", "2 of Fresh to Bondo on T"]
 }
+
+test "cartons about to expire go to a clinic that isn't short, but fresh ones stay" {
+  held = [
+    "Ahero,Gloves,Old,30,2027-01-25", "Ahero,Gloves,Fresh,90,never", "Bondo,Gloves,Own,90,never",
+  ]
+  expect planned(["Ahero,Gloves,0,1", "Bondo,Gloves,1,1"], held, round)
+    == ["2 of Old to Bondo on T"]
+}
+
+test "a shortage gets space before a carton that would only be saved from waste" {
+  usage = ["Ahero,Gloves,0,1", "Bondo,Gloves,3,1", "Chiga,Gloves,1,1"]
+  held = ["Ahero,Gloves,Old,90,2027-01-30", "Bondo,Gloves,Own,90,never"]
+  expect planned(usage, held, round) == ["2 of Old to Chiga on T", "2 of Old to Bondo on T"]
+}
