@@ -1,6 +1,6 @@
 // The pieces that the printed reports are made of.
 import unicode { Align }
-import ./county { County }
+import ./county { County, TripId }
 import ./projection { Day, end_of_time }
 
 pub data Column { title: Str, align: Align }
@@ -27,3 +27,5 @@ pub fn dates(county: County, first: Int, last: Int) -> Text {
   start = county.date_of(first)
   if first == last { "{start}" } else { "{start} to {county.date_of(last)}" }
 }
+
+pub fn trip(county: County, id: TripId) -> Text { "{id.name} on {county.date_of(id.day)}" }

@@ -6,7 +6,10 @@ import io
 import system
 import time
 import zone
+import ./county { County }
+import ./driver_notes { UnknownDriver }
 import ./load { Sheets }
+import ./planner
 import ./report
 import ./sheet { InvalidSheet }
 
@@ -15,11 +18,12 @@ data Options {
   folder: cli.File,   // the folder that holds the CSV sheets
   today: time.Date?,  // the day that the stock count is for, if it isn't today
   days: Days = 90,    // how many days to plan for
+  driver: Text?,      // print only this driver's transfer notes
 }
 
 type Days = Int where it >= 1
 
-Options is cli.Cli { folder as "FOLDER" }
+Options is cli.Cli { folder as "FOLDER", driver as "--driver NAME" }
 
 fn read_sheets(folder: Path) -> Sheets {
   Sheets {
@@ -39,7 +43,13 @@ fn run(options: Options) {
   if today.plus_days(options.days - 1) is none { fail PeriodTooLong {} }
   loaded = load.load(read_sheets(options.folder.path()), today, options.days)
   for warning in loaded.warnings { complain("warning: {warning}") }
-  io.with_stdout(add => add(report.forecast(loaded.county)))
+  text = chosen_report(loaded.county, options)
+  io.with_stdout(add => add(text))
+}
+
+fn chosen_report(county: County, options: Options) -> Text {
+  name = options.driver else return report.forecast(county)
+  driver_notes.for_driver(planner.make_plan(county), name)
 }
 
 data PeriodTooLong {}
@@ -55,6 +65,7 @@ fn main() -> u8 {
         return 1
       }
       PeriodTooLong(_) => complain("--days goes past the end of the calendar")
+      UnknownDriver(driver) => complain("\"{driver.name}\" drives no trip in this period")
       zone.UnknownZone(_) => complain("this computer's time zone is unknown, so give --today")
       io.Error(e) => complain(e.unquoted())
     }

@@ -25,6 +25,13 @@ fn uneven_county() -> Sheets {
       "Ahero,Vaccine,V1,30,2027-01-30",
     ],
     deliveries: ["Bondo,Gloves,2027-01-21,10,"],
+    trips: [
+      "Lab run,2027-01-04,Otieno,Hospital,Ahero,9,9",
+      "Lab run,2027-01-04,Otieno,Ahero,Bondo,9,9",
+      "Lab run,2027-01-04,Otieno,Bondo,Hospital,9,9",
+      "Outreach,2027-01-06,Akinyi,Hospital,Chiga,0,9",
+      "Ambulance,2027-01-07,Wafula,Chiga,Hospital,1,0",
+    ],
   )
 }
 
@@ -48,6 +55,62 @@ test "the forecast shows shortages and waste" with scenarios {
     """
   with_sheets(uneven_county(), () => {
     expect run_command("county --today 2027-01-01 --days 30") == CommandResult { stdout }
+  })
+}
+
+const otienos_note = """
+  Transfer note for Otieno
+  ========================
+  Trip: Lab run
+  Date: Monday 2027-01-04
+
+  Stop 1: Hospital
+  Nothing to load or unload.
+
+  Stop 2: Ahero
+  Action  Cartons  Units  Item     Batch  Expires     Space     Details
+  Load          3     30  Gloves   G1     2027-01-20  ordinary  for Bondo
+  Load          2     20  Vaccine  V1     2027-01-30  COLD      for Chiga, through the hospital
+  Signed for the facility: ____________________  Driver: ____________________
+
+  Stop 3: Bondo
+  Action  Cartons  Units  Item    Batch  Expires     Space     Details
+  Unload        3     30  Gloves  G1     2027-01-20  ordinary  from Ahero
+  Signed for the facility: ____________________  Driver: ____________________
+
+  Stop 4: Hospital
+  Action  Cartons  Units  Item     Batch  Expires     Space  Details
+  Unload        2     20  Vaccine  V1     2027-01-30  COLD   hold in the fridge for Chiga, until Outreach on 2027-01-06
+  Signed for the facility: ____________________  Driver: ____________________
+
+  """
+
+const akinyis_note = """
+  Transfer note for Akinyi
+  ========================
+  Trip: Outreach
+  Date: Wednesday 2027-01-06
+
+  Stop 1: Hospital
+  Action  Cartons  Units  Item     Batch  Expires     Space  Details
+  Load          2     20  Vaccine  V1     2027-01-30  COLD   for Chiga, left by Lab run on 2027-01-04
+  Signed for the facility: ____________________  Driver: ____________________
+
+  Stop 2: Chiga
+  Action  Cartons  Units  Item     Batch  Expires     Space  Details
+  Unload        2     20  Vaccine  V1     2027-01-30  COLD   from Ahero
+  Signed for the facility: ____________________  Driver: ____________________
+
+  """
+
+test "each driver gets their own notes" with scenarios {
+  with_sheets(uneven_county(), () => {
+    command = "county --today 2027-01-01 --days 30 --driver"
+    expect run_command("{command} otieno") == CommandResult { stdout: otienos_note }
+    expect run_command("{command} Akinyi") == CommandResult { stdout: akinyis_note }
+    expect run_command("{command} Wafula")
+      == CommandResult { stdout: "There's nothing to carry.\n" }
+    expect run_command("{command} Otino") == refusal(2, `"Otino" drives no trip in this period`)
   })
 }
 
