@@ -19,7 +19,8 @@ data Options {
   today: time.Date?,  // the day that the stock count is for, if it isn't today
   days: Days = 90,    // how many days to plan for
   driver: Text?,      // print only this driver's transfer notes
-}
+  forecast: Bool,     // print only the shortages and waste to expect if nothing is moved
+} where driver is none or not forecast, "give either --driver or --forecast"
 
 type Days = Int where it >= 1
 
@@ -48,8 +49,13 @@ fn run(options: Options) {
 }
 
 fn chosen_report(county: County, options: Options) -> Text {
-  name = options.driver else return report.forecast(county)
-  driver_notes.for_driver(planner.make_plan(county), name)
+  if options.forecast { return report.forecast(county) }
+  plan = planner.make_plan(county)
+  if options.driver is some(name) {
+    driver_notes.for_driver(plan, name)
+  } else {
+    report.whole_plan(plan)
+  }
 }
 
 data PeriodTooLong {}

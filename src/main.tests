@@ -54,7 +54,7 @@ test "the forecast shows shortages and waste" with scenarios {
 
     """
   with_sheets(uneven_county(), () => {
-    expect run_command("county --today 2027-01-01 --days 30") == CommandResult { stdout }
+    expect run_command("county --today 2027-01-01 --days 30 --forecast") == CommandResult { stdout }
   })
 }
 
@@ -114,6 +114,44 @@ test "each driver gets their own notes" with scenarios {
   })
 }
 
+test "the whole plan has every driver's notes, and what's left to buy" with scenarios {
+  opening = """
+    Sharing plan for 2027-01-01 to 2027-01-30: 5 cartons to move
+
+    Units short and wasted, before and after the transfers
+    ======================================================
+    Item     Short before  Short after  Wasted before  Wasted after
+    Gloves             50           20             47            17
+    Vaccine            30           10             40            20
+
+    Set aside today, and keep sealed
+    ================================
+    Facility  Cartons  Item     Batch  For    Leaves with
+    Ahero           3  Gloves   G1     Bondo  Lab run on 2027-01-04
+    Ahero           2  Vaccine  V1     Chiga  Lab run on 2027-01-04
+
+    """
+  closing = """
+    Shortages that still require a purchase
+    =======================================
+    Item     Facility  Units  Cartons  Short on
+    Gloves   Bondo        20        2  2027-01-01 to 2027-01-04, 2027-01-20, 2027-01-26 to 2027-01-30
+    Vaccine  Chiga        10        1  2027-01-01 to 2027-01-06, 2027-01-27 to 2027-01-30
+
+    Still expiring unused
+    =====================
+    Item     Facility  Batch  Units  Expires
+    Gloves   Ahero     G1        17  2027-01-20
+    Vaccine  Ahero     V0        10  2026-12-31 (already expired)
+    Vaccine  Ahero     V1        10  2027-01-30
+
+    """
+  with_sheets(uneven_county(), () => {
+    expect run_command("county --today 2027-01-01 --days 30")
+      == CommandResult { stdout: "{opening}\n{akinyis_note}\n{otienos_note}\n{closing}" }
+  })
+}
+
 test "the period is 90 days from the computer's date, unless it's given" with scenarios {
   with_sheets(sheets(), () => {
     now = Clock.now()
@@ -141,6 +179,7 @@ test "a mistake prints no report" with scenarios {
     expect run_command("x") == refusal(2, "x/facilities.csv: no such file or folder")
     expect run_command("county --days 9999999999")
       == refusal(2, "--days goes past the end of the calendar")
+    expect run_command("county --forecast --driver Otieno").exit_code == 2
     expect run_command("county --days 0").exit_code == 2
   })
 }

@@ -1,6 +1,8 @@
 // The shortages and the waste that the whole county can expect in the planning period.
 import ./county { BatchId, County, ShelfId }
+import ./plan { Plan }
 import ./projection { Day, Gap, Lot, Usage }
+import ./stock
 
 // Each spell is an unbroken run of days on which the shelf can't meet its need.
 pub data Shortage { shelf: ShelfId, spells: List<Gap> }
@@ -14,8 +16,13 @@ pub fn Shortage.units(self) -> Int { @spells.sum(spell => spell.units) }
 
 pub fn if_nothing_moves(county: County) -> Outlook { of(county, shelf => county.own_lots(shelf)) }
 
+pub fn under(plan: Plan) -> Outlook {
+  stocks = stock.after(plan)
+  of(plan.county, shelf => stocks[shelf].lots())
+}
+
 // `lots_at` gives what a shelf will have, beginning with a lot for each of its own batches.
-pub fn of(county: County, lots_at: fn(ShelfId) -> List<Lot>) -> Outlook {
+fn of(county: County, lots_at: fn(ShelfId) -> List<Lot>) -> Outlook {
   var expected = Outlook {}
   for shelf: ShelfId, _ in county.shelves {
     lots = lots_at(shelf)

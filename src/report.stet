@@ -1,7 +1,9 @@
 // What the supplies officer reads.
-import ./county { County, ShelfId }
+import ./county { County, ItemId, ShelfId }
+import ./driver_notes
 import ./layout { grid, heading, number, words }
-import ./outlook { Shortage, Waste }
+import ./outlook { Outlook, Shortage, Waste }
+import ./plan { Plan, Transfer }
 
 pub fn forecast(county: County) -> Text {
   expected = outlook.if_nothing_moves(county)
@@ -12,11 +14,82 @@ pub fn forecast(county: County) -> Text {
     + waste_table(county, expected.waste)
 }
 
+pub fn whole_plan(plan: Plan) -> Text {
+  county = plan.county
+  remaining = outlook.under(plan)
+  "Sharing plan for {period(county)}: {plan.carton_count().with_noun("carton", "cartons")} to move\n"
+    + heading("Units short and wasted, before and after the transfers")
+    + summary_table(county, outlook.if_nothing_moves(county), remaining)
+    + heading("Set aside today, and keep sealed")
+    + set_aside_table(county, plan.transfers)
+    + driver_notes.for_everyone(plan)
+    + heading("Shortages that still require a purchase")
+    + shortage_table(county, remaining.shortages)
+    + heading("Still expiring unused")
+    + waste_table(county, remaining.waste)
+}
+
 fn period(county: County) -> Text { layout.dates(county, 0, county.period_end - 1) }
 
 // Items and facilities are listed in the order of their own sheets.
 fn listing_order(county: County, shelf: ShelfId) -> (Int, Int) {
   (Int(shelf.item), Int(shelf.facility))
+}
+
+data Totals { short: Int = 0, wasted: Int = 0 }
+
+fn totals_by_item(county: County, expected: Outlook) -> SideTable<ItemId, Totals> {
+  var totals = SideTable<ItemId, Totals>.filled(county.items, Totals {})
+  for shortage in expected.shortages { totals[shortage.shelf.item].short += shortage.units() }
+  for lost in expected.waste { totals[lost.shelf.item].wasted += lost.units }
+
+  totals
+}
+
+fn summary_table(county: County, unchanged: Outlook, remaining: Outlook) -> Text {
+  (before, after) = (totals_by_item(county, unchanged), totals_by_item(county, remaining))
+  var rows = List<List<Text>>()
+  for id: ItemId, item in county.items {
+    figures = [before[id].short, after[id].short, before[id].wasted, after[id].wasted]
+    if figures.any(units => units > 0) { rows.push([item.name] + figures.map(units => "{units}")) }
+  }
+
+  grid(
+    [
+      words("Item"),
+      number("Short before"),
+      number("Short after"),
+      number("Wasted before"),
+      number("Wasted after"),
+    ],
+    rows,
+  )
+}
+
+// Staff open whatever expires first, so they have to be told which cartons are promised elsewhere.
+fn set_aside_table(county: County, transfers: [Transfer]) -> Text {
+  by_giver = transfers.sorted_by(transfer => {
+    (transfer.batch.shelf.facility, transfer.route.first.trip, transfer.to.item, transfer.batch)
+  })
+
+  grid(
+    [
+      words("Facility"),
+      number("Cartons"),
+      words("Item"),
+      words("Batch"),
+      words("For"),
+      words("Leaves with"),
+    ],
+    by_giver.map(transfer => [
+      transfer.batch.shelf.facility.name,
+      "{transfer.cartons}",
+      transfer.to.item.name,
+      transfer.batch.number,
+      transfer.to.facility.name,
+      layout.trip(county, transfer.route.first.trip),
+    ]),
+  )
 }
 
 fn shortage_table(county: County, shortages: [Shortage]) -> Text {
