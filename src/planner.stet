@@ -1,16 +1,16 @@
 // Decides the transfers, a carton at a time. Each goes to the earliest shortage that one can reach.
 // Space that's left then goes to cartons that would otherwise expire.
-import ./county { BatchId, County, ItemId, ShelfId }
+import ./county { BatchId, County, FacilityId, ItemId, ShelfId }
 import ./plan { Plan }
 import ./projection { Lot, Projection, project }
 import ./routes { Route, Timetable }
 import ./stock { Stock }
 
 // A batch that may have a carton to give, and the waste in the period that giving it would prevent.
-data Spare { batch: BatchId, waste_saved: Int }
+data Spare { batch: BatchId, from: FacilityId, waste_saved: Int }
 
-// A shelf under the plan so far. The other fields are worked out from `stock`.
-data Standing { stock: Stock, projected: Projection, spares: List<Spare> }
+// A shelf under the plan so far. `projected` is worked out from `stock`, for the period.
+data Standing { stock: Stock, projected: Projection }
 
 // A carton that could be sent. `relieves` is the first day of shortage that it would cover, or the
 // period's end if there's none.
@@ -22,6 +22,7 @@ type Planner {
   shelves_of: SideTable<ItemId, List<ShelfId>>,
   decided: Plan,
   standings: SideTable<ShelfId, Standing>,
+  spares: SideTable<ItemId, List<Spare>>,  // those that save the most waste first
 }
 
 pub fn make_plan(county: County) -> Plan {
@@ -50,7 +51,13 @@ fn Planner.new(county: County) -> Planner {
     stock.after(decided).items,
     held => Standing(county, held),
   )
-  Planner { county, timetable: Timetable(county), shelves_of, decided, standings }
+  spares = SideTable<ItemId, List<Spare>>.filled_by(shelves_of.items, shelves => {
+    shelves
+      .flat_map(shelf => spares_of(county, standings[shelf].stock))
+      .sorted_by(spare => spare.order())
+  })
+
+  Planner { county, timetable: Timetable(county), shelves_of, decided, standings, spares }
 }
 
 // Serving the earliest day first makes facilities take turns when stock or space is scarce.
@@ -69,13 +76,28 @@ fn Planner.relieve_shortages(edit self) {
 fn is_sooner(a: (Int, ShelfId), b: (Int, ShelfId)) -> Bool { a < b }
 
 fn Planner.best_relief(self, to: ShelfId) -> Offer? {
-  if @standings[to].projected.gaps.is_empty() { return none }
+  soonest = try @soonest_relief(to)
   var best: Offer? = none
-  for giver in @shelves_of[@county.shelves[to].item] {
-    for spare in @standings[giver].spares { @consider(spare, to, edit best) }
+  for spare in @spares[@county.shelves[to].item] {
+    // Finding routes takes most of the time, so this stops once no carton can outrank the best.
+    if best is some(other)
+        and other.relieves == soonest
+        and other.spare.waste_saved > spare.waste_saved {
+      break
+    }
+
+    @consider(spare, to, edit best)
   }
 
   if best is some(offer) and offer.relieves < @county.period_end { offer } else { none }
+}
+
+// The shelf's first day of shortage after any vehicle with room has called.
+fn Planner.soonest_relief(self, to: ShelfId) -> Int? {
+  shelf = @county.shelves[to]
+  storage = @county.items[shelf.item].storage
+  ready = try @timetable.soonest_ready(shelf.facility, ride => @decided.has_room(ride, storage))
+  @standings[to].projected.next_shortage(shelf.usage, ready)
 }
 
 // Moves cartons that would be wasted to shelves that will use them first, even if those aren't
@@ -88,24 +110,22 @@ fn Planner.prevent_waste(edit self) {
 }
 
 fn Planner.best_rescue(self, batch: BatchId) -> Offer? {
-  from = @county.batches[batch].shelf
-  spare =
-    try @standings[from].spares.first_where(each => each.batch == batch and each.waste_saved > 0)
+  item = @county.shelves[@county.batches[batch].shelf].item
+  spare = try @spares[item].first_where(each => each.batch == batch and each.waste_saved > 0)
   var best: Offer? = none
-  for to in @shelves_of[@county.shelves[from].item] { @consider(spare, to, edit best) }
+  for to in @shelves_of[item] { @consider(spare, to, edit best) }
 
   best
 }
 
 // Replaces `best` if there's a better way, within the rules, to send this carton to this shelf.
 fn Planner.consider(self, spare: Spare, to: ShelfId, edit best: Offer?) {
-  giver = @county.shelves[@county.batches[spare.batch].shelf]
   receiver = @county.shelves[to]
-  if giver.facility == receiver.facility { return }
+  if spare.from == receiver.facility { return }
 
-  storage = @county.items[giver.item].storage
+  storage = @county.items[receiver.item].storage
   for route in @timetable.routes(
-    giver.facility,
+    spare.from,
     receiver.facility,
     ride => @decided.has_room(ride, storage),
   ) {
@@ -145,12 +165,27 @@ fn Offer.carton(self, county: County) -> Lot {
 
 fn Planner.send(edit self, offer: Offer) {
   @decided.send_carton(offer.spare.batch, offer.to, offer.route)
-  for changed in [@giver_after(offer), @receiver_after(offer)] {
-    @standings[changed.shelf] = Standing(@county, changed)
-  }
+  (giver, receiver) = (@giver_after(offer), @receiver_after(offer))
+  @update(giver)
+  @update(receiver)
+}
+
+fn Planner.update(edit self, changed: Stock) {
+  shelf = @county.shelves[changed.shelf]
+  @standings[changed.shelf] = Standing(@county, changed)
+  edit spares = @spares[shelf.item]
+  spares.retain(spare => spare.from != shelf.facility)
+  spares.append(spares_of(@county, changed))
+  spares.sort_by(spare => spare.order())
 }
 
 fn Standing.new(county: County, held: Stock) -> Standing {
+  Standing { stock: held, projected: project(held.lots(), held.shelf.usage, county.period_end) }
+}
+
+fn Spare.order(self) -> (Int, BatchId) { (-@waste_saved, @batch) }
+
+fn spares_of(county: County, held: Stock) -> List<Spare> {
   var spares = List<Spare>()
   for at, batch in held.shelf.batches {
     if held.kept[at].units < held.shelf.item.units_per_carton { continue }
@@ -159,15 +194,12 @@ fn Standing.new(county: County, held: Stock) -> Standing {
     var giver = without_carton(county, held, batch)
     giver.note_departure(0)
     if giver.keeps_what_it_needs(county) {
-      spares.push(Spare { batch, waste_saved: waste(county, held) - waste(county, giver) })
+      waste_saved = waste(county, held) - waste(county, giver)
+      spares.push(Spare { batch, from: held.shelf.facility, waste_saved })
     }
   }
 
-  Standing {
-    stock: held,
-    projected: project(held.lots(), held.shelf.usage, county.period_end),
-    spares,
-  }
+  spares
 }
 
 fn without_carton(county: County, take held: Stock, batch: BatchId) -> Stock {

@@ -29,11 +29,20 @@ fn Ride.joins(self, county: County, from: FacilityId, to: FacilityId) -> Bool {
 fn Ride.leg_count(self) -> Int { @alight - @board }
 
 // The rides between each two facilities, with the earliest and then the shortest first.
-pub type Timetable { county: read County, rides: Map<(FacilityId, FacilityId), List<Ride>> }
+pub type Timetable {
+  county: read County,
+  rides: Map<(FacilityId, FacilityId), List<Ride>>,
+  legs_into: SideTable<FacilityId, List<Ride>>,  // by date
+}
 
 pub fn Timetable.new(county: County) -> Timetable {
   var rides = Map<(FacilityId, FacilityId), List<Ride>>()
+  var legs_into = SideTable<FacilityId, List<Ride>>.filled(county.facilities, [])
   for trip: TripId, _ in county.trips {
+    for alight in 1..trip.stops.size {
+      legs_into[trip.stops[alight]].push(Ride { trip, board: alight - 1, alight })
+    }
+
     for board, from in trip.stops {
       for alight in board + 1..trip.stops.size {
         to = trip.stops[alight]
@@ -45,7 +54,13 @@ pub fn Timetable.new(county: County) -> Timetable {
 
   for _, edit between in rides { between.sort_by(ride => (ride.trip.day, ride.leg_count())) }
 
-  Timetable { county, rides }
+  Timetable { county, rides, legs_into }
+}
+
+// No carton can be ready at this facility before the day that's returned, wherever it comes from.
+pub fn Timetable.soonest_ready(self, at: FacilityId, has_room: fn(Ride) -> Bool) -> Day? {
+  first = try @legs_into[at].first_where(has_room)
+  Route { first }.ready(@county)
 }
 
 // Returns the earliest direct route and the earliest through the hospital, of those that have room.
