@@ -183,3 +183,45 @@ test "a mistake prints no report" with scenarios {
     expect run_command("county --days 0").exit_code == 2
   })
 }
+
+test "the ends of the calendar and the largest counts can be planned" with scenarios {
+  entered = sheets(
+    usage: ["Ahero,Gloves,1,1000000000", "Bondo,Gloves,1000000000,1"],
+    stock: ["Ahero,Gloves,G1,1000000000,9999-12-31", "Ahero,Gloves,G2,1000000000,0000-01-01"],
+    deliveries: ["Bondo,Gloves,9999-12-31,1000000000,"],
+    trips: ["T,0000-01-01,Akinyi,Ahero,Bondo,2,0", "T,9999-12-31,Akinyi,Ahero,Bondo,1000000000,0"],
+  )
+  with_sheets(entered, () => {
+    expect run_command("county --today 0000-01-01 --days 3652425").stdout
+      .starts_with("Sharing plan for 0000-01-01 to 9999-12-31: 2 cartons to move")
+    expect run_command("county --today 9999-12-31 --days 1").stdout
+      .starts_with("Sharing plan for 9999-12-31: 0 cartons to move")
+  })
+}
+
+fn damaged(text: Str, position: u16, new_byte: u8?) -> Text {
+  var bytes = copy text.bytes
+  at = Int(position) % bytes.size
+  if new_byte is some(byte) { bytes[at] = byte } else { bytes.truncate(at) }
+  bytes.utf8_lossy()
+}
+
+test "a damaged sheet is planned for, or refused with a reason" (position: u16, new_byte: u8?) {
+  whole = uneven_county()
+  versions = [
+    Sheets { ..whole, facilities: damaged(whole.facilities, position, new_byte) },
+    Sheets { ..whole, items: damaged(whole.items, position, new_byte) },
+    Sheets { ..whole, usage: damaged(whole.usage, position, new_byte) },
+    Sheets { ..whole, stock: damaged(whole.stock, position, new_byte) },
+    Sheets { ..whole, deliveries: damaged(whole.deliveries, position, new_byte) },
+    Sheets { ..whole, trips: damaged(whole.trips, position, new_byte) },
+  ]
+  for entered in versions {
+    loaded = fixtures.county_of(entered) catch e {
+      expect e.problems[0].contains(".csv")
+      continue
+    }
+
+    expect report.whole_plan(planner.make_plan(loaded)).contains("require a purchase")
+  }
+}

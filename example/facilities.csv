@@ -1,0 +1,5 @@
+facility,kind
+County Hospital,hospital
+Ahero,clinic
+Kombewa,clinic
+Muhoroni,clinic
