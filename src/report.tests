@@ -1,13 +1,10 @@
 // Plans random counties, carries out the printed notes as a driver would, and judges the result by
-// the model. Each name is a letter and a number, such as F2 for facility 2.
+// the model.
 import ./fixtures { county_of, today }
 import ./load { Sheets }
-import ./model { Handover, Moves, World, carton_sizes, facility_count }
+import ./model { World, carton_sizes, facility_count }
 import ./planner
-
-fn date(day: Int) -> Text {
-  "{today.plus_days(day) else panic("the model's days are near")}"
-}
+import ./replay { cells_of, date, digits, follow_notes }
 
 fn as_sheets(world: World) -> Sheets {
   var entered = Sheets {
@@ -38,75 +35,16 @@ fn as_sheets(world: World) -> Sheets {
   entered
 }
 
-fn digits(word: Str) -> Int {
-  word.trim_chars(name_letters).to_int() else panic("not a number")
+// The rows of the table that has this title, without the names of its columns.
+fn rows_under(printed: Str, title: Str) -> List<List<Text>> {
+  below = printed.cut_text("\n{title}\n").1 else panic("no such table")
+  below.cut_text("\n\n").0.lines()[2..].map(line => cells_of(line))
 }
 
-const name_letters = ascii_set("FIBT:")
-
-data Instruction { journey: Int, stop: Int, cells: List<Text> }
-
-fn instructions(printed: Str) -> List<Instruction> {
-  var found = List<Instruction>(), journey = 0, stop = 0
-  for line in printed.lines() {
-    cells = line.words().map(word => "{word}")
-    match cells {
-      ["Trip:", name] => journey = digits(name)
-      ["Stop", position, _] => stop = digits(position) - 1
-      ["Load" | "Unload", ..] => found.push(Instruction { journey, stop, cells })
-      else => {}
-    }
-  }
-
-  found
-}
-
-fn follow_notes(world: World, printed: Str) -> Moves {
-  var moves = Moves {}, at_hospital = List<Handover>(), on_vehicles = List<(Int, Int)>()
-  for step in instructions(printed).sorted_by(each => world.journeys[each.journey].day) {
-    journey = world.journeys[step.journey]
-    (cartons, batch) = (digits(step.cells[1]), digits(step.cells[4]))
-    item = world.batches[batch].item
-    expect 0 <= journey.day < model.period
-    expect digits(step.cells[2]) == cartons * carton_sizes[item]
-    expect step.cells[5] == date(world.batches[batch].last_day)
-    expect (step.cells[6] == "COLD") == (item == 1)
-
-    is_load = step.cells[0] == "Load"
-    for leg in step.stop..journey.space.size {
-      moves.aboard.get_or_insert((step.journey, leg, item), 0) += if is_load {
-        cartons
-      } else {
-        -cartons
-      }
-    }
-
-    carton = Handover { batch, facility: journey.stops[step.stop], day: journey.day }
-    for _ in 0..cartons {
-      if is_load {
-        on_vehicles.push((step.journey, batch))
-      } else {
-        _ = on_vehicles.remove(on_vehicles.find((step.journey, batch)) else panic("not on board"))
-      }
-
-      if step.cells.has("hold") {
-        expect carton.facility == 0
-        at_hospital.push(carton)
-      } else if step.cells.has("left") {
-        expect carton.facility == 0
-        waiting = at_hospital.find_where(held => held.batch == batch and held.day < carton.day)
-        _ = at_hospital.remove(waiting else panic("not at the hospital"))
-      } else if is_load {
-        expect carton.facility == world.batches[batch].facility
-        moves.given.push(carton)
-      } else {
-        moves.received.push(carton)
-      }
-    }
-  }
-
-  expect at_hospital.is_empty() and on_vehicles.is_empty()
-  moves
+// The set-aside list, with a row for each carton.
+fn cartons_set_aside(printed: Str) -> List<List<Text>> {
+  rows_under(printed, "Set aside today, and keep sealed")
+    .flat_map(row => List.filled(digits(row[1]), row[..1] + row[2..]))
 }
 
 // Adds up one column of a shelf's rows, in the table that has this title.
@@ -121,7 +59,10 @@ fn listed(printed: Str, title: Str, facility: Int, item: Int, column: Size) -> I
 fn check_plan(seed: u64) -> Text {
   world = model.draw(seed)
   printed = whole_plan(planner.make_plan(county_of(as_sheets(world), model.period)))
-  moves = follow_notes(world, printed)
+  done = follow_notes(world, printed)
+  expect cartons_set_aside(printed).sorted() == done.set_aside.sorted()
+
+  moves = done.moves
   expect world.broken_rule(moves) == none
 
   for facility in 0..facility_count {

@@ -1,0 +1,180 @@
+// Carries out printed transfer notes as the drivers and the hospital's store would, knowing only
+// what the notes say. Each name is a letter and a number, such as F2 for facility 2.
+import ./fixtures { today }
+import ./model { Handover, Moves, World, carton_sizes }
+
+pub fn date(day: Int) -> Text {
+  "{today.plus_days(day) else panic("the model's days are near")}"
+}
+
+// A table's columns are at least two spaces apart.
+pub fn cells_of(line: Str) -> List<Text> {
+  line.split_text("  ").filter(cell => not cell.is_blank()).map(cell => "{cell.trim()}")
+}
+
+const name_letters = ascii_set("FIB:,")
+
+pub fn digits(word: Str) -> Int {
+  word.trim_chars(name_letters).to_int() else panic("not a number")
+}
+
+fn title_of(world: World, journey: Int) -> Text {
+  "T{journey} on {date(world.journeys[journey].day)}"
+}
+
+fn journey_named(world: World, name: Str, on: Str) -> Int {
+  List.filled_by(world.journeys.size, at => title_of(world, at)).find("{name} on {on}")
+    else panic("no such trip")
+}
+
+data Instruction { journey: Int, stop: Int, cells: List<Text> }
+
+const weekdays: List<Text> = [
+  "Friday", "Saturday", "Sunday", "Monday", "Tuesday", "Wednesday", "Thursday",
+]
+
+fn instructions(world: World, printed: Str) -> List<Instruction> {
+  var found = List<Instruction>(), driver = "", trip = "", journey = 0, stop = 0
+  for line in printed.lines() {
+    match line.words().list() {
+      ["Transfer", "note", "for", name] => driver = name
+      ["Trip:", name] => trip = name
+      ["Date:", weekday, on] => {
+        journey = journey_named(world, trip, on)
+        expect 0 <= world.journeys[journey].day < model.period
+        expect weekday == weekdays[world.journeys[journey].day % 7]
+        expect driver == "D{journey % 3}"
+      }
+      ["Stop", position, facility] => {
+        stop = digits(position) - 1
+        expect digits(facility) == world.journeys[journey].stops[stop]
+      }
+      ["Load" | "Unload", ..] => found.push(Instruction { journey, stop, cells: cells_of(line) })
+      else => {}
+    }
+  }
+
+  found
+}
+
+// What's printed on a carton.
+data Label { item: Int, number: Int, expires: Text }
+
+// Where a carton is, with what its note said as it was put there.
+type Place =
+  | direct(journey: Int, giver: Int)
+  | inward(journey: Int)
+  | held(left_by: Int, until: Int)
+  | onward(journey: Int)
+
+data Carton { label: Label, receiver: Int, place: Place }
+
+// `set_aside` has the row that each carton should have in that list, without a number of cartons.
+pub data Replay {
+  moves: Moves = Moves {},
+  set_aside: List<List<Text>> = [],
+  on_the_way: List<Carton> = [],
+  relayed: List<(Label, Int, Int)> = [],  // with the giver and the receiver
+}
+
+pub fn follow_notes(world: World, printed: Str) -> Replay {
+  var done = Replay {}
+  for step in instructions(world, printed).sorted_by(each => world.journeys[each.journey].day) {
+    [action, cartons, units, item, number, expires, space, details] =
+      step.cells else panic("a note's row has eight cells")
+    label = Label { item: digits(item), number: digits(number), expires }
+    expect digits(cartons) > 0 and digits(units) == digits(cartons) * carton_sizes[label.item]
+    expect space == if label.item == 1 { "COLD" } else { "ordinary" }
+    expect details.contains("fridge") == (details.starts_with("hold") and space == "COLD")
+
+    change = if action == "Load" { digits(cartons) } else { -digits(cartons) }
+    for leg in step.stop..world.journeys[step.journey].space.size {
+      done.moves.aboard.get_or_insert((step.journey, leg, label.item), 0) += change
+    }
+
+    for _ in 0..digits(cartons) {
+      if action == "Load" {
+        done.load(world, step, label, details)
+      } else {
+        done.unload(world, step, label, details)
+      }
+    }
+  }
+
+  expect done.on_the_way.is_empty() and done.relayed.is_empty()
+  done
+}
+
+fn Replay.load(edit self, world: World, step: Instruction, label: Label, details: Str) {
+  journey = world.journeys[step.journey]
+  here = journey.stops[step.stop]
+  words = details.words().list()
+  receiver = digits(words[1])
+  if words is ["for", _, "left", "by", trip, "on", on] {
+    left_by = journey_named(world, trip, on)
+    expect here == 0 and world.journeys[left_by].day < journey.day
+    expect take_out(edit @on_the_way, Carton {
+      label,
+      receiver,
+      place: :held(left_by, step.journey),
+    })
+
+    @on_the_way.push(Carton { label, receiver, place: :onward(step.journey) })
+    return
+  }
+
+  batch = label.number
+  expect world.batches[batch].facility == here and world.batches[batch].item == label.item
+  expect label.expires == date(world.batches[batch].last_day)
+  @moves.given.push(Handover { batch, facility: here, day: journey.day })
+  @set_aside.push([
+    "F{here}",
+    "I{label.item}",
+    "B{label.number}",
+    "F{receiver}",
+    title_of(world, step.journey),
+  ])
+
+  if details == "for F{receiver}" {
+    @on_the_way.push(Carton { label, receiver, place: :direct(step.journey, here) })
+  } else {
+    expect details == "for F{receiver}, through the hospital"
+    @on_the_way.push(Carton { label, receiver, place: :inward(step.journey) })
+    @relayed.push((label, here, receiver))
+  }
+}
+
+fn Replay.unload(edit self, world: World, step: Instruction, label: Label, details: Str) {
+  journey = world.journeys[step.journey]
+  here = journey.stops[step.stop]
+  plain_details = details.replace(" in the fridge", "")
+  match plain_details.words().list() {
+    ["hold", "for", name, "until", trip, "on", on] => {
+      carton = Carton { label, receiver: digits(name), place: :inward(step.journey) }
+      expect here == 0
+      expect take_out(edit @on_the_way, carton)
+      @on_the_way.push(Carton {
+        ..carton,
+        place: :held(step.journey, journey_named(world, trip, on)),
+      })
+    }
+    ["from", name] => {
+      giver = digits(name)
+      carton = Carton { label, receiver: here, place: :direct(step.journey, giver) }
+      if not take_out(edit @on_the_way, carton) {
+        expect take_out(edit @on_the_way, Carton { ..carton, place: :onward(step.journey) })
+        expect take_out(edit @relayed, (label, giver, here))
+      }
+
+      @moves.received.push(Handover { batch: label.number, facility: here, day: journey.day })
+    }
+    else => panic("an unloading has one of those details")
+  }
+}
+
+// Returns false if it isn't there.
+fn take_out<T: Equal>(edit things: List<T>, wanted: T) -> Bool {
+  at = things.find(wanted) else return false
+  _ = things.remove(at)
+  true
+}
