@@ -7,7 +7,8 @@ pub const carton_sizes = [5, 3]
 pub const facility_count = 4
 const last_expiry = 40
 
-pub data Goods { facility: Int, item: Int, units: Int, first_day: Int, last_day: Int }
+// A delivery has no batch number.
+pub data Goods { facility: Int, item: Int, number: Int?, units: Int, first_day: Int, last_day: Int }
 
 // `space[leg][item]` is the room for that item's kind of carton.
 pub data Journey { day: Int, stops: List<Int>, space: List<[Int; 2]> }
@@ -29,8 +30,18 @@ pub data Moves {
   aboard: Map<(Int, Int, Int), Int> = Map(),
 }
 
-// The day of each unit that was missing, and of each that was thrown away.
-pub data Fate { missed: List<Int> = [], wasted: List<Int> = [] }
+// The day of each unit that was handed out and of each that was missing, and what was thrown away.
+pub data Fate { met: List<Int> = [], missed: List<Int> = [], wasted: List<Goods> = [] }
+
+pub fn Fate.in_period(self) -> Fate {
+  Fate {
+    met: @met.filter(day => day < period),
+    missed: @missed.filter(day => day < period),
+    wasted: @wasted.filter(goods => goods.last_day < period),
+  }
+}
+
+pub fn Fate.units_wasted(self) -> Int { @wasted.sum(goods => goods.units) }
 
 pub fn draw(seed: u64) -> World {
   var rng = random.new(seed)
@@ -38,20 +49,21 @@ pub fn draw(seed: u64) -> World {
     weekly_use: List.filled_by(facility_count, _ => [rng.below(6) * rng.below(5), rng.below(9)]),
     batches: List.filled_by(
       rng.below(12),
-      _ => draw_goods(edit rng, 0, rng.between(-2, last_expiry)),
+      at => draw_goods(edit rng, at, 0, rng.between(-2, last_expiry)),
     ),
     deliveries: List.filled_by(rng.below(12), _ => {
       day = rng.below(30)
-      draw_goods(edit rng, day, rng.between(day, last_expiry))
+      draw_goods(edit rng, none, day, rng.between(day, last_expiry))
     }),
     journeys: List.filled_by(rng.below(16), _ => draw_journey(edit rng)),
   }
 }
 
-fn draw_goods(edit rng: random.Rng, first_day: Int, last_day: Int) -> Goods {
+fn draw_goods(edit rng: random.Rng, number: Int?, first_day: Int, last_day: Int) -> Goods {
   Goods {
     facility: rng.below(facility_count),
     item: rng.below(2),
+    number,
     units: rng.between(1, 50),
     first_day,
     last_day,
@@ -90,12 +102,16 @@ pub fn World.fate(self, moves: Moves, facility: Int, item: Int) -> Fate {
     while asked * 7 < (day + 1) * @weekly_use[facility][item] {
       asked += 1
       usable = goods.find_where(held => held.units > 0 and held.first_day <= day <= held.last_day)
-      if usable is some(at) { goods[at].units -= 1 } else { outcome.missed.push(day) }
+      if usable is some(at) {
+        goods[at].units -= 1
+        outcome.met.push(day)
+      } else {
+        outcome.missed.push(day)
+      }
     }
   }
 
-  for held in goods { outcome.wasted.grow_by(held.units, held.last_day) }
-
+  outcome.wasted = goods.filter(held => held.units > 0)
   outcome
 }
 
@@ -140,8 +156,8 @@ pub fn World.loss(self, moves: Moves) -> Int {
   var units = 0
   for facility in 0..facility_count {
     for item in 0..2 {
-      outcome = @fate(moves, facility, item)
-      units += (outcome.missed + outcome.wasted).count(day => day < period)
+      outcome = @fate(moves, facility, item).in_period()
+      units += outcome.missed.size + outcome.units_wasted()
     }
   }
 

@@ -2,7 +2,7 @@
 // the model.
 import ./fixtures { county_of, today }
 import ./load { Sheets }
-import ./model { World, carton_sizes, facility_count }
+import ./model { Fate, Moves, World, carton_sizes, facility_count }
 import ./planner
 import ./replay { cells_of, date, digits, follow_notes }
 
@@ -47,33 +47,101 @@ fn cartons_set_aside(printed: Str) -> List<List<Text>> {
     .flat_map(row => List.filled(digits(row[1]), row[..1] + row[2..]))
 }
 
-// Adds up one column of a shelf's rows, in the table that has this title.
-fn listed(printed: Str, title: Str, facility: Int, item: Int, column: Size) -> Int {
-  below = printed.cut_text(title).1 else panic("no such table")
-  rows = below.cut_text("\n\n").0.lines().map(line => line.words().list())
-  rows
-    .filter(cells => cells.get(0) == "I{item}" and cells.get(1) == "F{facility}")
-    .sum(cells => digits(cells[column]))
+data Outcome { item: Int, facility: Int, fate: Fate }
+
+// In the order that the tables list them.
+fn outcomes(world: World, moves: Moves) -> List<Outcome> {
+  var all = List<Outcome>()
+  for item in 0..carton_sizes.size {
+    for facility in 0..facility_count {
+      all.push(Outcome { item, facility, fate: world.fate(moves, facility, item).in_period() })
+    }
+  }
+
+  all
+}
+
+// Two days of shortage are in one spell unless a need was met on a day between them.
+fn spells(fate: Fate) -> Text {
+  var runs = List<(Int, Int)>()
+  for day in fate.missed {
+    if runs.last() is some((first, last)) and not fate.met.any(other => last < other < day) {
+      runs[runs.size - 1] = (first, day)
+    } else {
+      runs.push((day, day))
+    }
+  }
+
+  runs
+    .map(((first, last)) => if first == last {
+      date(first)
+    } else {
+      "{date(first)} to {date(last)}"
+    })
+    .join(", ")
+}
+
+fn expected_purchases(all: [Outcome]) -> List<List<Text>> {
+  all.filter(shelf => not shelf.fate.missed.is_empty()).map(shelf => [
+    "I{shelf.item}",
+    "F{shelf.facility}",
+    "{shelf.fate.missed.size}",
+    "{shelf.fate.missed.chunks(carton_sizes[shelf.item]).count()}",
+    spells(shelf.fate),
+  ])
+}
+
+fn expected_waste(all: [Outcome]) -> List<List<Text>> {
+  all.flat_map(shelf => shelf.fate.wasted).map(goods => [
+    "I{goods.item}",
+    "F{goods.facility}",
+    if goods.number is some(batch) { "B{batch}" } else { "(delivery)" },
+    "{goods.units}",
+    date(goods.last_day) + if goods.last_day < 0 { " (already expired)" } else { "" },
+  ])
+}
+
+fn expected_summary(before: [Outcome], after: [Outcome]) -> List<List<Text>> {
+  var rows = List<List<Text>>()
+  for item in 0..carton_sizes.size {
+    was = before.filter(shelf => shelf.item == item)
+    now = after.filter(shelf => shelf.item == item)
+    rows.push([
+      "I{item}",
+      "{was.sum(shelf => shelf.fate.missed.size)}",
+      "{now.sum(shelf => shelf.fate.missed.size)}",
+      "{was.sum(shelf => shelf.fate.units_wasted())}",
+      "{now.sum(shelf => shelf.fate.units_wasted())}",
+    ])
+  }
+
+  rows.filter(row => row[1..].any(cell => cell != "0"))
+}
+
+fn check_tables(world: World, moves: Moves, printed: Str, forecasted: Str) {
+  (before, after) = (outcomes(world, Moves {}), outcomes(world, moves))
+  expect rows_under(forecasted, "Shortages") == expected_purchases(before)
+  expect rows_under(forecasted, "Expiring unused") == expected_waste(before)
+
+  expect printed.starts_with(
+    "Sharing plan for {date(0)} to {date(model.period - 1)}: {moves.given.size} carton"
+  )
+  expect rows_under(printed, "Units short and wasted, before and after the transfers")
+    == expected_summary(before, after)
+  expect rows_under(printed, "Shortages that still require a purchase") == expected_purchases(after)
+  expect rows_under(printed, "Still expiring unused") == expected_waste(after)
 }
 
 fn check_plan(seed: u64) -> Text {
   world = model.draw(seed)
-  printed = whole_plan(planner.make_plan(county_of(as_sheets(world), model.period)))
+  entered = county_of(as_sheets(world), model.period)
+  printed = whole_plan(planner.make_plan(entered))
   done = follow_notes(world, printed)
   expect cartons_set_aside(printed).sorted() == done.set_aside.sorted()
 
   moves = done.moves
   expect world.broken_rule(moves) == none
-
-  for facility in 0..facility_count {
-    for item in 0..2 {
-      fate = world.fate(moves, facility, item)
-      expect listed(printed, "require a purchase", facility, item, 2)
-        == fate.missed.count(day => day < model.period)
-      expect listed(printed, "Still expiring", facility, item, 3)
-        == fate.wasted.count(day => day < model.period)
-    }
-  }
+  check_tables(world, moves, printed, forecast(entered))
 
   // No single further carton could help without breaking a rule.
   loss = world.loss(moves)
