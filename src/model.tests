@@ -1,33 +1,46 @@
 // A slow model of a county, written from the spec. It hands out one unit at a time, day by day, and
-// calls none of the program's code. Facility 0 is the hospital, and item 1 is chilled.
+// calls none of the program's code.
 import random
 
 pub const period = 20
-pub const carton_sizes = [5, 3]
 pub const facility_count = 4
 const last_expiry = 40
+
+// The last day of goods that never expire, or whose expiry is left blank.
+pub const no_expiry = 1_000_000
+
+pub type Storage = ordinary | chilled
+
+pub data Product { carton_size: Int, storage: Storage }
+
+// A row of usage.csv.
+pub data Rate { facility: Int, item: Int, units: Int, days: Int }
 
 // A delivery has no batch number.
 pub data Goods { facility: Int, item: Int, number: Int?, units: Int, first_day: Int, last_day: Int }
 
-// `space[leg][item]` is the room for that item's kind of carton.
-pub data Journey { day: Int, stops: List<Int>, space: List<[Int; 2]> }
+// Each leg has its ordinary space and then its cold space. Journeys on other days may share a name.
+pub data Journey { name: Int, driver: Int, day: Int, stops: List<Int>, space: List<[Int; 2]> }
 
+// `needs` has the day of each unit that's needed, by facility and item.
 pub data World {
-  weekly_use: List<[Int; 2]>,
-  batches: List<Goods>,
-  deliveries: List<Goods>,
-  journeys: List<Journey>,
+  hospital: Int,
+  items: List<Product>,
+  rates: List<Rate> = [],
+  batches: List<Goods> = [],
+  deliveries: List<Goods> = [],
+  journeys: List<Journey> = [],
+  needs: Map<(Int, Int), List<Int>> = Map(),
 }
 
 // One carton of a batch that leaves or reaches a facility.
 pub data Handover { batch: Int, facility: Int, day: Int }
 
-// `aboard` counts cartons by journey, leg and item.
+// `aboard` has the item of each carton, by journey, leg and kind of space.
 pub data Moves {
   given: List<Handover> = [],
   received: List<Handover> = [],
-  aboard: Map<(Int, Int, Int), Int> = Map(),
+  aboard: Map<(Int, Int, Storage), List<Int>> = Map(),
 }
 
 // The day of each unit that was handed out and of each that was missing, and what was thrown away.
@@ -45,69 +58,115 @@ pub fn Fate.units_wasted(self) -> Int { @wasted.sum(goods => goods.units) }
 
 pub fn draw(seed: u64) -> World {
   var rng = random.new(seed)
-  World {
-    weekly_use: List.filled_by(facility_count, _ => [rng.below(6) * rng.below(5), rng.below(9)]),
-    batches: List.filled_by(
-      rng.below(12),
-      at => draw_goods(edit rng, at, 0, rng.between(-2, last_expiry)),
-    ),
-    deliveries: List.filled_by(rng.below(12), _ => {
-      day = rng.below(30)
-      draw_goods(edit rng, none, day, rng.between(day, last_expiry))
-    }),
-    journeys: List.filled_by(rng.below(16), _ => draw_journey(edit rng)),
-  }
+  items = List.filled_by(rng.between(2, 5), _ => Product {
+    carton_size: rng.between(1, 6),
+    storage: if rng.chance(0.5) { :ordinary } else { :chilled },
+  })
+
+  var world = World { hospital: rng.below(facility_count), items }
+  world.draw_rates(edit rng)
+  for _ in 0..rng.below(10 * items.size) { world.draw_batch(edit rng) }
+  for _ in 0..rng.below(6 * items.size) { world.draw_delivery(edit rng) }
+  for _ in 0..rng.below(16) { world.draw_journey(edit rng) }
+  world.needs = Map.of(world.rates, rate => ((rate.facility, rate.item), world.days_of_need(rate)))
+  world
 }
 
-fn draw_goods(edit rng: random.Rng, number: Int?, first_day: Int, last_day: Int) -> Goods {
+// The rows are in no order, and some facilities have none for an item.
+fn World.draw_rates(edit self, edit rng: random.Rng) {
+  for facility in 0..facility_count {
+    for item in 0..@items.size {
+      days = rng.between(1, 30)
+      units = rng.below(6) * rng.below(days + 2) / 2
+      @rates.push(Rate { facility, item, units, days })
+    }
+  }
+
+  rng.shuffle(edit @rates)
+  @rates.truncate(@rates.size - rng.below(4))
+}
+
+// A batch number that's at two facilities usually has one expiry, but nothing makes sure of that.
+fn World.draw_batch(edit self, edit rng: random.Rng) {
+  var batch = Goods { ..@draw_goods(edit rng, 0, -2), number: rng.below(4) }
+  namesakes = @batches.filter(other => other.item == batch.item and other.number == batch.number)
+  if namesakes.any(other => other.facility == batch.facility) { return }
+  if namesakes.first() is some(other) and rng.chance(0.8) { batch.last_day = other.last_day }
+  @batches.push(batch)
+}
+
+fn World.draw_delivery(edit self, edit rng: random.Rng) {
+  day = rng.between(-3, 30)
+  @deliveries.push(@draw_goods(edit rng, day, day))
+}
+
+fn World.draw_goods(self, edit rng: random.Rng, first_day: Int, soonest_expiry: Int) -> Goods {
+  rate = @rates[rng.below(@rates.size)]
   Goods {
-    facility: rng.below(facility_count),
-    item: rng.below(2),
-    number,
+    facility: rate.facility,
+    item: rate.item,
+    number: none,
     units: rng.between(1, 50),
     first_day,
-    last_day,
+    last_day: if rng.chance(0.2) { no_expiry } else { rng.between(soonest_expiry, last_expiry) },
   }
 }
 
-fn draw_journey(edit rng: random.Rng) -> Journey {
-  legs = rng.between(1, 4)
-  Journey {
-    day: rng.between(-1, period),
+fn World.draw_journey(edit self, edit rng: random.Rng) {
+  (day, legs) = (rng.between(-1, period), rng.between(1, 4))
+  @journeys.push(Journey {
+    name: @journeys.count(other => other.day == day),
+    driver: rng.below(3),
+    day,
     stops: List.filled_by(legs + 1, _ => if rng.chance(0.3) {
-      0
+      @hospital
     } else {
       rng.below(facility_count)
     }),
-    space: List.filled_by(legs, _ => [rng.below(5), rng.below(3)]),
+    space: List.filled_by(legs, _ => [rng.below(5), rng.below(4)]),
+  })
+}
+
+// This goes on past the last expiry, until it would have used up all that never expires.
+fn World.days_of_need(self, rate: Rate) -> List<Int> {
+  var lasting = (@batches + @deliveries)
+    .filter(goods => goods.item == rate.item and goods.last_day == no_expiry)
+    .sum(goods => goods.units)
+  var days = List<Int>(), day = 0
+  while rate.units > 0 and lasting >= 0 {
+    while days.size * rate.days < (day + 1) * rate.units {
+      days.push(day)
+      if day > last_expiry { lasting -= 1 }
+    }
+
+    day += 1
   }
+
+  days
 }
 
 pub fn World.fate(self, moves: Moves, facility: Int, item: Int) -> Fate {
-  var goods = @batches + @deliveries
+  var goods = @batches + @deliveries.filter(due => due.first_day >= 0)
   for carton in moves.given {
-    goods[carton.batch].units -= carton_sizes[@batches[carton.batch].item]
+    goods[carton.batch].units -= @items[@batches[carton.batch].item].carton_size
   }
 
   for carton in moves.received {
     batch = @batches[carton.batch]
-    units = carton_sizes[batch.item]
+    units = @items[batch.item].carton_size
     goods.push(Goods { ..batch, facility: carton.facility, units, first_day: carton.day + 1 })
   }
 
   goods.retain(held => held.facility == facility and held.item == item)
   goods.sort_by(held => held.last_day)
-  var outcome = Fate {}, asked = 0
-  for day in 0..=last_expiry {
-    while asked * 7 < (day + 1) * @weekly_use[facility][item] {
-      asked += 1
-      usable = goods.find_where(held => held.units > 0 and held.first_day <= day <= held.last_day)
-      if usable is some(at) {
-        goods[at].units -= 1
-        outcome.met.push(day)
-      } else {
-        outcome.missed.push(day)
-      }
+  var outcome = Fate {}
+  for day in @needs.get((facility, item)) else [] {
+    usable = goods.find_where(held => held.units > 0 and held.first_day <= day <= held.last_day)
+    if usable is some(at) {
+      goods[at].units -= 1
+      outcome.met.push(day)
+    } else {
+      outcome.missed.push(day)
     }
   }
 
@@ -116,13 +175,15 @@ pub fn World.fate(self, moves: Moves, facility: Int, item: Int) -> Fate {
 }
 
 pub fn World.broken_rule(self, moves: Moves) -> Str? {
-  for (journey, leg, item), cartons in moves.aboard {
-    if cartons > @journeys[journey].space[leg][item] { return "a vehicle has no such space" }
+  for (journey, leg, storage), cartons in moves.aboard {
+    if cartons.size > @journeys[journey].space[leg][Int(storage)] {
+      return "a vehicle has no such space"
+    }
   }
 
   for at, batch in @batches {
     cartons = moves.given.count(carton => carton.batch == at)
-    if cartons * carton_sizes[batch.item] > batch.units { return "units were created" }
+    if cartons * @items[batch.item].carton_size > batch.units { return "units were created" }
   }
 
   for carton in moves.given {
@@ -155,7 +216,7 @@ pub fn World.broken_rule(self, moves: Moves) -> Str? {
 pub fn World.loss(self, moves: Moves) -> Int {
   var units = 0
   for facility in 0..facility_count {
-    for item in 0..2 {
+    for item in 0..@items.size {
       outcome = @fate(moves, facility, item).in_period()
       units += outcome.missed.size + outcome.units_wasted()
     }
@@ -181,7 +242,11 @@ fn World.ways(self) -> List<Way> {
 
   direct + direct.flat_map(first => {
     direct
-      .filter(second => first.to == 0 and second.from == 0 and first.arrives < second.leaves)
+      .filter(
+        second => first.to == @hospital
+          and second.from == @hospital
+          and first.arrives < second.leaves
+      )
       .map(second => Way {
         ..second,
         from: first.from,
@@ -200,7 +265,10 @@ pub fn World.with_one_more(self, moves: Moves) -> List<Moves> {
       var more = moves
       more.given.push(Handover { batch: at, facility: way.from, day: way.leaves })
       more.received.push(Handover { batch: at, facility: way.to, day: way.arrives })
-      for (journey, leg) in way.legs { more.aboard.increment((journey, leg, batch.item)) }
+      for (journey, leg) in way.legs {
+        more.aboard.get_or_insert((journey, leg, @items[batch.item].storage), []).push(batch.item)
+      }
+
       all.push(more)
     }
   }

@@ -1,10 +1,14 @@
 // Carries out printed transfer notes as the drivers and the hospital's store would, knowing only
 // what the notes say. Each name is a letter and a number, such as F2 for facility 2.
 import ./fixtures { today }
-import ./model { Handover, Moves, World, carton_sizes }
+import ./model { Handover, Moves, World }
 
 pub fn date(day: Int) -> Text {
   "{today.plus_days(day) else panic("the model's days are near")}"
+}
+
+pub fn expiry(last_day: Int) -> Text {
+  if last_day == model.no_expiry { "never" } else { date(last_day) }
 }
 
 // A table's columns are at least two spaces apart.
@@ -19,7 +23,7 @@ pub fn digits(word: Str) -> Int {
 }
 
 fn title_of(world: World, journey: Int) -> Text {
-  "T{journey} on {date(world.journeys[journey].day)}"
+  "T{world.journeys[journey].name} on {date(world.journeys[journey].day)}"
 }
 
 fn journey_named(world: World, name: Str, on: Str) -> Int {
@@ -43,7 +47,7 @@ fn instructions(world: World, printed: Str) -> List<Instruction> {
         journey = journey_named(world, trip, on)
         expect 0 <= world.journeys[journey].day < model.period
         expect weekday == weekdays[world.journeys[journey].day % 7]
-        expect driver == "D{journey % 3}"
+        expect driver == "D{world.journeys[journey].driver}"
       }
       ["Stop", position, facility] => {
         stop = digits(position) - 1
@@ -59,6 +63,15 @@ fn instructions(world: World, printed: Str) -> List<Instruction> {
 
 // What's printed on a carton.
 data Label { item: Int, number: Int, expires: Text }
+
+fn Label.batch_at(self, world: World, facility: Int) -> Int {
+  world.batches.find_where(held => {
+    held.facility == facility
+      and held.item == @item
+      and held.number == @number
+      and expiry(held.last_day) == @expires
+  }) else panic("the facility has no such batch")
+}
 
 // Where a carton is, with what its note said as it was put there.
 type Place =
@@ -83,16 +96,21 @@ pub fn follow_notes(world: World, printed: Str) -> Replay {
     [action, cartons, units, item, number, expires, space, details] =
       step.cells else panic("a note's row has eight cells")
     label = Label { item: digits(item), number: digits(number), expires }
-    expect digits(cartons) > 0 and digits(units) == digits(cartons) * carton_sizes[label.item]
-    expect space == if label.item == 1 { "COLD" } else { "ordinary" }
+    product = world.items[label.item]
+    expect digits(cartons) > 0 and digits(units) == digits(cartons) * product.carton_size
+    expect space == if product.storage is :chilled { "COLD" } else { "ordinary" }
     expect details.contains("fridge") == (details.starts_with("hold") and space == "COLD")
 
-    change = if action == "Load" { digits(cartons) } else { -digits(cartons) }
-    for leg in step.stop..world.journeys[step.journey].space.size {
-      done.moves.aboard.get_or_insert((step.journey, leg, label.item), 0) += change
-    }
-
     for _ in 0..digits(cartons) {
+      for leg in step.stop..world.journeys[step.journey].space.size {
+        edit aboard = done.moves.aboard.get_or_insert((step.journey, leg, product.storage), [])
+        if action == "Load" {
+          aboard.push(label.item)
+        } else {
+          expect take_out(edit aboard, label.item)
+        }
+      }
+
       if action == "Load" {
         done.load(world, step, label, details)
       } else {
@@ -112,7 +130,7 @@ fn Replay.load(edit self, world: World, step: Instruction, label: Label, details
   receiver = digits(words[1])
   if words is ["for", _, "left", "by", trip, "on", on] {
     left_by = journey_named(world, trip, on)
-    expect here == 0 and world.journeys[left_by].day < journey.day
+    expect here == world.hospital and world.journeys[left_by].day < journey.day
     expect take_out(edit @on_the_way, Carton {
       label,
       receiver,
@@ -123,9 +141,7 @@ fn Replay.load(edit self, world: World, step: Instruction, label: Label, details
     return
   }
 
-  batch = label.number
-  expect world.batches[batch].facility == here and world.batches[batch].item == label.item
-  expect label.expires == date(world.batches[batch].last_day)
+  batch = label.batch_at(world, here)
   @moves.given.push(Handover { batch, facility: here, day: journey.day })
   @set_aside.push([
     "F{here}",
@@ -151,7 +167,7 @@ fn Replay.unload(edit self, world: World, step: Instruction, label: Label, detai
   match plain_details.words().list() {
     ["hold", "for", name, "until", trip, "on", on] => {
       carton = Carton { label, receiver: digits(name), place: :inward(step.journey) }
-      expect here == 0
+      expect here == world.hospital
       expect take_out(edit @on_the_way, carton)
       @on_the_way.push(Carton {
         ..carton,
@@ -166,7 +182,11 @@ fn Replay.unload(edit self, world: World, step: Instruction, label: Label, detai
         expect take_out(edit @relayed, (label, giver, here))
       }
 
-      @moves.received.push(Handover { batch: label.number, facility: here, day: journey.day })
+      @moves.received.push(Handover {
+        batch: label.batch_at(world, giver),
+        facility: here,
+        day: journey.day,
+      })
     }
     else => panic("an unloading has one of those details")
   }

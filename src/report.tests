@@ -2,33 +2,43 @@
 // the model.
 import ./fixtures { county_of, today }
 import ./load { Sheets }
-import ./model { Fate, Moves, World, carton_sizes, facility_count }
+import ./model { Fate, Moves, World, facility_count, no_expiry }
 import ./planner
-import ./replay { cells_of, date, digits, follow_notes }
+import ./replay { cells_of, date, digits, expiry, follow_notes }
 
 fn as_sheets(world: World) -> Sheets {
   var entered = Sheets {
     ..fixtures.sheets(),
-    facilities: "facility,kind\nF0,hospital\nF1,clinic\nF2,clinic\nF3,clinic",
-    items: "item,units_per_carton,storage\nI0,{carton_sizes[0]},ordinary\nI1,{carton_sizes[1]},chilled",
+    facilities: "facility,kind\n",
+    items: "item,units_per_carton,storage\n",
   }
 
-  for at, rates in world.weekly_use {
-    entered.usage += "F{at},I0,{rates[0]},7\nF{at},I1,{rates[1]},7\n"
+  for at in 0..facility_count {
+    entered.facilities += "F{at},{if at == world.hospital { "hospital" } else { "clinic" }}\n"
   }
 
-  for at, held in world.batches {
-    entered.stock += "F{held.facility},I{held.item},B{at},{held.units},{date(held.last_day)}\n"
+  for at, item in world.items {
+    entered.items += "I{at},{item.carton_size},{item.storage.name}\n"
+  }
+
+  for rate in world.rates {
+    entered.usage += "F{rate.facility},I{rate.item},{rate.units},{rate.days}\n"
+  }
+
+  for held in world.batches {
+    batch = held.number else panic("a batch has a number")
+    entered.stock += "F{held.facility},I{held.item},B{batch},{held.units},{expiry(held.last_day)}\n"
   }
 
   for due in world.deliveries {
-    entered.deliveries += "F{due.facility},I{due.item},{date(due.first_day)},{due.units},{date(due.last_day)}\n"
+    expires = if due.last_day == no_expiry { "" } else { date(due.last_day) }
+    entered.deliveries += "F{due.facility},I{due.item},{date(due.first_day)},{due.units},{expires}\n"
   }
 
-  for at, journey in world.journeys {
+  for journey in world.journeys {
     for leg, space in journey.space {
       ends = "F{journey.stops[leg]},F{journey.stops[leg + 1]}"
-      entered.trips += "T{at},{date(journey.day)},D{at % 3},{ends},{space[0]},{space[1]}\n"
+      entered.trips += "T{journey.name},{date(journey.day)},D{journey.driver},{ends},{space[0]},{space[1]}\n"
     }
   }
 
@@ -52,7 +62,7 @@ data Outcome { item: Int, facility: Int, fate: Fate }
 // In the order that the tables list them.
 fn outcomes(world: World, moves: Moves) -> List<Outcome> {
   var all = List<Outcome>()
-  for item in 0..carton_sizes.size {
+  for item in 0..world.items.size {
     for facility in 0..facility_count {
       all.push(Outcome { item, facility, fate: world.fate(moves, facility, item).in_period() })
     }
@@ -81,12 +91,12 @@ fn spells(fate: Fate) -> Text {
     .join(", ")
 }
 
-fn expected_purchases(all: [Outcome]) -> List<List<Text>> {
+fn expected_purchases(world: World, all: [Outcome]) -> List<List<Text>> {
   all.filter(shelf => not shelf.fate.missed.is_empty()).map(shelf => [
     "I{shelf.item}",
     "F{shelf.facility}",
     "{shelf.fate.missed.size}",
-    "{shelf.fate.missed.chunks(carton_sizes[shelf.item]).count()}",
+    "{shelf.fate.missed.chunks(world.items[shelf.item].carton_size).count()}",
     spells(shelf.fate),
   ])
 }
@@ -101,9 +111,9 @@ fn expected_waste(all: [Outcome]) -> List<List<Text>> {
   ])
 }
 
-fn expected_summary(before: [Outcome], after: [Outcome]) -> List<List<Text>> {
+fn expected_summary(world: World, before: [Outcome], after: [Outcome]) -> List<List<Text>> {
   var rows = List<List<Text>>()
-  for item in 0..carton_sizes.size {
+  for item in 0..world.items.size {
     was = before.filter(shelf => shelf.item == item)
     now = after.filter(shelf => shelf.item == item)
     rows.push([
@@ -120,22 +130,40 @@ fn expected_summary(before: [Outcome], after: [Outcome]) -> List<List<Text>> {
 
 fn check_tables(world: World, moves: Moves, printed: Str, forecasted: Str) {
   (before, after) = (outcomes(world, Moves {}), outcomes(world, moves))
-  expect rows_under(forecasted, "Shortages") == expected_purchases(before)
+  expect rows_under(forecasted, "Shortages") == expected_purchases(world, before)
   expect rows_under(forecasted, "Expiring unused") == expected_waste(before)
 
   expect printed.starts_with(
     "Sharing plan for {date(0)} to {date(model.period - 1)}: {moves.given.size} carton"
   )
   expect rows_under(printed, "Units short and wasted, before and after the transfers")
-    == expected_summary(before, after)
-  expect rows_under(printed, "Shortages that still require a purchase") == expected_purchases(after)
+    == expected_summary(world, before, after)
+  expect rows_under(printed, "Shortages that still require a purchase")
+    == expected_purchases(world, after)
   expect rows_under(printed, "Still expiring unused") == expected_waste(after)
 }
 
-fn check_plan(seed: u64) -> Text {
+// A driver who asks for their own notes gets just those that the whole plan has for them.
+fn check_own_notes(world: World, decided: Plan, printed: Str) {
+  title = "Transfer note for "
+  notes = printed.cut_text("\nShortages that still").0.split_text("\n{title}").list()[1..]
+  driven = world.journeys.filter(journey => 0 <= journey.day < model.period)
+  for name in Set.of(driven.map(journey => "D{journey.driver}")) {
+    own = notes.filter(note => note.starts_with(name)).map(note => "{title}{note}")
+    expect driver_notes.for_driver(decided, name)
+      == if own.is_empty() { "There's nothing to carry.\n" } else { own.join("\n") }
+  }
+}
+
+data Trial { world: World, moves: Moves, printed: Text }
+
+fn check_plan(seed: u64) -> Trial {
   world = model.draw(seed)
   entered = county_of(as_sheets(world), model.period)
-  printed = whole_plan(planner.make_plan(entered))
+  decided = planner.make_plan(entered)
+  printed = whole_plan(decided)
+  check_own_notes(world, decided, printed)
+
   done = follow_notes(world, printed)
   expect cartons_set_aside(printed).sorted() == done.set_aside.sorted()
 
@@ -149,16 +177,58 @@ fn check_plan(seed: u64) -> Text {
     expect world.broken_rule(more) is not none or world.loss(more) >= loss
   }
 
-  printed
+  Trial { world, moves, printed }
 }
 
 test "a printed plan keeps every rule, and leaves no useful carton behind" (seed: u64) {
   _ = check_plan(seed)
 }
 
-test "the model's counties often need cold space and the hospital" {
+// The awkward cases that a carton of this plan had a part in.
+fn Trial.cases(self) -> List<(Text, Bool)> {
+  moved = @moves.given.map(carton => @world.batches[carton.batch])
+  due_at_givers = @world.deliveries.filter(
+    due => moved.any(batch => batch.facility == due.facility and batch.item == due.item)
+  )
+  [
+    ("cold space", @printed.contains("COLD")),
+    ("a change of vehicles", @printed.contains("through the hospital")),
+    ("two items fill one space", @has_shared_full_space()),
+    ("stock that never expires", moved.any(batch => batch.last_day == no_expiry)),
+    ("a blank expiry", due_at_givers.any(due => due.last_day == no_expiry)),
+    ("an overdue delivery", due_at_givers.any(due => due.first_day < 0)),
+    (
+      "one batch number from two givers",
+      moved.any(batch => moved.any(other => {
+        other.item == batch.item
+          and other.number == batch.number
+          and other.facility != batch.facility
+      })),
+    ),
+    (
+      "a missing usage row",
+      moved.any(batch => {
+        @world.rates.count(rate => rate.item == batch.item) < facility_count
+      }),
+    ),
+  ]
+}
+
+fn Trial.has_shared_full_space(self) -> Bool {
+  @moves.aboard.any(((journey, leg, storage), items) => {
+    items.size == @world.journeys[journey].space[leg][Int(storage)] and Set.of(items).size > 1
+  })
+}
+
+test "the model's counties often need cold space and the hospital, and have each awkward case" {
   set_time_limit(120s)
-  plans = List.filled_by(1000, seed => check_plan(u64(seed)))
-  expect plans.count(printed => printed.contains("COLD")) > 200
-  expect plans.count(printed => printed.contains("through the hospital")) > 50
+  var plans_with = Map<Text, Int>()
+  for seed in 0..1000 {
+    for (case, is_met) in check_plan(u64(seed)).cases() {
+      plans_with.get_or_insert(case, 0) += if is_met { 1 } else { 0 }
+    }
+  }
+
+  expect plans_with["cold space"] > 200
+  expect plans_with.entry_list().filter(entry => entry.value <= 50) == []
 }
