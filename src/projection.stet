@@ -1,6 +1,9 @@
 // Projects one facility's stock of one item: when it runs short, and what expires unused.
 //
 // Staff use whatever expires first. A need that can't be met on its day isn't made up later.
+part proofs/projection
+
+import ./daily { Supply, supplies_of }
 
 // The largest number in any sheet. It keeps the arithmetic exact to the end of the calendar.
 pub const max_count = 1_000_000_000
@@ -27,10 +30,18 @@ pub data Gap { first: Int, last: Int, units: Int }
 pub data Projection { gaps: List<Gap>, unused: List<Count> }
 
 // The units needed from today up to, but not on, `day`. Part of a unit takes a whole one.
-pub fn Usage.needed_before(self, day: Day) -> Int { (day * @units).ceil_div(@days) }
+pub fn Usage.needed_before(self, day: Day) -> Int {
+  claim result == daily.needed_before(self, day)
+
+  (day * @units).ceil_div(@days)
+}
 
 // The day on which the nth unit from today is needed.
-fn Usage.day_of_unit(self, nth: Int) -> Int { (nth - 1) * @days / @units }
+fn Usage.day_of_unit(self, nth: Int) -> Int {
+  claim if nth > 0 { daily.is_day_of_unit(self, result, nth) }
+
+  (nth - 1) * @days / @units
+}
 
 fn Lot.is_usable_on(self, day: Day) -> Bool { @ready <= day < @expired }
 
@@ -40,6 +51,45 @@ pub fn Projection.units_short(self) -> Int { @gaps.sum(gap => gap.units) }
 pub fn Projection.next_shortage(self, usage: Usage, from: Day) -> Int? {
   gap = try @gaps.first_where(each => each.last >= from)
   max(gap.first, usage.day_of_unit(usage.needed_before(from) + 1))
+}
+
+// What's unused of the lots that have come by `day`, and will have expired by the day `expired_by`.
+pub spec fn units_left(lots: [Lot], unused: [Count], day: Int, expired_by: Int) -> Int {
+  require unused.size == lots.size
+
+  range_list(0, lots.size).sum(i => {
+    if lots[i].ready <= day and lots[i].expired <= expired_by { unused[i] } else { 0 }
+  })
+}
+
+// For every date of expiry, `unused` is what the model has thrown out or still has as `day` begins.
+pub spec fn is_left_on(lots: [Lot], usage: Usage, unused: [Count], day: Int) -> Bool {
+  supplies = supplies_of(lots)
+  unused.size == lots.size and every expiry in day..=end_of_time {
+    units_left(lots, unused, day, expiry)
+      == daily.wasted_by(supplies, usage, day) + daily.usable_on(supplies, usage, day, expiry)
+  }
+}
+
+pub spec fn has_day(gaps: [Gap], day: Int) -> Bool {
+  any gap in gaps { gap.first <= day <= gap.last }
+}
+
+// The gaps have every unit that the model misses before `end`. Of the days on which anything is
+// needed, they cover just those on which something is missed.
+pub spec fn are_missed(gaps: [Gap], supplies: [Supply], usage: Usage, end: Int) -> Bool {
+  gaps.sum(gap => gap.units) == daily.missed_before(supplies, usage, end) and every day in 0..end {
+    (daily.missed_on(supplies, usage, day) > 0)
+      == (has_day(gaps, day) and daily.needed_on(usage, day) > 0)
+  }
+}
+
+pub spec fn are_in_order(gaps: [Gap], end: Int) -> Bool {
+  every at, gap in gaps {
+    0 <= gap.first <= gap.last < end
+      and gap.units > 0
+      and (at == 0 or gaps[at - 1].last < gap.first)
+  }
 }
 
 // Projects the days from today up to, but not including, `end`. It jumps from one arrival or expiry
@@ -53,17 +103,51 @@ pub fn project(lots: [Lot], usage: Usage, end: Day) -> Projection {
   claim lots.sum(lot => lot.units) - result.unused.sum() + result.gaps.sum(gap => gap.units)
     == usage.needed_before(end)
 
+  // Nothing is used of a lot that hasn't come, or that had expired by the time it could be opened.
+  claim every i in 0..lots.size {
+    if max(lots[i].ready, 0) >= min(lots[i].expired, end) { result.unused[i] == lots[i].units }
+  }
+
+  // The figures are the day-by-day model's. So stock is used only between its arrival and its
+  // expiry, what expires first is used first, and a need is missed only when nothing usable is
+  // left.
+  claim is_left_on(lots, usage, result.unused, end)
+  claim are_missed(result.gaps, supplies_of(lots), usage, end)
+  claim are_in_order(result.gaps, end)
+
   var unused: List<Count> = lots.map(lot => lot.units), gaps = List<Gap>(), day: Day = 0
+  prove every expiry in 0..=end_of_time {
+    units_left(lots, unused, 0, expiry) == daily.arriving(supplies_of(lots), 0, expiry)
+  }
+
+  prove every expiry in 0..=end_of_time {
+    daily.on_shelf(supplies_of(lots), usage, 0, expiry)
+      == daily.arriving(supplies_of(lots), 0, expiry)
+  }
+
   while day < end {
     invariant lots.sum(lot => lot.units) - unused.sum() + gaps.sum(gap => gap.units)
       == usage.needed_before(day)
+    invariant 0 <= day <= end and unused.size == lots.size
+    invariant every i in 0..lots.size {
+      if max(lots[i].ready, 0) >= min(lots[i].expired, day) { unused[i] == lots[i].units }
+    }
+
+    invariant is_left_on(lots, usage, unused, day)
+    invariant are_in_order(gaps, day)
+    invariant are_missed(gaps, supplies_of(lots), usage, day)
 
     next = next_change(lots, day, end)
     needed = usage.needed_before(next)
+    spec before = unused
     missing = use_up(lots, edit unused, day, needed - usage.needed_before(day))
+    proof jump(lots, usage, before, unused, day, next)
+    proof daily.quiet_days(supplies_of(lots), usage, day, next)
     if missing > 0 {
       first = usage.day_of_unit(needed - missing + 1)
-      gaps.push(Gap { first, last: usage.day_of_unit(needed), units: missing })
+      last = usage.day_of_unit(needed)
+      proof daily.quiet_shortage(supplies_of(lots), usage, day, next, first, last)
+      gaps.push(Gap { first, last, units: missing })
     }
 
     day = next
@@ -89,9 +173,27 @@ fn next_change(lots: [Lot], day: Day, end: Day) -> Day {
   next
 }
 
+// Whatever the date, what's usable and expires by then went toward `wanted` before anything else
+// did.
+spec fn were_used_in_order(
+  lots: [Lot],
+  before: [Count],
+  after: [Count],
+  day: Int,
+  wanted: Int,
+) -> Bool {
+  require before.size == lots.size, after.size == lots.size
+
+  every expiry in day..=end_of_time {
+    units_left(lots, after, day, expiry)
+      == max(units_left(lots, before, day, expiry) - wanted, units_left(lots, before, day, day))
+  }
+}
+
 // Takes `wanted` units from the lots that are usable on `day`, and returns how many were missing.
 fn use_up(lots: [Lot], edit unused: List<Count>, day: Day, wanted: Int) -> Int {
   require unused.size == lots.size
+  proved require wanted >= 0
   claim unused.size == lots.size
   claim (old unused).sum() - unused.sum() + result == wanted
   claim every i in 0..lots.size { unused[i] <= (old unused)[i] }
@@ -101,12 +203,37 @@ fn use_up(lots: [Lot], edit unused: List<Count>, day: Day, wanted: Int) -> Int {
     if day < lots[i].ready or day >= lots[i].expired { unused[i] == (old unused)[i] }
   }
 
+  claim were_used_in_order(lots, old unused, unused, day, wanted)
+
+  // Units are missing only if all that was usable wasn't enough.
+  claim result == max(
+    wanted
+      - units_left(lots, old unused, day, end_of_time)
+      + units_left(lots, old unused, day, day),
+    0,
+  )
+
+  prove every expiry in day..=end_of_time {
+    units_left(lots, unused, day, expiry) >= units_left(lots, unused, day, day)
+  }
+
   var missing = wanted
   while missing > 0 {
+    invariant 0 <= missing <= wanted and unused.size == lots.size
+    invariant were_used_in_order(lots, old unused, unused, day, wanted - missing)
+    invariant units_left(lots, unused, day, end_of_time)
+      == units_left(lots, old unused, day, end_of_time) - (wanted - missing)
+
     at = first_to_expire(lots, unused, day) else break
     used = min(missing, unused[at])
+    spec before = unused
     unused[at] -= used
+    proof use_first(lots, before, unused, day, at)
     missing -= used
+  }
+
+  prove if missing > 0 {
+    units_left(lots, unused, day, end_of_time) == units_left(lots, unused, day, day)
   }
 
   missing
@@ -115,6 +242,11 @@ fn use_up(lots: [Lot], edit unused: List<Count>, day: Day, wanted: Int) -> Int {
 fn first_to_expire(lots: [Lot], unused: [Count], day: Day) -> Size? {
   require unused.size == lots.size
   claim if result is some(at) { at < lots.size and lots[at].is_usable_on(day) }
+  claim every i in 0..lots.size {
+    if unused[i] > 0 and lots[i].ready <= day < lots[i].expired {
+      result is some(at) and lots[at].expired <= lots[i].expired
+    }
+  }
 
   var first: Size? = none
   for at, lot in lots {

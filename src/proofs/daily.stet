@@ -1,0 +1,91 @@
+// What the day-by-day model does over days on which nothing arrives or expires.
+part of daily
+
+pub proof fn needs_add_up(usage: Usage, from: Int, to: Int) {
+  require from <= to
+  decreases to - from
+  claim needed_before(usage, from) <= needed_before(usage, to)
+
+  if from < to {
+    needs_add_up(usage, from, to - 1)
+    prove needed_on(usage, to - 1) >= 0
+  }
+}
+
+// Nothing arrives or expires between these two days.
+pub spec fn is_quiet(supplies: [Supply], usage: Usage, from: Int, to: Int) -> Bool {
+  0 <= from < to <= end_of_time
+    and every supply in supplies { not from < supply.ready < to }
+    and every expiry in from..to { usable_on(supplies, usage, from, expiry) == 0 }
+    and every expiry in from..=end_of_time { usable_on(supplies, usage, from, expiry) >= 0 }
+}
+
+// The needs of quiet days can be taken in one go.
+pub proof fn quiet_days(supplies: [Supply], usage: Usage, from: Int, to: Int) {
+  require is_quiet(supplies, usage, from, to)
+  decreases to
+
+  spec needed = needed_before(usage, to) - needed_before(usage, from)
+  claim every expiry in to..=end_of_time {
+    on_shelf(supplies, usage, to, expiry)
+      == max(usable_on(supplies, usage, from, expiry) - needed, 0) + arriving(supplies, to, expiry)
+  }
+
+  claim wasted_by(supplies, usage, to - 1) == wasted_by(supplies, usage, from)
+  claim missed_before(supplies, usage, to) - missed_before(supplies, usage, from)
+    == max(needed - usable_on(supplies, usage, from, end_of_time), 0)
+
+  if from < to - 1 {
+    quiet_days(supplies, usage, from, to - 1)
+    needs_add_up(usage, from, to - 1)
+    prove every expiry in to - 1..=end_of_time { arriving(supplies, to - 1, expiry) == 0 }
+    prove on_shelf(supplies, usage, to - 1, to - 1) == 0
+  }
+}
+
+pub spec fn is_day_of_unit(usage: Usage, day: Int, nth: Int) -> Bool {
+  needed_before(usage, day) < nth <= needed_before(usage, day + 1)
+}
+
+// If stock runs out on quiet days, the shelf is short from the day of the first unit that it
+// doesn't have, to the day of the last that it needs.
+pub proof fn quiet_shortage(
+  supplies: [Supply],
+  usage: Usage,
+  from: Int,
+  to: Int,
+  first: Int,
+  last: Int,
+) {
+  require is_quiet(supplies, usage, from, to)
+  require needed_before(usage, from) + usable_on(supplies, usage, from, end_of_time)
+    < needed_before(usage, to)
+  require is_day_of_unit(
+    usage,
+    first,
+    needed_before(usage, from) + usable_on(supplies, usage, from, end_of_time) + 1,
+  )
+  require is_day_of_unit(usage, last, needed_before(usage, to))
+  claim from <= first <= last < to
+  claim every day in from..to {
+    (missed_on(supplies, usage, day) > 0) == (first <= day <= last and needed_on(usage, day) > 0)
+  }
+
+  if first < from { needs_add_up(usage, first + 1, from) }
+  if last < first { needs_add_up(usage, last + 1, first) }
+  if to <= last { needs_add_up(usage, to, last) }
+  prove every day in from..to {
+    (missed_on(supplies, usage, day) > 0) == (first <= day <= last and needed_on(usage, day) > 0)
+  } by {
+    quiet_days(supplies, usage, from, day + 1)
+    if from < day { quiet_days(supplies, usage, from, day) }
+    if day < first {
+      needs_add_up(usage, day + 1, first)
+    } else {
+      needs_add_up(usage, first + 1, day + 1)
+    }
+
+    if last < day { needs_add_up(usage, last + 1, day) }
+    needs_add_up(usage, day + 1, to)
+  }
+}
