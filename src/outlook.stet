@@ -1,7 +1,9 @@
 // The shortages and the waste that the whole county can expect in the planning period.
-import ./county { BatchId, County, ShelfId }
+import ./county { BatchId, County, Item, ShelfId }
 import ./plan { Plan }
-import ./projection { Day, Gap, Lot, Usage }
+import ./projection { Day, Gap, Usage, are_in_order, are_missed, has_day }
+import ./rules
+import ./daily
 import ./stock
 
 // Each spell is an unbroken run of days on which the shelf can't meet its need.
@@ -14,21 +16,61 @@ pub data Outlook { shortages: List<Shortage> = [], waste: List<Waste> = [] }
 
 pub fn Shortage.units(self) -> Int { @spells.sum(spell => spell.units) }
 
-pub fn if_nothing_moves(county: County) -> Outlook { of(county, shelf => county.own_lots(shelf)) }
+pub fn Shortage.cartons(self, item: Item) -> Int {
+  // They cover the shortage, and one fewer wouldn't.
+  claim (result - 1) * item.units_per_carton
+    < @spells.sum(spell => spell.units)
+    <= result * item.units_per_carton
 
-pub fn under(plan: Plan) -> Outlook {
-  stocks = stock.after(plan)
-  of(plan.county, shelf => stocks[shelf].lots())
+  @units().ceil_div(item.units_per_carton)
 }
 
-// `lots_at` gives what a shelf will have, beginning with a lot for each of its own batches.
-fn of(county: County, lots_at: fn(ShelfId) -> List<Lot>) -> Outlook {
+pub fn if_nothing_moves(county: County) -> Outlook { under(Plan(county)) }
+
+// The shortage has just the units and the days that its shelf misses once the transfers are made.
+pub spec fn is_exact(shortage: Shortage, plan: Plan) -> Bool {
+  shelf = plan.county.shelves.get(Int(shortage.shelf)) else return false
+  held = rules.held_by(plan.county, plan.transfers, shortage.shelf)
+  shortage.spells.size > 0
+    and are_missed(shortage.spells, held, shelf.usage, plan.county.period_end)
+}
+
+pub fn under(plan: Plan) -> Outlook {
+  // **Every shortage that the transfers leave is listed,** once, and with its units and days.
+  claim every at in 0..plan.county.shelves.size {
+    if rules.runs_short(plan.county, plan.transfers, ShelfId(at)) {
+      any shortage in result.shortages { Int(shortage.shelf) == at }
+    }
+  }
+
+  claim every at in 1..result.shortages.size {
+    result.shortages[at - 1].shelf < result.shortages[at].shelf
+  }
+
+  claim every shortage in result.shortages { is_exact(shortage, plan) }
+
+  county = plan.county
+  stocks = stock.after(plan)
   var expected = Outlook {}
   for shelf: ShelfId, _ in county.shelves {
-    lots = lots_at(shelf)
-    projected = projection.project(lots, shelf.usage, county.period_end)
+    invariant every at in 0..Int(shelf) {
+      if rules.runs_short(plan.county, plan.transfers, ShelfId(at)) {
+        any shortage in expected.shortages { Int(shortage.shelf) == at }
+      }
+    }
+
+    invariant every shortage in expected.shortages {
+      Int(shortage.shelf) < shelf and is_exact(shortage, plan)
+    }
+
+    lots = stocks[shelf].lots()
+    usage = county.shelves[shelf].usage
+    spec held = rules.held_by(county, plan.transfers, shelf)
+    proof daily.alike_fare_alike(daily.supplies_of(lots), held, usage)
+    projected = projection.project(lots, usage, county.period_end)
+    prove are_missed(projected.gaps, held, usage, county.period_end)
     if not projected.gaps.is_empty() {
-      expected.shortages.push(Shortage { shelf, spells: spells_of(projected.gaps, shelf.usage) })
+      expected.shortages.push(Shortage { shelf, spells: spells_of(projected.gaps, usage) })
     }
 
     for at, lot in lots {
@@ -36,7 +78,7 @@ fn of(county: County, lots_at: fn(ShelfId) -> List<Lot>) -> Outlook {
       if units > 0 and lot.expired <= county.period_end {
         expected.waste.push(Waste {
           shelf,
-          batch: shelf.batches.get(at),
+          batch: county.shelves[shelf].batches.get(at),
           expired: lot.expired,
           units,
         })
@@ -49,12 +91,31 @@ fn of(county: County, lots_at: fn(ShelfId) -> List<Lot>) -> Outlook {
 
 // Joins the gaps that have no day between them on which a need was met.
 fn spells_of(gaps: [Gap], usage: Usage) -> List<Gap> {
+  proved require are_in_order(gaps, projection.end_of_time)
   claim result.sum(gap => gap.units) == gaps.sum(gap => gap.units)
+  claim result.is_empty() == gaps.is_empty()
+  claim every day in 0..projection.end_of_time {
+    if daily.needed_on(usage, day) > 0 { has_day(result, day) == has_day(gaps, day) }
+  }
 
   var spells = List<Gap>()
-  for gap in gaps {
+  for done, gap in gaps {
+    invariant spells.is_empty() == (done == 0)
+    invariant if spells.last() is some(spell) {
+      spell.first <= spell.last and spell.last == gaps[done - 1].last
+    }
+
+    invariant every day in 0..projection.end_of_time {
+      if daily.needed_on(usage, day) > 0 { has_day(spells, day) == has_day(gaps[..done], day) }
+    }
+
     if spells.last() is some(spell)
         and usage.needed_before(spell.last + 1) == usage.needed_before(gap.first) {
+      prove every day in spell.last + 1..gap.first { daily.needed_on(usage, day) == 0 } by {
+        daily.needs_add_up(usage, spell.last + 1, day)
+        daily.needs_add_up(usage, day + 1, gap.first)
+      }
+
       spells[spells.size - 1] = Gap {
         first: spell.first,
         last: gap.last,

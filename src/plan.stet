@@ -36,13 +36,13 @@ pub type Plan {
     transfer.cartons > 0 and gets_there(@county, transfer.batch, transfer.to, transfer.route)
   }
 
-spec fn item_of(county: County, batch: BatchId) -> Item? {
+pub spec fn item_of(county: County, batch: BatchId) -> Item? {
   held = try county.batches.get(Int(batch))
   shelf = try county.shelves.get(Int(held.shelf))
   county.items.get(Int(shelf.item))
 }
 
-spec fn units_sent(county: County, transfers: [Transfer], batch: Int) -> Int {
+pub spec fn units_sent(county: County, transfers: [Transfer], batch: Int) -> Int {
   transfers.sum(transfer => {
     if Int(transfer.batch) == batch and item_of(county, transfer.batch) is some(item) {
       transfer.cartons * item.units_per_carton

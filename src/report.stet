@@ -15,6 +15,10 @@ pub fn forecast(county: County) -> Text {
 }
 
 pub fn whole_plan(plan: Plan) -> Text {
+  // The list of purchases is made from the shortages that this plan leaves.
+  claim shortage_rows returned _
+  claim before shortage_rows(_, listed) { listed == outlook.under(plan).shortages }
+
   county = plan.county
   remaining = outlook.under(plan)
   "Sharing plan for {period(county)}: {plan.carton_count().with_noun("carton", "cartons")} to move\n"
@@ -95,14 +99,27 @@ fn set_aside_table(county: County, transfers: [Transfer]) -> Text {
 fn shortage_table(county: County, shortages: [Shortage]) -> Text {
   grid(
     [words("Item"), words("Facility"), number("Units"), number("Cartons"), words("Short on")],
-    shortages.sorted_by(shortage => listing_order(county, shortage.shelf)).map(shortage => [
-      shortage.shelf.item.name,
-      shortage.shelf.facility.name,
-      "{shortage.units()}",
-      "{shortage.units().ceil_div(shortage.shelf.item.units_per_carton)}",
-      shortage.spells.map(spell => layout.dates(county, spell.first, spell.last)).join(", "),
-    ]),
+    shortage_rows(county, shortages),
   )
+}
+
+fn shortage_rows(county: County, shortages: [Shortage]) -> List<List<Text>> {
+  claim result.size == shortages.size
+  claim every shortage in shortages { result.has(shortage_row(county, shortage)) }
+
+  shortages
+    .sorted_by(shortage => listing_order(county, shortage.shelf))
+    .map(shortage => shortage_row(county, shortage))
+}
+
+fn shortage_row(county: County, shortage: Shortage) -> List<Text> {
+  [
+    shortage.shelf.item.name,
+    shortage.shelf.facility.name,
+    "{shortage.units()}",
+    "{shortage.cartons(county.items[shortage.shelf.item])}",
+    shortage.spells.map(spell => layout.dates(county, spell.first, spell.last)).join(", "),
+  ]
 }
 
 fn waste_table(county: County, waste: [Waste]) -> Text {

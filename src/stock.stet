@@ -1,7 +1,9 @@
 // What each shelf has once transfers are made, and the two rules that protect it.
 import ./county { County, ShelfId }
-import ./plan { Plan }
+import ./daily { are_alike, supplies_of }
+import ./plan { Plan, Transfer }
 import ./projection { Day, Lot, end_of_time, project }
+import ./rules
 
 // `kept` has a lot for each of the shelf's batches and deliveries. Cartons that will leave are set
 // aside today, so they're in none of them. `last_departure` is the day that the last one leaves.
@@ -12,10 +14,26 @@ pub data Stock {
   last_departure: Day? = none,
 }
 
+// This is what the transfers leave on the shelf.
+pub spec fn follows(held: Stock, county: County, transfers: [Transfer]) -> Bool {
+  supplies_of(held.kept) == rules.kept_by(county, transfers, held.shelf)
+    and are_alike(supplies_of(held.received), rules.received_by(county, transfers, held.shelf))
+    and knows_departures(held, county, transfers)
+}
+
+pub spec fn knows_departures(held: Stock, county: County, transfers: [Transfer]) -> Bool {
+  every transfer in transfers {
+    if rules.is_from(county, transfer, held.shelf) {
+      held.last_departure is some(day) and rules.leaves_on(county, transfer) <= day
+    }
+  }
+}
+
 pub fn Stock.lots(self) -> List<Lot> { @kept + @received }
 
 pub fn Stock.receive(edit self, lot: Lot) {
   claim @received.sum(each => each.units) == (old @received).sum(each => each.units) + lot.units
+  claim are_alike(supplies_of(@received), supplies_of(old @received + [lot]))
 
   // Like lots are joined, so that projecting stays quick however many cartons come.
   like = @received.find_where(other => {
@@ -33,14 +51,41 @@ pub fn Stock.note_departure(edit self, day: Day) {
 
 // Works out every shelf from the plan alone.
 pub fn after(plan: Plan) -> SideTable<ShelfId, Stock> {
+  claim result.items.size == plan.county.shelves.size
+  claim every at, held in result.items {
+    Int(held.shelf) == at and follows(held, plan.county, plan.transfers)
+  }
+
   county = plan.county
   var stocks = SideTable<ShelfId, Stock>()
   for id: ShelfId, shelf in county.shelves {
+    invariant stocks.items.size == Int(id)
+    invariant every at, held in stocks.items {
+      Int(held.shelf) == at
+        and held.received.size == 0
+        and supplies_of(held.kept) == rules.kept_by(county, plan.transfers, held.shelf)
+    }
+
     kept = shelf.batches.map(batch => county.batches[batch].lot(plan.units_kept(batch)))
     stocks.push(Stock { shelf: id, kept: kept + shelf.deliveries })
   }
 
-  for transfer in plan.transfers {
+  for done, transfer in plan.transfers {
+    invariant stocks.items.size == county.shelves.size
+    invariant every at, held in stocks.items {
+      Int(held.shelf) == at
+        and supplies_of(held.kept) == rules.kept_by(county, plan.transfers, held.shelf)
+    }
+
+    invariant every held in stocks.items {
+      are_alike(
+        supplies_of(held.received),
+        rules.received_by(county, plan.transfers[..done], held.shelf),
+      )
+    }
+
+    invariant every held in stocks.items { knows_departures(held, county, plan.transfers[..done]) }
+
     batch = county.batches[transfer.batch]
     stocks[batch.shelf].note_departure(transfer.route.departure(county))
     stocks[transfer.to].receive(batch.lot(transfer.units(county), transfer.route.ready(county)))

@@ -1,4 +1,4 @@
-// What the day-by-day model does over days on which nothing arrives or expires.
+// Facts about the day-by-day model.
 part of daily
 
 pub proof fn needs_add_up(usage: Usage, from: Int, to: Int) {
@@ -87,5 +87,35 @@ pub proof fn quiet_shortage(
 
     if last < day { needs_add_up(usage, last + 1, day) }
     needs_add_up(usage, day + 1, to)
+  }
+}
+
+// These differ only in the order of their lots, or in how like lots are split.
+pub spec fn are_alike(a: [Supply], b: [Supply]) -> Bool {
+  every day in 0..=end_of_time {
+    every expiry in day..=end_of_time { arriving(a, day, expiry) == arriving(b, day, expiry) }
+  }
+}
+
+proof fn alike_on(a: [Supply], b: [Supply], usage: Usage, day: Int) {
+  require are_alike(a, b), 0 <= day <= end_of_time
+  decreases day
+  claim every expiry in day..=end_of_time {
+    on_shelf(a, usage, day, expiry) == on_shelf(b, usage, day, expiry)
+  }
+
+  claim missed_before(a, usage, day) == missed_before(b, usage, day)
+
+  if day > 0 { alike_on(a, b, usage, day - 1) }
+}
+
+pub proof fn alike_fare_alike(a: [Supply], b: [Supply], usage: Usage) {
+  require are_alike(a, b)
+  claim every day in 0..=end_of_time {
+    missed_on(a, usage, day) == missed_on(b, usage, day)
+      and missed_before(a, usage, day) == missed_before(b, usage, day)
+      and wasted_on(a, usage, day) == wasted_on(b, usage, day)
+  } by {
+    alike_on(a, b, usage, day)
   }
 }

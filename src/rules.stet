@@ -1,0 +1,54 @@
+// What a plan owes each facility, stated of the county and the transfers alone. None of this runs,
+// and it calls none of the code that chooses or checks a carton.
+import ./county { BatchId, County, ShelfId, TripId }
+import ./daily { Supply, supplies_of }
+import ./plan { Transfer }
+
+spec fn day_of(county: County, trip: TripId) -> Int { county.trips.get(Int(trip))?.day else 0 }
+
+pub spec fn leaves_on(county: County, transfer: Transfer) -> Int {
+  day_of(county, transfer.route.first.trip)
+}
+
+pub spec fn is_from(county: County, transfer: Transfer, shelf: ShelfId) -> Bool {
+  county.batches.get(Int(transfer.batch))?.shelf == shelf
+}
+
+pub spec fn rest_of(county: County, transfers: [Transfer], id: BatchId) -> Supply {
+  batch = county.batches.get(Int(id))
+  Supply {
+    units: (batch?.units else 0) - plan.units_sent(county, transfers, Int(id)),
+    ready: 0,
+    expired: batch?.expired else 0,
+  }
+}
+
+// Cartons can be used from the day after their last trip.
+pub spec fn cartons_of(county: County, transfer: Transfer) -> Supply {
+  Supply {
+    units: transfer.cartons * (plan.item_of(county, transfer.batch)?.units_per_carton else 0),
+    ready: day_of(county, (transfer.route.onward else transfer.route.first).trip) + 1,
+    expired: county.batches.get(Int(transfer.batch))?.expired else 0,
+  }
+}
+
+// A shelf's own batches, less all that will leave, and then its deliveries.
+pub spec fn kept_by(county: County, transfers: [Transfer], id: ShelfId) -> [Supply] {
+  shelf = county.shelves.get(Int(id)) else return []
+  shelf.batches.map(batch => rest_of(county, transfers, batch)) + supplies_of(shelf.deliveries)
+}
+
+pub spec fn received_by(county: County, transfers: [Transfer], shelf: ShelfId) -> [Supply] {
+  transfers.filter(transfer => transfer.to == shelf).map(transfer => cartons_of(county, transfer))
+}
+
+pub spec fn held_by(county: County, transfers: [Transfer], shelf: ShelfId) -> [Supply] {
+  kept_by(county, transfers, shelf) + received_by(county, transfers, shelf)
+}
+
+pub spec fn runs_short(county: County, transfers: [Transfer], id: ShelfId) -> Bool {
+  shelf = county.shelves.get(Int(id)) else return false
+  any day in 0..county.period_end {
+    daily.missed_on(held_by(county, transfers, id), shelf.usage, day) > 0
+  }
+}
