@@ -1,5 +1,7 @@
 // What the supplies officer has entered, once it has been checked and its names looked up.
 import time
+import ./daily
+import ./rules
 import ./projection { Count, Day, Lot, PositiveCount, Usage }
 
 pub type FacilityId = index of County.facilities
@@ -67,5 +69,7 @@ pub fn Batch.lot(self, units: Count, ready: Day = 0) -> Lot {
 
 // What a shelf has if nothing moves: its batches, and then its deliveries.
 pub fn County.own_lots(self, shelf: ShelfId) -> List<Lot> {
+  claim daily.supplies_of(result) == rules.kept_by(self, [], shelf)
+
   shelf.batches.map(batch => @batches[batch].lot(batch.units)) + shelf.deliveries
 }

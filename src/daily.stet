@@ -65,3 +65,9 @@ pub spec fn wasted_by(supplies: [Supply], usage: Usage, day: Int) -> Int {
   if day < 0 { return 0 }
   wasted_by(supplies, usage, day - 1) + wasted_on(supplies, usage, day)
 }
+
+pub spec fn adds_no_waste(own: [Supply], extra: [Supply], usage: Usage) -> Bool {
+  every day in 0..=end_of_time {
+    wasted_on(own + extra, usage, day) <= wasted_on(own, usage, day)
+  }
+}

@@ -114,6 +114,9 @@ pub fn project(lots: [Lot], usage: Usage, end: Day) -> Projection {
   claim is_left_on(lots, usage, result.unused, end)
   claim are_missed(result.gaps, supplies_of(lots), usage, end)
   claim are_in_order(result.gaps, end)
+  claim if end == end_of_time {
+    result.unused.sum() == daily.wasted_by(supplies_of(lots), usage, end)
+  }
 
   var unused: List<Count> = lots.map(lot => lot.units), gaps = List<Gap>(), day: Day = 0
   prove every expiry in 0..=end_of_time {

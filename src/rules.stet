@@ -1,8 +1,9 @@
 // What a plan owes each facility, stated of the county and the transfers alone. None of this runs,
 // and it calls none of the code that chooses or checks a carton.
-import ./county { BatchId, County, ShelfId, TripId }
+import ./county { BatchId, County, Shelf, ShelfId, TripId }
 import ./daily { Supply, supplies_of }
 import ./plan { Transfer }
+import ./projection { end_of_time }
 
 spec fn day_of(county: County, trip: TripId) -> Int { county.trips.get(Int(trip))?.day else 0 }
 
@@ -51,4 +52,37 @@ pub spec fn runs_short(county: County, transfers: [Transfer], id: ShelfId) -> Bo
   any day in 0..county.period_end {
     daily.missed_on(held_by(county, transfers, id), shelf.usage, day) > 0
   }
+}
+
+// The day is in the period, or no delivery has come since cartons left on the day `departure`.
+pub spec fn has_to_cover(county: County, shelf: Shelf, departure: Int, day: Int) -> Bool {
+  day < county.period_end
+    or not any delivery in shelf.deliveries { departure < delivery.ready <= day }
+}
+
+// **No facility gives away what it needs.** On no day that it has to cover does it miss a unit that
+// it would have had, even if every carton that it's due to receive fails to come.
+pub spec fn gives_only_spare(county: County, transfers: [Transfer], id: ShelfId) -> Bool {
+  shelf = county.shelves.get(Int(id)) else return false
+  every transfer in transfers {
+    every day in 0..end_of_time {
+      if is_from(county, transfer, id)
+          and has_to_cover(county, shelf, leaves_on(county, transfer), day) {
+        daily.missed_on(kept_by(county, transfers, id), shelf.usage, day)
+          <= daily.missed_on(kept_by(county, [], id), shelf.usage, day)
+      }
+    }
+  }
+}
+
+// **Cartons are used before they expire.** They add nothing to any day's waste, so nor does other
+// stock expire in their place. What never expires counts as waste if it's still there at the end of
+// time.
+pub spec fn uses_in_time(county: County, transfers: [Transfer], id: ShelfId) -> Bool {
+  shelf = county.shelves.get(Int(id)) else return false
+  daily.adds_no_waste(
+    kept_by(county, transfers, id),
+    received_by(county, transfers, id),
+    shelf.usage,
+  )
 }

@@ -100,17 +100,47 @@ pub fn after(plan: Plan) -> SideTable<ShelfId, Stock> {
 fn covered_until(deliveries: [Lot], departure: Day, period_end: Day) -> Day {
   claim result >= period_end
   claim result == end_of_time or deliveries.any(delivery => departure < delivery.ready <= result)
+  claim every delivery in deliveries {
+    if departure < delivery.ready { result <= max(period_end, delivery.ready) }
+  }
 
   next =
     deliveries.filter(delivery => delivery.ready > departure).min_by(delivery => delivery.ready)
   max(period_end, next?.ready else end_of_time)
 }
 
+pub spec fn is_never_shorter(held: Stock, county: County) -> Bool {
+  departure = held.last_departure else return true
+  shelf = county.shelves.get(Int(held.shelf)) else return false
+  every day in 0..end_of_time {
+    if rules.has_to_cover(county, shelf, departure, day) {
+      daily.missed_on(supplies_of(held.kept), shelf.usage, day)
+        <= daily.missed_on(rules.kept_by(county, [], held.shelf), shelf.usage, day)
+    }
+  }
+}
+
+pub spec fn wastes_no_more(held: Stock, county: County) -> Bool {
+  shelf = county.shelves.get(Int(held.shelf)) else return held.received.is_empty()
+  daily.adds_no_waste(supplies_of(held.kept), supplies_of(held.received), shelf.usage)
+}
+
 // The giver's rule: what has left causes no shortage while the shelf has to cover itself. Cartons
 // that it's due to receive don't count, since their trip could be called off.
 pub fn Stock.keeps_what_it_needs(self, county: County) -> Bool {
+  spec own = rules.kept_by(county, [], @shelf)
+  claim if daily.is_part_of(supplies_of(@kept), own) { result == is_never_shorter(self, county) }
+
   departure = @last_departure else return true
   until = covered_until(@shelf.deliveries, departure, county.period_end)
+  proof if daily.is_part_of(supplies_of(@kept), own) {
+    daily.compare_missed(supplies_of(@kept), own, county.shelves[@shelf].usage, until)
+  }
+
+  prove every day in 0..end_of_time {
+    rules.has_to_cover(county, county.shelves[@shelf], departure, day) == (day < until)
+  }
+
   project(@kept, @shelf.usage, until).units_short()
     == project(county.own_lots(@shelf), @shelf.usage, until).units_short()
 }
@@ -118,6 +148,18 @@ pub fn Stock.keeps_what_it_needs(self, county: County) -> Bool {
 // The receiver's rule: every unit that comes is used before it expires, and none of the shelf's own
 // stock expires in its place.
 pub fn Stock.uses_what_it_receives(self, county: County) -> Bool {
+  claim result == wastes_no_more(self, county)
+
+  prove supplies_of(@kept + @received) == supplies_of(@kept) + supplies_of(@received)
+  proof if county.shelves.get(Int(@shelf)) is some(shelf) {
+    daily.compare_wasted(
+      supplies_of(@kept),
+      supplies_of(@kept + @received),
+      shelf.usage,
+      end_of_time,
+    )
+  }
+
   @received.is_empty()
     or project(@lots(), @shelf.usage, end_of_time).unused.sum()
       == project(@kept, @shelf.usage, end_of_time).unused.sum()

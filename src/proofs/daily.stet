@@ -119,3 +119,80 @@ pub proof fn alike_fare_alike(a: [Supply], b: [Supply], usage: Usage) {
     alike_on(a, b, usage, day)
   }
 }
+
+// `more` has the same lots with at least as many units, and may have others after them.
+pub spec fn is_part_of(fewer: [Supply], more: [Supply]) -> Bool {
+  fewer.size <= more.size
+    and every supply in more { supply.units >= 0 }
+    and every at, supply in fewer {
+      0 <= supply.units <= more[at].units
+        and supply.ready == more[at].ready
+        and supply.expired == more[at].expired
+    }
+}
+
+proof fn more_arrives(fewer: [Supply], more: [Supply], day: Int, sooner: Int, later: Int) {
+  require is_part_of(fewer, more), sooner <= later
+  decreases more.size
+  claim 0 <= arriving(fewer, day, sooner) <= arriving(more, day, sooner)
+  claim 0
+    <= arriving(fewer, day, later) - arriving(fewer, day, sooner)
+    <= arriving(more, day, later) - arriving(more, day, sooner)
+
+  if more.size > 0 {
+    more_arrives(fewer[..min(fewer.size, more.size - 1)], more[..more.size - 1], day, sooner, later)
+  }
+}
+
+// A shelf that starts with more has at least as much of what expires between any two days.
+proof fn more_stays(
+  fewer: [Supply],
+  more: [Supply],
+  usage: Usage,
+  day: Int,
+  sooner: Int,
+  later: Int,
+) {
+  require is_part_of(fewer, more), day <= sooner <= later
+  decreases day + 1
+  claim 0
+    <= on_shelf(fewer, usage, day, later) - on_shelf(fewer, usage, day, sooner)
+    <= on_shelf(more, usage, day, later) - on_shelf(more, usage, day, sooner)
+
+  if day >= 0 {
+    more_arrives(fewer, more, day, sooner, later)
+    more_stays(fewer, more, usage, day - 1, day - 1, sooner)
+    more_stays(fewer, more, usage, day - 1, sooner, later)
+  }
+}
+
+// Less stock never misses less on any day, so the totals are equal only if no day is worse.
+pub proof fn compare_missed(fewer: [Supply], more: [Supply], usage: Usage, end: Int) {
+  require is_part_of(fewer, more), end <= end_of_time
+  decreases end
+  claim missed_before(fewer, usage, end) >= missed_before(more, usage, end)
+  claim (missed_before(fewer, usage, end) == missed_before(more, usage, end))
+    == every day in 0..end { missed_on(fewer, usage, day) <= missed_on(more, usage, day) }
+
+  if end > 0 {
+    compare_missed(fewer, more, usage, end - 1)
+    more_stays(fewer, more, usage, end - 1, end - 1, end_of_time)
+    prove missed_on(fewer, usage, end - 1) >= missed_on(more, usage, end - 1)
+  }
+}
+
+// More stock never wastes less on any day, so the totals are equal only if no day is worse.
+pub proof fn compare_wasted(fewer: [Supply], more: [Supply], usage: Usage, end: Int) {
+  require is_part_of(fewer, more)
+  decreases end + 1
+  claim wasted_by(more, usage, end) >= wasted_by(fewer, usage, end)
+  claim (wasted_by(more, usage, end) == wasted_by(fewer, usage, end))
+    == every day in 0..=end { wasted_on(more, usage, day) <= wasted_on(fewer, usage, day) }
+
+  if end >= 0 {
+    compare_wasted(fewer, more, usage, end - 1)
+    more_arrives(fewer, more, end, end, end)
+    more_stays(fewer, more, usage, end - 1, end - 1, end)
+    prove wasted_on(more, usage, end) >= wasted_on(fewer, usage, end)
+  }
+}
