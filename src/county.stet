@@ -56,6 +56,20 @@ pub data County {
   trips: List<Trip> = [],  // those in the period, by date
 }
 
+// Each batch is listed once by its own shelf, and by no other.
+pub spec fn are_linked(shelves: [Shelf], batches: [Batch]) -> Bool {
+  every at, batch in batches {
+    shelves.get(Int(batch.shelf)) is some(shelf) and any id in shelf.batches { Int(id) == at }
+  }
+    and every at, shelf in shelves {
+      every position, id in shelf.batches {
+        batches.get(Int(id)) is some(batch)
+          and Int(batch.shelf) == at
+          and every earlier in 0..position { shelf.batches[earlier] != id }
+      }
+    }
+}
+
 pub fn County.day_of(self, date: time.Date) -> Day { time.days_between(@today, date) }
 
 pub fn County.date_of(self, day: Int) -> time.Date {

@@ -3,6 +3,7 @@ import time
 import unicode
 import ./county {
   Batch, BatchId, County, Facility, FacilityId, Item, ItemId, Shelf, ShelfId, Space, Storage, Trip,
+  are_linked,
 }
 import ./projection { Day, Lot, Usage, end_of_time }
 import ./sheet { InvalidRow, InvalidSheet, Row }
@@ -27,10 +28,13 @@ type Loader {
   shelf_ids: Map<(FacilityId, ItemId), ShelfId> = Map(),
   warnings: List<Text> = [],
 }
+  claim are_linked(@county.shelves, @county.batches)
 
 // Stops after the first sheet that has mistakes, since they'd cause false ones in those that
 // follow.
 pub fn load(sheets: Sheets, today: time.Date, period_end: Day) -> Loaded {
+  claim if succeeds { are_linked(result.county.shelves, result.county.batches) }
+
   var loader = read_facilities(sheets.facilities, today, period_end)
   loader.read_items(sheets.items)
   loader.read_usage(sheets.usage)
