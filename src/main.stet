@@ -6,7 +6,7 @@ import io
 import system
 import time
 import zone
-import ./county { County }
+import ./county { County, are_linked }
 import ./driver_notes { UnknownDriver }
 import ./load { Sheets }
 import ./planner
@@ -49,6 +49,8 @@ fn run(options: Options) {
 }
 
 fn chosen_report(county: County, options: Options) -> Text {
+  proved require are_linked(county.shelves, county.batches)
+
   if options.forecast { return report.forecast(county) }
   plan = planner.make_plan(county)
   if options.driver is some(name) {

@@ -118,8 +118,23 @@ pub fn Plan.has_room(self, ride: Ride, storage: Storage) -> Bool {
   @free[Int(ride.trip)][ride.board..ride.alight].all(space => space.holding(storage) > 0)
 }
 
+// The carton is a new transfer, or joins one that goes the same way.
+pub spec fn adds_carton(before: [Transfer], after: [Transfer], carton: Transfer) -> Bool {
+  carton.cartons == 1
+    and (after == before + [carton] or any at, transfer in after {
+      at < before.size
+        and after == before.with_item_at(at, transfer)
+        and Transfer { ..before[at], cartons: 1 } == carton
+        and Transfer { ..transfer, cartons: 1 } == carton
+        and transfer.cartons == before[at].cartons + 1
+    })
+}
+
 // Adds one carton. The batch has to have a whole one left, and the route has to have room for it.
 pub fn Plan.send_carton(edit self, batch: BatchId, to: ShelfId, route: Route) {
+  claim identical(@county, old @county)
+  claim adds_carton(old @transfers, @transfers, Transfer { batch, to, route, cartons: 1 })
+
   if not is_a_way(@county, batch, to, route) { panic("a route comes from the timetable") }
 
   item = @county.items[batch.shelf.item]

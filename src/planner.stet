@@ -1,7 +1,9 @@
 // Decides the transfers, a carton at a time. Each goes to the earliest shortage that one can reach.
 // Space that's left then goes to cartons that would otherwise expire.
-import ./county { BatchId, County, FacilityId, ItemId, ShelfId }
-import ./plan { Plan }
+import ./county { BatchId, County, FacilityId, ItemId, ShelfId, are_linked }
+import ./plan { Plan, Transfer }
+import ./daily
+import ./rules
 import ./projection { Lot, Projection, project }
 import ./routes { Route, Timetable }
 import ./stock { Stock }
@@ -16,6 +18,10 @@ data Standing { stock: Stock, projected: Projection }
 // period's end if there's none.
 data Offer { spare: Spare, to: ShelfId, route: Route, relieves: Int }
 
+spec fn as_transfer(offer: Offer) -> Transfer {
+  Transfer { batch: offer.spare.batch, to: offer.to, route: offer.route, cartons: 1 }
+}
+
 type Planner {
   county: read County,
   timetable: Timetable,
@@ -24,9 +30,23 @@ type Planner {
   standings: SideTable<ShelfId, Standing>,
   spares: SideTable<ItemId, List<Spare>>,  // those that save the most waste first
 }
+  claim identical(@county, @decided.county) and are_linked(@county.shelves, @county.batches)
+
+  // Both rules hold after every carton.
+  claim rules.harms_nobody(@county, @decided.transfers)
+
+  // The stock that cartons are judged by is never out of date.
+  claim @standings.items.size == @county.shelves.size
+  claim every at, standing in @standings.items {
+    Int(standing.stock.shelf) == at and stock.follows(standing.stock, @county, @decided.transfers)
+  }
 
 pub fn make_plan(county: County) -> Plan {
-  claim stock.harms_nobody(result)
+  proved require are_linked(county.shelves, county.batches)
+  claim identical(result.county, county)
+
+  // **No facility gives away what it needs, and cartons are used before they expire.**
+  claim rules.harms_nobody(county, result.transfers)
 
   var planner = Planner(county)
 
@@ -38,11 +58,12 @@ pub fn make_plan(county: County) -> Plan {
     if planner.decided.carton_count() == sent { break }
   }
 
-  if not stock.harms_nobody(planner.decided) { panic("each carton was checked before it was sent") }
   planner.decided
 }
 
 fn Planner.new(county: County) -> Planner {
+  proved require are_linked(county.shelves, county.batches)
+
   var shelves_of = SideTable<ItemId, List<ShelfId>>.filled(county.items, [])
   for id: ShelfId, shelf in county.shelves { shelves_of[shelf.item].push(id) }
 
@@ -76,9 +97,17 @@ fn Planner.relieve_shortages(edit self) {
 fn is_sooner(a: (Int, ShelfId), b: (Int, ShelfId)) -> Bool { a < b }
 
 fn Planner.best_relief(self, to: ShelfId) -> Offer? {
+  claim if result is some(offer) {
+    rules.may_add(@county, @decided.transfers, as_transfer(offer))
+  }
+
   soonest = try @soonest_relief(to)
   var best: Offer? = none
   for spare in @spares[@county.shelves[to].item] {
+    invariant if best is some(offer) {
+      rules.may_add(@county, @decided.transfers, as_transfer(offer))
+    }
+
     // Finding routes takes most of the time, so this stops once no carton can outrank the best.
     if best is some(other)
         and other.relieves == soonest
@@ -110,16 +139,30 @@ fn Planner.prevent_waste(edit self) {
 }
 
 fn Planner.best_rescue(self, batch: BatchId) -> Offer? {
+  claim if result is some(offer) {
+    rules.may_add(@county, @decided.transfers, as_transfer(offer))
+  }
+
   item = @county.shelves[@county.batches[batch].shelf].item
   spare = try @spares[item].first_where(each => each.batch == batch and each.waste_saved > 0)
   var best: Offer? = none
-  for to in @shelves_of[item] { @consider(spare, to, edit best) }
+  for to in @shelves_of[item] {
+    invariant if best is some(offer) {
+      rules.may_add(@county, @decided.transfers, as_transfer(offer))
+    }
+
+    @consider(spare, to, edit best)
+  }
 
   best
 }
 
 // Replaces `best` if there's a better way, within the rules, to send this carton to this shelf.
 fn Planner.consider(self, spare: Spare, to: ShelfId, edit best: Offer?) {
+  claim if best is some(offer) {
+    best == old best or rules.may_add(@county, @decided.transfers, as_transfer(offer))
+  }
+
   receiver = @county.shelves[to]
   if spare.from == receiver.facility { return }
 
@@ -132,11 +175,26 @@ fn Planner.consider(self, spare: Spare, to: ShelfId, edit best: Offer?) {
     short_on = @standings[to].projected.next_shortage(receiver.usage, route.ready(@county))
     offer = Offer { spare, to, route, relieves: short_on else @county.period_end }
     if best is some(other) and other.rank(@county) <= offer.rank(@county) { continue }
-    if @receiver_after(offer).uses_what_it_receives(@county)
-        and @giver_after(offer).keeps_what_it_needs(@county) {
-      best = offer
-    }
+    if @allows(offer) { best = offer }
   }
+}
+
+fn Planner.allows(self, offer: Offer) -> Bool {
+  claim if result {
+    rules.may_add(@county, @decided.transfers, as_transfer(offer))
+  }
+
+  // The two ends are judged apart, so they have to be different shelves.
+  if @county.batches[offer.spare.batch].shelf == offer.to { return false }
+
+  spec more = @decided.transfers + [as_transfer(offer)]
+  receiver = @receiver_after(offer)
+  proof stock.checks_are_the_rules(receiver, @county, more)
+  if not receiver.uses_what_it_receives(@county) { return false }
+
+  giver = @giver_after(offer)
+  proof stock.checks_are_the_rules(giver, @county, more)
+  giver.keeps_what_it_needs(@county)
 }
 
 // The lowest is the best. So a carton changes vehicles only if that relieves a shortage sooner or
@@ -147,32 +205,75 @@ fn Offer.rank(self, county: County) -> (Int, Int, Bool, Int, Int) {
 }
 
 fn Planner.giver_after(self, offer: Offer) -> Stock {
+  claim Int(result.shelf) < @county.shelves.size
+    and rules.is_from(@county, as_transfer(offer), result.shelf)
+  claim if result.shelf != offer.to {
+    stock.follows(result, @county, @decided.transfers + [as_transfer(offer)])
+  }
+
   batch = offer.spare.batch
   var giver = without_carton(@county, @standings[@county.batches[batch].shelf].stock, batch)
   giver.note_departure(offer.route.departure(@county))
+  proof rules.carton_moves(@county, @decided.transfers, as_transfer(offer), giver.shelf)
   giver
 }
 
 fn Planner.receiver_after(self, offer: Offer) -> Stock {
+  claim Int(result.shelf) < @county.shelves.size and result.shelf == offer.to
+  claim if not rules.is_from(@county, as_transfer(offer), offer.to) {
+    stock.follows(result, @county, @decided.transfers + [as_transfer(offer)])
+  }
+
   var receiver = @standings[offer.to].stock
+  spec had = daily.supplies_of(receiver.received)
+  spec coming = rules.cartons_of(@county, as_transfer(offer))
+  prove daily.are_alike(
+    had + [coming],
+    rules.received_by(@county, @decided.transfers, offer.to) + [coming],
+  )
   receiver.receive(offer.carton(@county))
+  prove daily.are_alike(daily.supplies_of(receiver.received), had + [coming])
+  proof rules.carton_moves(@county, @decided.transfers, as_transfer(offer), offer.to)
   receiver
 }
 
 fn Offer.carton(self, county: County) -> Lot {
-  county.batches[@spare.batch].lot(@to.item.units_per_carton, @route.ready(county))
+  claim daily.supplies_of([result]) == [rules.cartons_of(county, as_transfer(self))]
+
+  county.batches[@spare.batch].lot(@spare.batch.shelf.item.units_per_carton, @route.ready(county))
 }
 
 fn Planner.send(edit self, offer: Offer) {
-  @decided.send_carton(offer.spare.batch, offer.to, offer.route)
+  proved require rules.may_add(@county, @decided.transfers, as_transfer(offer))
+
+  spec before = @decided.transfers
   (giver, receiver) = (@giver_after(offer), @receiver_after(offer))
-  @update(giver)
-  @update(receiver)
+  @decided.send_carton(offer.spare.batch, offer.to, offer.route)
+  @standings[giver.shelf] = Standing(@county, giver)
+  @standings[receiver.shelf] = Standing(@county, receiver)
+  prove giver.shelf != receiver.shelf
+  prove every at, standing in @standings.items {
+    Int(standing.stock.shelf) == at and stock.follows(standing.stock, @county, @decided.transfers)
+  } by {
+    stock.still_follows(standing.stock, @county, before, @decided.transfers, as_transfer(offer))
+  }
+
+  prove every id: ShelfId {
+    if Int(id) < @county.shelves.size {
+      rules.gives_only_spare(@county, @decided.transfers, id)
+        and rules.uses_in_time(@county, @decided.transfers, id)
+    }
+  } by {
+    prove stock.follows(@standings.items[Int(id)].stock, @county, @decided.transfers)
+    rules.stays_unharmed(@county, before, @decided.transfers, as_transfer(offer), id)
+  }
+
+  @update_spares(giver)
+  @update_spares(receiver)
 }
 
-fn Planner.update(edit self, changed: Stock) {
+fn Planner.update_spares(edit self, changed: Stock) {
   shelf = @county.shelves[changed.shelf]
-  @standings[changed.shelf] = Standing(@county, changed)
   edit spares = @spares[shelf.item]
   spares.retain(spare => spare.from != shelf.facility)
   spares.append(spares_of(@county, changed))

@@ -1,6 +1,8 @@
 // What a plan owes each facility, stated of the county and the transfers alone. None of this runs,
 // and it calls none of the code that chooses or checks a carton.
-import ./county { BatchId, County, Shelf, ShelfId, TripId }
+part proofs/rules
+
+import ./county { BatchId, County, Shelf, ShelfId, TripId, are_linked }
 import ./daily { Supply, supplies_of }
 import ./plan { Transfer }
 import ./projection { end_of_time }
@@ -85,4 +87,12 @@ pub spec fn uses_in_time(county: County, transfers: [Transfer], id: ShelfId) -> 
     received_by(county, transfers, id),
     shelf.usage,
   )
+}
+
+pub spec fn harms_nobody(county: County, transfers: [Transfer]) -> Bool {
+  every id: ShelfId {
+    if Int(id) < county.shelves.size {
+      gives_only_spare(county, transfers, id) and uses_in_time(county, transfers, id)
+    }
+  }
 }

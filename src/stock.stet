@@ -1,5 +1,7 @@
 // What each shelf has once transfers are made, and the two rules that protect it.
-import ./county { County, ShelfId }
+part proofs/stock
+
+import ./county { County, ShelfId, are_linked }
 import ./daily { are_alike, supplies_of }
 import ./plan { Plan, Transfer }
 import ./projection { Day, Lot, end_of_time, project }
@@ -33,7 +35,7 @@ pub fn Stock.lots(self) -> List<Lot> { @kept + @received }
 
 pub fn Stock.receive(edit self, lot: Lot) {
   claim @received.sum(each => each.units) == (old @received).sum(each => each.units) + lot.units
-  claim are_alike(supplies_of(@received), supplies_of(old @received + [lot]))
+  claim are_alike(supplies_of(@received), supplies_of(old @received) + supplies_of([lot]))
 
   // Like lots are joined, so that projecting stays quick however many cartons come.
   like = @received.find_where(other => {
@@ -163,10 +165,4 @@ pub fn Stock.uses_what_it_receives(self, county: County) -> Bool {
   @received.is_empty()
     or project(@lots(), @shelf.usage, end_of_time).unused.sum()
       == project(@kept, @shelf.usage, end_of_time).unused.sum()
-}
-
-pub fn harms_nobody(plan: Plan) -> Bool {
-  after(plan).items.all(stock => {
-    stock.keeps_what_it_needs(plan.county) and stock.uses_what_it_receives(plan.county)
-  })
 }

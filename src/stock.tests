@@ -10,7 +10,8 @@ fn may_send(stock: [Str], deliveries: [Str] = []) -> Bool {
   route = Route { first: Ride { trip: TripId(0), board: 0, alight: 1 } }
   var decided = Plan(entered)
   decided.send_carton(BatchId(0), ShelfId(1), route)
-  harms_nobody(decided)
+  after(decided).items
+    .all(held => held.keeps_what_it_needs(entered) and held.uses_what_it_receives(entered))
 }
 
 test "a giver keeps enough for the 59 days to its next delivery, past the end of the period" {

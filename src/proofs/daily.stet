@@ -196,3 +196,55 @@ pub proof fn compare_wasted(fewer: [Supply], more: [Supply], usage: Usage, end: 
     prove wasted_on(more, usage, end) >= wasted_on(fewer, usage, end)
   }
 }
+
+proof fn extra_goes_sooner(
+  fewer: [Supply],
+  own: [Supply],
+  extra: [Supply],
+  usage: Usage,
+  day: Int,
+  expiry: Int,
+) {
+  require is_part_of(fewer, own),
+    adds_no_waste(own, extra, usage),
+    day <= expiry,
+    day <= end_of_time
+  require every supply in extra { supply.units >= 0 }
+  decreases day + 1
+  claim 0
+    <= on_shelf(fewer + extra, usage, day, expiry) - on_shelf(fewer, usage, day, expiry)
+    <= on_shelf(own + extra, usage, day, expiry) - on_shelf(own, usage, day, expiry)
+
+  if day >= 0 {
+    extra_goes_sooner(fewer, own, extra, usage, day - 1, day - 1)
+    extra_goes_sooner(fewer, own, extra, usage, day - 1, expiry)
+    more_stays(fewer, own, usage, day - 1, day - 1, expiry)
+    prove wasted_on(own + extra, usage, day - 1) <= wasted_on(own, usage, day - 1)
+    prove arriving(extra, day, expiry) >= 0
+    prove arriving(own + extra, day, expiry)
+      == arriving(own, day, expiry) + arriving(extra, day, expiry)
+    prove arriving(fewer + extra, day, expiry)
+      == arriving(fewer, day, expiry) + arriving(extra, day, expiry)
+  }
+}
+
+// A shelf that uses all that it receives still does so once it has given some of its own away.
+// That's why the planner needn't ask the receiver's rule of a giver.
+pub proof fn giving_adds_no_waste(fewer: [Supply], own: [Supply], extra: [Supply], usage: Usage) {
+  require is_part_of(fewer, own), adds_no_waste(own, extra, usage)
+  require every supply in extra { supply.units >= 0 }
+  claim adds_no_waste(fewer, extra, usage)
+
+  prove every day in 0..=end_of_time {
+    wasted_on(fewer + extra, usage, day) <= wasted_on(fewer, usage, day)
+  } by {
+    extra_goes_sooner(fewer, own, extra, usage, day, day)
+  }
+}
+
+pub proof fn alike_add_no_waste(own: [Supply], a: [Supply], b: [Supply], usage: Usage) {
+  require are_alike(a, b)
+  claim adds_no_waste(own, a, usage) == adds_no_waste(own, b, usage)
+
+  alike_fare_alike(own + a, own + b, usage)
+}

@@ -1,0 +1,93 @@
+// What one more carton does to each shelf.
+part of rules
+
+// The rules hold at the two shelves that this carton goes between.
+pub spec fn may_add(county: County, transfers: [Transfer], carton: Transfer) -> Bool {
+  opaque
+
+  batch = county.batches.get(Int(carton.batch)) else return false
+  batch.shelf != carton.to
+    and gives_only_spare(county, transfers + [carton], batch.shelf)
+    and uses_in_time(county, transfers + [carton], carton.to)
+}
+
+pub proof fn carton_moves(county: County, transfers: [Transfer], carton: Transfer, id: ShelfId) {
+  require are_linked(county.shelves, county.batches), Int(id) < county.shelves.size
+
+  spec was = kept_by(county, transfers, id)
+  spec now = kept_by(county, transfers + [carton], id)
+  claim now.size == was.size
+  claim every at, supply in was {
+    now[at]
+      == if county.shelves[id].batches.get(at) == carton.batch {
+        Supply { ..supply, units: supply.units - cartons_of(county, carton).units }
+      } else {
+        supply
+      }
+  }
+
+  claim if not is_from(county, carton, id) { now == was }
+  claim received_by(county, transfers + [carton], id)
+    == if carton.to == id {
+      received_by(county, transfers, id) + [cartons_of(county, carton)]
+    } else {
+      received_by(county, transfers, id)
+    }
+}
+
+// It makes no difference whether a carton joins a transfer or gets one of its own.
+pub proof fn carton_joins(
+  county: County,
+  before: [Transfer],
+  after: [Transfer],
+  carton: Transfer,
+  id: ShelfId,
+) {
+  require plan.adds_carton(before, after, carton)
+  claim kept_by(county, after, id) == kept_by(county, before + [carton], id)
+  claim daily.are_alike(received_by(county, after, id), received_by(county, before + [carton], id))
+  claim every transfer in after {
+    any other in before + [carton] {
+      other.batch == transfer.batch and other.route == transfer.route
+    }
+  }
+
+  prove every batch: BatchId {
+    rest_of(county, after, batch) == rest_of(county, before + [carton], batch)
+  }
+}
+
+pub proof fn stays_unharmed(
+  county: County,
+  before: [Transfer],
+  after: [Transfer],
+  carton: Transfer,
+  id: ShelfId,
+) {
+  require are_linked(county.shelves, county.batches), Int(id) < county.shelves.size
+  require plan.adds_carton(before, after, carton), may_add(county, before, carton)
+  require gives_only_spare(county, before, id), uses_in_time(county, before, id)
+  require every supply in kept_by(county, after, id) { supply.units >= 0 }
+  claim gives_only_spare(county, after, id)
+  claim uses_in_time(county, after, id)
+
+  more = before + [carton]
+  usage = county.shelves[id].usage
+  kept = kept_by(county, more, id)
+  carton_moves(county, before, carton, id)
+  carton_joins(county, before, after, carton, id)
+  prove gives_only_spare(county, more, id)
+  daily.giving_adds_no_waste(
+    kept,
+    kept_by(county, before, id),
+    received_by(county, before, id),
+    usage,
+  )
+  prove uses_in_time(county, more, id)
+  daily.alike_add_no_waste(
+    kept,
+    received_by(county, after, id),
+    received_by(county, more, id),
+    usage,
+  )
+}
