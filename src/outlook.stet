@@ -68,7 +68,6 @@ pub fn under(plan: Plan) -> Outlook {
     spec held = rules.held_by(county, plan.transfers, shelf)
     proof daily.alike_fare_alike(daily.supplies_of(lots), held, usage)
     projected = projection.project(lots, usage, county.period_end)
-    prove are_missed(projected.gaps, held, usage, county.period_end)
     if not projected.gaps.is_empty() {
       expected.shortages.push(Shortage { shelf, spells: spells_of(projected.gaps, usage) })
     }
@@ -100,7 +99,6 @@ fn spells_of(gaps: [Gap], usage: Usage) -> List<Gap> {
 
   var spells = List<Gap>()
   for done, gap in gaps {
-    invariant spells.is_empty() == (done == 0)
     invariant if spells.last() is some(spell) {
       spell.first <= spell.last and spell.last == gaps[done - 1].last
     }

@@ -104,10 +104,6 @@ fn Planner.best_relief(self, to: ShelfId) -> Offer? {
   soonest = try @soonest_relief(to)
   var best: Offer? = none
   for spare in @spares[@county.shelves[to].item] {
-    invariant if best is some(offer) {
-      rules.may_add(@county, @decided.transfers, as_transfer(offer))
-    }
-
     // Finding routes takes most of the time, so this stops once no carton can outrank the best.
     if best is some(other)
         and other.relieves == soonest
@@ -146,13 +142,7 @@ fn Planner.best_rescue(self, batch: BatchId) -> Offer? {
   item = @county.shelves[@county.batches[batch].shelf].item
   spare = try @spares[item].first_where(each => each.batch == batch and each.waste_saved > 0)
   var best: Offer? = none
-  for to in @shelves_of[item] {
-    invariant if best is some(offer) {
-      rules.may_add(@county, @decided.transfers, as_transfer(offer))
-    }
-
-    @consider(spare, to, edit best)
-  }
+  for to in @shelves_of[item] { @consider(spare, to, edit best) }
 
   best
 }
@@ -189,6 +179,8 @@ fn Planner.allows(self, offer: Offer) -> Bool {
 
   spec more = @decided.transfers + [as_transfer(offer)]
   receiver = @receiver_after(offer)
+
+  // Each end's stock is what the plan would leave with this carton, so checking it checks the rule.
   proof stock.checks_are_the_rules(receiver, @county, more)
   if not receiver.uses_what_it_receives(@county) { return false }
 
@@ -251,7 +243,6 @@ fn Planner.send(edit self, offer: Offer) {
   @decided.send_carton(offer.spare.batch, offer.to, offer.route)
   @standings[giver.shelf] = Standing(@county, giver)
   @standings[receiver.shelf] = Standing(@county, receiver)
-  prove giver.shelf != receiver.shelf
   prove every at, standing in @standings.items {
     Int(standing.stock.shelf) == at and stock.follows(standing.stock, @county, @decided.transfers)
   } by {

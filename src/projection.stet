@@ -119,23 +119,14 @@ pub fn project(lots: [Lot], usage: Usage, end: Day) -> Projection {
   }
 
   var unused: List<Count> = lots.map(lot => lot.units), gaps = List<Gap>(), day: Day = 0
-  prove every expiry in 0..=end_of_time {
-    units_left(lots, unused, 0, expiry) == daily.arriving(supplies_of(lots), 0, expiry)
-  }
-
-  prove every expiry in 0..=end_of_time {
-    daily.on_shelf(supplies_of(lots), usage, 0, expiry)
-      == daily.arriving(supplies_of(lots), 0, expiry)
-  }
-
   while day < end {
     invariant lots.sum(lot => lot.units) - unused.sum() + gaps.sum(gap => gap.units)
       == usage.needed_before(day)
-    invariant 0 <= day <= end and unused.size == lots.size
     invariant every i in 0..lots.size {
       if max(lots[i].ready, 0) >= min(lots[i].expired, day) { unused[i] == lots[i].units }
     }
 
+    // After each jump, what's left and what was missed are as the model has them on that day.
     invariant is_left_on(lots, usage, unused, day)
     invariant are_in_order(gaps, day)
     invariant are_missed(gaps, supplies_of(lots), usage, day)
@@ -216,16 +207,10 @@ fn use_up(lots: [Lot], edit unused: List<Count>, day: Day, wanted: Int) -> Int {
     0,
   )
 
-  prove every expiry in day..=end_of_time {
-    units_left(lots, unused, day, expiry) >= units_left(lots, unused, day, day)
-  }
-
   var missing = wanted
   while missing > 0 {
     invariant 0 <= missing <= wanted and unused.size == lots.size
     invariant were_used_in_order(lots, old unused, unused, day, wanted - missing)
-    invariant units_left(lots, unused, day, end_of_time)
-      == units_left(lots, old unused, day, end_of_time) - (wanted - missing)
 
     at = first_to_expire(lots, unused, day) else break
     used = min(missing, unused[at])
@@ -233,10 +218,6 @@ fn use_up(lots: [Lot], edit unused: List<Count>, day: Day, wanted: Int) -> Int {
     unused[at] -= used
     proof use_first(lots, before, unused, day, at)
     missing -= used
-  }
-
-  prove if missing > 0 {
-    units_left(lots, unused, day, end_of_time) == units_left(lots, unused, day, day)
   }
 
   missing

@@ -139,10 +139,6 @@ pub fn Stock.keeps_what_it_needs(self, county: County) -> Bool {
     daily.compare_missed(supplies_of(@kept), own, county.shelves[@shelf].usage, until)
   }
 
-  prove every day in 0..end_of_time {
-    rules.has_to_cover(county, county.shelves[@shelf], departure, day) == (day < until)
-  }
-
   project(@kept, @shelf.usage, until).units_short()
     == project(county.own_lots(@shelf), @shelf.usage, until).units_short()
 }

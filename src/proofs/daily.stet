@@ -6,10 +6,7 @@ pub proof fn needs_add_up(usage: Usage, from: Int, to: Int) {
   decreases to - from
   claim needed_before(usage, from) <= needed_before(usage, to)
 
-  if from < to {
-    needs_add_up(usage, from, to - 1)
-    prove needed_on(usage, to - 1) >= 0
-  }
+  if from < to { needs_add_up(usage, from, to - 1) }
 }
 
 // Nothing arrives or expires between these two days.
@@ -39,7 +36,6 @@ pub proof fn quiet_days(supplies: [Supply], usage: Usage, from: Int, to: Int) {
     quiet_days(supplies, usage, from, to - 1)
     needs_add_up(usage, from, to - 1)
     prove every expiry in to - 1..=end_of_time { arriving(supplies, to - 1, expiry) == 0 }
-    prove on_shelf(supplies, usage, to - 1, to - 1) == 0
   }
 }
 
@@ -86,7 +82,6 @@ pub proof fn quiet_shortage(
     }
 
     if last < day { needs_add_up(usage, last + 1, day) }
-    needs_add_up(usage, day + 1, to)
   }
 }
 
@@ -177,7 +172,6 @@ pub proof fn compare_missed(fewer: [Supply], more: [Supply], usage: Usage, end: 
   if end > 0 {
     compare_missed(fewer, more, usage, end - 1)
     more_stays(fewer, more, usage, end - 1, end - 1, end_of_time)
-    prove missed_on(fewer, usage, end - 1) >= missed_on(more, usage, end - 1)
   }
 }
 
@@ -220,11 +214,6 @@ proof fn extra_goes_sooner(
     extra_goes_sooner(fewer, own, extra, usage, day - 1, expiry)
     more_stays(fewer, own, usage, day - 1, day - 1, expiry)
     prove wasted_on(own + extra, usage, day - 1) <= wasted_on(own, usage, day - 1)
-    prove arriving(extra, day, expiry) >= 0
-    prove arriving(own + extra, day, expiry)
-      == arriving(own, day, expiry) + arriving(extra, day, expiry)
-    prove arriving(fewer + extra, day, expiry)
-      == arriving(fewer, day, expiry) + arriving(extra, day, expiry)
   }
 }
 

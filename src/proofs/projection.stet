@@ -1,18 +1,6 @@
 // Why jumping from one arrival or expiry to the next gives the day-by-day figures.
 part of projection
 
-// The lots that come on the day `next` are added to what's left.
-proof fn lots_arrive(lots: [Lot], unused: [Count], day: Int, next: Int, expiry: Int) {
-  require unused.size == lots.size, 0 <= day < next
-  require every lot in lots { not day < lot.ready < next }
-  require every i in 0..lots.size {
-    if lots[i].ready > day { unused[i] == lots[i].units }
-  }
-
-  claim units_left(lots, unused, next, expiry)
-    == units_left(lots, unused, day, expiry) + daily.arriving(supplies_of(lots), next, expiry)
-}
-
 // What `use_up` leaves, if it's asked for the needs of all the days from `day` to `next`, is what
 // the model has on the day `next`.
 proof fn jump(lots: [Lot], usage: Usage, before: [Count], after: [Count], day: Int, next: Int) {
@@ -34,21 +22,10 @@ proof fn jump(lots: [Lot], usage: Usage, before: [Count], after: [Count], day: I
   claim daily.is_quiet(supplies_of(lots), usage, day, next)
 
   supplies = supplies_of(lots)
-  prove every expiry in day..next {
-    units_left(lots, before, day, expiry) == units_left(lots, before, day, day)
-  }
-
-  prove every expiry in day..=end_of_time {
-    units_left(lots, before, day, expiry) >= units_left(lots, before, day, day)
-  }
-
-  prove daily.is_quiet(supplies, usage, day, next)
   daily.quiet_days(supplies, usage, day, next)
   prove every expiry in next..=end_of_time {
     units_left(lots, after, next, expiry)
       == units_left(lots, after, day, expiry) + daily.arriving(supplies, next, expiry)
-  } by {
-    lots_arrive(lots, after, day, next, expiry)
   }
 }
 
@@ -65,20 +42,8 @@ proof fn use_first(lots: [Lot], before: [Count], after: [Count], day: Int, at: I
   claim units_left(lots, after, day, end_of_time)
     == units_left(lots, before, day, end_of_time) - (before[at] - after[at])
 
-  prove every expiry in day..lots[at].expired {
-    units_left(lots, before, day, expiry) == units_left(lots, before, day, day)
-  }
-
-  prove every expiry in day..lots[at].expired {
-    units_left(lots, after, day, expiry) == units_left(lots, before, day, day)
-  }
-
   prove every expiry in lots[at].expired..=end_of_time {
     units_left(lots, after, day, expiry)
       == units_left(lots, before, day, expiry) - (before[at] - after[at])
-  }
-
-  prove every expiry in day..=end_of_time {
-    units_left(lots, after, day, expiry) >= units_left(lots, after, day, day)
   }
 }

@@ -51,10 +51,6 @@ pub proof fn carton_joins(
       other.batch == transfer.batch and other.route == transfer.route
     }
   }
-
-  prove every batch: BatchId {
-    rest_of(county, after, batch) == rest_of(county, before + [carton], batch)
-  }
 }
 
 pub proof fn stays_unharmed(
@@ -76,14 +72,12 @@ pub proof fn stays_unharmed(
   kept = kept_by(county, more, id)
   carton_moves(county, before, carton, id)
   carton_joins(county, before, after, carton, id)
-  prove gives_only_spare(county, more, id)
   daily.giving_adds_no_waste(
     kept,
     kept_by(county, before, id),
     received_by(county, before, id),
     usage,
   )
-  prove uses_in_time(county, more, id)
   daily.alike_add_no_waste(
     kept,
     received_by(county, after, id),

@@ -33,6 +33,5 @@ pub proof fn still_follows(
   claim follows(held, county, now)
 
   rules.carton_moves(county, before, carton, held.shelf)
-  prove follows(held, county, before + [carton])
   rules.carton_joins(county, before, now, carton, held.shelf)
 }
