@@ -1,4 +1,5 @@
 import ./fixtures { county_of, sheets }
+import ./load
 
 fn planned(usage: [Str], held: [Str], trips: [Str], deliveries: [Str] = []) -> List<Text> {
   entered = county_of(sheets(usage, held, deliveries, trips))
@@ -75,4 +76,30 @@ test "a shortage gets space before a carton that would only be saved from waste"
   usage = ["Ahero,Gloves,0,1", "Bondo,Gloves,3,1", "Chiga,Gloves,1,1"]
   held = ["Ahero,Gloves,Old,90,2027-01-30", "Bondo,Gloves,Own,90,never"]
   expect planned(usage, held, round) == ["2 of Old to Chiga on T", "2 of Old to Bondo on T"]
+}
+
+test "two items that are short on one day take the last place in the order of usage.csv" {
+  (first, second) = each(("Gloves", "Masks"), ("Masks", "Gloves"))
+  entered = county_of(load.Sheets {
+    ..sheets(
+      usage: ["Ahero,Gloves,0,1", "Ahero,Masks,0,1", "Bondo,{first},1,1", "Bondo,{second},1,1"],
+      stock: ["Ahero,Gloves,B1,500,never", "Ahero,Masks,B1,500,never"],
+      trips: ["T,2027-01-02,Akinyi,Ahero,Bondo,1,9"],
+    ),
+    items: "item,units_per_carton,storage\nGloves,10,ordinary\nMasks,50,ordinary\n",
+  })
+
+  sent = make_plan(entered).transfers
+  expect sent.size == 1 and sent[0].cartons == 1
+  expect entered.items[entered.shelves[sent[0].to].item].name == first
+}
+
+test "a clinic doesn't give its own stock on the strength of a carton that's coming" {
+  // Bondo has just enough until its delivery, and only Bondo can reach Chiga.
+  expect planned(
+    ["Ahero,Gloves,0,1", "Bondo,Gloves,1,1", "Chiga,Gloves,1,1"],
+    ["Ahero,Gloves,Old,10,2027-01-20", "Bondo,Gloves,Own,30,never"],
+    ["In,2027-01-02,Akinyi,Ahero,Bondo,9,0", "On,2027-01-05,Otieno,Bondo,Chiga,9,0"],
+    deliveries: ["Bondo,Gloves,2027-01-31,500,"],
+  ) == ["1 of Old to Bondo on In"]
 }
