@@ -37,13 +37,23 @@ The plan is made a carton at a time, so where space is tight, another arrangemen
 
 ## What's proved, checked and tested
 
-**Proved,** of the transfers in any plan that's made (src/plan.stet):
+The proofs start from the county as it was read from the sheets, and stop before the text that's printed. They're about any plan that's made. That the command finishes, and that it moves anything at all, is only tested.
+
+**Proved of the projection** (src/projection.stet). It gives the same shortages and the same total of waste as a short day-by-day model, in src/daily.stet. So nothing is used before it arrives or after it expires, what expires first is used first, and a need is missed only when nothing usable is left.
+
+**Proved of the choice of cartons** (src/planner.stet). src/rules.stet states these by that model, without any of the code that chooses:
+- No facility gives away stock that it needs. What it gives adds no shortage on any day of the period, or on any day before its next delivery after the trip, even if nothing that it's due to receive comes.
+- Cartons go only where they can be used before expiry. What a facility receives adds nothing to any day's waste, so none of its own stock expires in their place either.
+
+**Proved of the purchases** (src/outlook.stet, src/report.stet). There's one row for each item and facility that the transfers leave short in the period, and no other. The shortage behind each row has exactly the units that are missed, and its dates cover every day on which some are, and no day whose need is met. Its cartons are the fewest that hold those units. Writing these into the row is only tested.
+
+**Checked as each carton is added,** with a proof that no plan gets past those checks (src/plan.stet). A carton that failed one would stop the command before it printed a plan.
 - Only whole cartons move, and what stays of a batch plus what leaves is exactly what was counted.
 - On every leg of every trip, the chilled cartons fit the cold space and the others fit the ordinary space.
 - Each transfer rides planned trips from where its batch is to where it's going, and changes vehicles only at the hospital, to one that leaves on a later day.
 
-**Checked on every plan,** before anything is printed (src/stock.stet): no facility gives away stock that it needs before its next delivery, and cartons go only where they can be used before expiry. Both checks rely on the projection, whose figures are only tested.
+**Only tested:** reading the sheets, which of the allowed cartons are chosen, the lists of waste, the summary, the set-aside list, the drivers' notes and all other printing.
 
-**Only tested:** reading the sheets, the projection's figures, the choice of cartons, and all that's printed, including the purchases. One test follows the printed notes for a thousand random counties through a separate day-by-day model. It checks the rules above, the units listed as short and as wasted, and that no single further carton could have helped.
+One test follows the printed notes for a thousand random counties, carton by carton, through a separate unit-by-unit model. It checks the rules above, every cell of every table and note, and that no single further carton could have helped. Those counties have items that compete for space, stock that never expires, overdue deliveries and ones with no expiry, one batch number at several facilities, missing usage rows, and rates over 1 to 30 days.
 
 A county of 200 facilities, 100 items and 600 trips takes a few seconds. One of 300 facilities, 200 items and 1,500 trips took 30 seconds and 80 MB.
