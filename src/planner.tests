@@ -103,3 +103,18 @@ test "a clinic doesn't give its own stock on the strength of a carton that's com
     deliveries: ["Bondo,Gloves,2027-01-31,500,"],
   ) == ["1 of Old to Bondo on In"]
 }
+
+test "a clinic gives fresh stock before its last delivery, and what would expire after it" {
+  // Chiga can be reached on the 11th. Bondo runs short before that, or after it.
+  bondo_has = each(5, 20)
+  expect planned(
+    ["Ahero,Gloves,1,1", "Bondo,Gloves,1,1", "Chiga,Gloves,50,1"],
+    [
+      "Ahero,Gloves,Old,61,2027-01-11",
+      "Ahero,Gloves,Fresh,10,never",
+      "Bondo,Gloves,Own,{bondo_has},never",
+    ],
+    ["Early,2027-01-02,Akinyi,Ahero,Bondo,9,0", "Late,2027-01-10,Otieno,Ahero,Chiga,9,0"],
+    deliveries: ["Ahero,Gloves,2027-01-05,100,"],
+  ).sorted() == ["1 of Fresh to Bondo on Early", "5 of Old to Chiga on Late"]
+}
