@@ -5,6 +5,7 @@ import random
 pub const period = 20
 pub const facility_count = 4
 const last_expiry = 40
+const batch_numbers = 4
 
 // The last day of goods that never expire, or whose expiry is left blank.
 pub const no_expiry = 1_000_000
@@ -68,6 +69,10 @@ pub fn draw(seed: u64) -> World {
   for _ in 0..rng.below(10 * items.size) { world.draw_batch(edit rng) }
   for _ in 0..rng.below(6 * items.size) { world.draw_delivery(edit rng) }
   for _ in 0..rng.below(16) { world.draw_journey(edit rng) }
+  for item in 0..items.size {
+    if rng.chance(0.25) { world.draw_two_kinds_of_spare(edit rng, item) }
+  }
+
   world.needs = Map.of(world.rates, rate => ((rate.facility, rate.item), world.days_of_need(rate)))
   world
 }
@@ -88,7 +93,7 @@ fn World.draw_rates(edit self, edit rng: random.Rng) {
 
 // A batch number that's at two facilities usually has one expiry, but nothing makes sure of that.
 fn World.draw_batch(edit self, edit rng: random.Rng) {
-  var batch = Goods { ..@draw_goods(edit rng, 0, -2), number: rng.below(4) }
+  var batch = Goods { ..@draw_goods(edit rng, 0, -2), number: rng.below(batch_numbers) }
   namesakes = @batches.filter(other => other.item == batch.item and other.number == batch.number)
   if namesakes.any(other => other.facility == batch.facility) { return }
   if namesakes.first() is some(other) and rng.chance(0.8) { batch.last_day = other.last_day }
@@ -98,6 +103,26 @@ fn World.draw_batch(edit self, edit rng: random.Rng) {
 fn World.draw_delivery(edit self, edit rng: random.Rng) {
   day = rng.between(-3, 30)
   @deliveries.push(@draw_goods(edit rng, day, day))
+}
+
+// A shelf has stock that's spare only because a delivery is coming, and stock that will expire
+// anyway. Chance alone seldom puts the two together.
+fn World.draw_two_kinds_of_spare(edit self, edit rng: random.Rng, item: Int) {
+  rate = @rates.filter(row => row.item == item and row.units > 0)
+    .min_by(row => row.units * period / row.days) else return
+  lasting = Goods {
+    facility: rate.facility,
+    item,
+    number: batch_numbers,
+    units: 50,
+    first_day: 0,
+    last_day: no_expiry,
+  }
+
+  @batches.push(lasting)
+  @batches.push(Goods { ..lasting, number: batch_numbers + 1, last_day: rng.between(10, 18) })
+  @deliveries.retain(due => due.facility != lasting.facility or due.item != item)
+  @deliveries.push(Goods { ..lasting, number: none, first_day: rng.between(2, 10) })
 }
 
 fn World.draw_goods(self, edit rng: random.Rng, first_day: Int, soonest_expiry: Int) -> Goods {
@@ -186,12 +211,14 @@ pub fn World.broken_rule(self, moves: Moves) -> Str? {
     if cartons * @items[batch.item].carton_size > batch.units { return "units were created" }
   }
 
+  // From the day that a carton leaves, the giver does as well as if it had stopped giving then.
   for carton in moves.given {
     item = @batches[carton.batch].item
     coming = @deliveries.filter(
       due => due.facility == carton.facility and due.item == item and due.first_day > carton.day
     )
-    before = @fate(Moves {}, carton.facility, item).missed
+    gone = moves.given.filter(other => other.day < carton.day)
+    before = @fate(Moves { given: gone }, carton.facility, item).missed
     after = @fate(Moves { given: moves.given }, carton.facility, item).missed
     for day in after {
       is_protected = day < period or coming.all(due => day < due.first_day)
