@@ -42,7 +42,7 @@ The proofs start from the county as it was read from the sheets, and stop before
 **Proved of the projection** (src/projection.stet). It gives the same shortages and the same total of waste as a short day-by-day model, in src/daily.stet. So nothing is used before it arrives or after it expires, what expires first is used first, and a need is missed only when nothing usable is left.
 
 **Proved of the choice of cartons** (src/planner.stet). src/rules.stet states these by that model, without any of the code that chooses:
-- No facility gives away stock that it needs. What it gives adds no shortage on any day of the period, or on any day before its next delivery after the trip, even if nothing that it's due to receive comes.
+- No facility gives away stock that it needs. What it gives adds no shortage on any day of the period, even if nothing that it's due to receive comes. Cartons that no delivery follows by the end of the period also add none after it, up to the next delivery, beyond any that its earlier cartons leave.
 - Cartons go only where they can be used before expiry. What a facility receives adds nothing to any day's waste, so none of its own stock expires in their place either.
 
 **Proved of the purchases** (src/outlook.stet, src/report.stet). There's one row for each item and facility that the transfers leave short in the period, and no other. The shortage behind each row has exactly the units that are missed, and its dates cover every day on which some are, and no day whose need is met. Its cartons are the fewest that hold those units. Writing these into the row is only tested.

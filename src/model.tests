@@ -108,8 +108,10 @@ fn World.draw_delivery(edit self, edit rng: random.Rng) {
 // A shelf has stock that's spare only because a delivery is coming, and stock that will expire
 // anyway. Chance alone seldom puts the two together.
 fn World.draw_two_kinds_of_spare(edit self, edit rng: random.Rng, item: Int) {
-  rate = @rates.filter(row => row.item == item and row.units > 0)
-    .min_by(row => row.units * period / row.days) else return
+  rate = @rates
+      .filter(row => row.item == item and row.units > 0)
+      .min_by(row => row.units * period / row.days)
+    else return
   lasting = Goods {
     facility: rate.facility,
     item,

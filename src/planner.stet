@@ -4,7 +4,7 @@ import ./county { BatchId, County, FacilityId, ItemId, ShelfId, are_linked }
 import ./plan { Plan, Transfer }
 import ./daily
 import ./rules
-import ./projection { Lot, Projection, project }
+import ./projection { Day, Lot, Projection, project }
 import ./routes { Route, Timetable }
 import ./stock { Stock }
 
@@ -204,8 +204,18 @@ fn Planner.giver_after(self, offer: Offer) -> Stock {
   }
 
   batch = offer.spare.batch
-  var giver = without_carton(@county, @standings[@county.batches[batch].shelf].stock, batch)
-  giver.note_departure(offer.route.departure(@county))
+  giver = without_carton(
+    @county,
+    @standings[@county.batches[batch].shelf].stock,
+    batch,
+    offer.route.departure(@county),
+  )
+  proof rules.carton_moves(
+    @county,
+    rules.early_ones(@county, @decided.transfers),
+    as_transfer(offer),
+    giver.shelf,
+  )
   proof rules.carton_moves(@county, @decided.transfers, as_transfer(offer), giver.shelf)
   giver
 }
@@ -226,6 +236,12 @@ fn Planner.receiver_after(self, offer: Offer) -> Stock {
   receiver.receive(offer.carton(@county))
   prove daily.are_alike(daily.supplies_of(receiver.received), had + [coming])
   proof rules.carton_moves(@county, @decided.transfers, as_transfer(offer), offer.to)
+  proof rules.carton_moves(
+    @county,
+    rules.early_ones(@county, @decided.transfers),
+    as_transfer(offer),
+    offer.to,
+  )
   receiver
 }
 
@@ -283,8 +299,7 @@ fn spares_of(county: County, held: Stock) -> List<Spare> {
     if held.kept[at].units < held.shelf.item.units_per_carton { continue }
 
     // What can't be spared today can't be spared on a later day either.
-    var giver = without_carton(county, held, batch)
-    giver.note_departure(0)
+    giver = without_carton(county, copy held, batch, 0)
     if giver.keeps_what_it_needs(county) {
       waste_saved = waste(county, held) - waste(county, giver)
       spares.push(Spare { batch, from: held.shelf.facility, waste_saved })
@@ -294,9 +309,14 @@ fn spares_of(county: County, held: Stock) -> List<Spare> {
   spares
 }
 
-fn without_carton(county: County, take held: Stock, batch: BatchId) -> Stock {
+fn without_carton(county: County, take held: Stock, batch: BatchId, departure: Day) -> Stock {
   at = held.shelf.batches.find(batch) else panic("a batch is on its own shelf")
   held.kept[at].units -= held.shelf.item.units_per_carton
+  if stock.is_early(county, county.shelves[held.shelf], departure) {
+    held.kept_or_late[at].units -= held.shelf.item.units_per_carton
+  }
+
+  held.note_departure(departure)
   held
 }
 

@@ -118,3 +118,15 @@ test "a clinic gives fresh stock before its last delivery, and what would expire
     deliveries: ["Ahero,Gloves,2027-01-05,100,"],
   ).sorted() == ["1 of Fresh to Bondo on Early", "5 of Old to Chiga on Late"]
 }
+
+test "an early carton can't leave a clinic needing one that goes after its last delivery" {
+  // Ahero will use 60 gloves by their expiry, and its delivery brings 30 of those.
+  (units, cartons) = each((49, 1), (50, 2))
+  bondo_has = each(3, 6)  // So either clinic may be the first that can be helped.
+  expect planned(
+    ["Ahero,Gloves,1,1", "Bondo,Gloves,1,3", "Chiga,Gloves,1,3"],
+    ["Ahero,Gloves,G1,{units},2027-03-01", "Bondo,Gloves,Own,{bondo_has},2027-01"],
+    ["Early,2027-01-02,Akinyi,Ahero,Bondo,1,0", "Late,2027-01-10,Otieno,Ahero,Chiga,1,0"],
+    deliveries: ["Ahero,Gloves,2027-01-05,30,2027-03-01"],
+  ).size == cartons
+}

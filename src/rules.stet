@@ -62,16 +62,30 @@ pub spec fn has_to_cover(county: County, shelf: Shelf, departure: Int, day: Int)
     or not any delivery in shelf.deliveries { departure < delivery.ready <= day }
 }
 
+// A delivery to the giver follows these cartons by the end of the period, so they answer for no
+// later day.
+pub spec fn leaves_early(county: County, transfer: Transfer) -> Bool {
+  batch = county.batches.get(Int(transfer.batch)) else return false
+  giver = county.shelves.get(Int(batch.shelf)) else return false
+  not has_to_cover(county, giver, leaves_on(county, transfer), county.period_end)
+}
+
+pub spec fn early_ones(county: County, transfers: [Transfer]) -> [Transfer] {
+  transfers.filter(transfer => leaves_early(county, transfer))
+}
+
 // **No facility gives away what it needs.** On no day that it has to cover does it miss a unit that
-// it would have had, even if every carton that it's due to receive fails to come.
+// it would have had, even if every carton that it's due to receive fails to come. After the period,
+// that's what it would have had once the early cartons had gone.
 pub spec fn gives_only_spare(county: County, transfers: [Transfer], id: ShelfId) -> Bool {
   shelf = county.shelves.get(Int(id)) else return false
   every transfer in transfers {
     every day in 0..end_of_time {
       if is_from(county, transfer, id)
           and has_to_cover(county, shelf, leaves_on(county, transfer), day) {
+        gone = if day < county.period_end { [] } else { early_ones(county, transfers) }
         daily.missed_on(kept_by(county, transfers, id), shelf.usage, day)
-          <= daily.missed_on(kept_by(county, [], id), shelf.usage, day)
+          <= daily.missed_on(kept_by(county, gone, id), shelf.usage, day)
       }
     }
   }

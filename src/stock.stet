@@ -1,26 +1,36 @@
 // What each shelf has once transfers are made, and the two rules that protect it.
 part proofs/stock
 
-import ./county { County, ShelfId, are_linked }
+import ./county { County, Shelf, ShelfId, are_linked }
 import ./daily { are_alike, supplies_of }
-import ./plan { Plan, Transfer }
-import ./projection { Day, Lot, end_of_time, project }
+import ./plan { Plan, Transfer, units_sent }
+import ./projection { Count, Day, Lot, Usage, end_of_time, project }
 import ./rules
 
 // `kept` has a lot for each of the shelf's batches and deliveries. Cartons that will leave are set
 // aside today, so they're in none of them. `last_departure` is the day that the last one leaves.
+//
+// A carton leaves early if a delivery follows it by the end of the period, and otherwise late.
+// `kept_or_late` is what would be kept if only the early ones left.
 pub data Stock {
   shelf: ShelfId,
   kept: List<Lot>,
+  kept_or_late: List<Lot>,
   received: List<Lot> = [],
   last_departure: Day? = none,
 }
 
 // This is what the transfers leave on the shelf.
 pub spec fn follows(held: Stock, county: County, transfers: [Transfer]) -> Bool {
-  supplies_of(held.kept) == rules.kept_by(county, transfers, held.shelf)
+  knows_what_stays(held, county, transfers)
     and are_alike(supplies_of(held.received), rules.received_by(county, transfers, held.shelf))
     and knows_departures(held, county, transfers)
+}
+
+pub spec fn knows_what_stays(held: Stock, county: County, transfers: [Transfer]) -> Bool {
+  supplies_of(held.kept) == rules.kept_by(county, transfers, held.shelf)
+    and supplies_of(held.kept_or_late)
+      == rules.kept_by(county, rules.early_ones(county, transfers), held.shelf)
 }
 
 pub spec fn knows_departures(held: Stock, county: County, transfers: [Transfer]) -> Bool {
@@ -51,6 +61,41 @@ pub fn Stock.note_departure(edit self, day: Day) {
   @last_departure = max(day, @last_departure else day)
 }
 
+pub fn is_early(county: County, giver: Shelf, departure: Day) -> Bool {
+  claim result == not rules.has_to_cover(county, giver, departure, county.period_end)
+
+  giver.deliveries.any(delivery => departure < delivery.ready <= county.period_end)
+}
+
+// For each batch, the units that don't leave early.
+fn units_kept_or_late(plan: Plan) -> List<Count> {
+  claim result.size == plan.county.batches.size
+  claim every at, batch in plan.county.batches {
+    result[at] + units_sent(plan.county, rules.early_ones(plan.county, plan.transfers), at)
+      == batch.units
+  }
+
+  county = plan.county
+  var units: List<Count> = county.batches.map(batch => batch.units)
+  for done, transfer in plan.transfers {
+    invariant units.size == county.batches.size
+    invariant every at, batch in county.batches {
+      units[at] + units_sent(county, rules.early_ones(county, plan.transfers[..done]), at)
+        == batch.units
+    }
+
+    if is_early(
+      county,
+      county.shelves[county.batches[transfer.batch].shelf],
+      transfer.route.departure(county),
+    ) {
+      units[Int(transfer.batch)] -= transfer.units(county)
+    }
+  }
+
+  units
+}
+
 // Works out every shelf from the plan alone.
 pub fn after(plan: Plan) -> SideTable<ShelfId, Stock> {
   claim result.items.size == plan.county.shelves.size
@@ -59,24 +104,29 @@ pub fn after(plan: Plan) -> SideTable<ShelfId, Stock> {
   }
 
   county = plan.county
+  not_early = units_kept_or_late(plan)
   var stocks = SideTable<ShelfId, Stock>()
   for id: ShelfId, shelf in county.shelves {
     invariant stocks.items.size == Int(id)
     invariant every at, held in stocks.items {
       Int(held.shelf) == at
         and held.received.size == 0
-        and supplies_of(held.kept) == rules.kept_by(county, plan.transfers, held.shelf)
+        and knows_what_stays(held, county, plan.transfers)
     }
 
     kept = shelf.batches.map(batch => county.batches[batch].lot(plan.units_kept(batch)))
-    stocks.push(Stock { shelf: id, kept: kept + shelf.deliveries })
+    kept_or_late = shelf.batches.map(batch => county.batches[batch].lot(not_early[Int(batch)]))
+    stocks.push(Stock {
+      shelf: id,
+      kept: kept + shelf.deliveries,
+      kept_or_late: kept_or_late + shelf.deliveries,
+    })
   }
 
   for done, transfer in plan.transfers {
     invariant stocks.items.size == county.shelves.size
     invariant every at, held in stocks.items {
-      Int(held.shelf) == at
-        and supplies_of(held.kept) == rules.kept_by(county, plan.transfers, held.shelf)
+      Int(held.shelf) == at and knows_what_stays(held, county, plan.transfers)
     }
 
     invariant every held in stocks.items {
@@ -90,7 +140,19 @@ pub fn after(plan: Plan) -> SideTable<ShelfId, Stock> {
 
     batch = county.batches[transfer.batch]
     stocks[batch.shelf].note_departure(transfer.route.departure(county))
-    stocks[transfer.to].receive(batch.lot(transfer.units(county), transfer.route.ready(county)))
+    prove transfer.route.departure(county) == rules.leaves_on(county, transfer)
+    prove every held in stocks.items { knows_departures(held, county, plan.transfers[..done + 1]) }
+
+    cartons = batch.lot(transfer.units(county), transfer.route.ready(county))
+    spec had = supplies_of(stocks.items.get(Int(transfer.to))?.received else [])
+    stocks[transfer.to].receive(cartons)
+    prove supplies_of([cartons]) == [rules.cartons_of(county, transfer)]
+    prove rules.received_by(county, plan.transfers[..done + 1], transfer.to)
+      == rules.received_by(county, plan.transfers[..done], transfer.to) + supplies_of([cartons])
+    prove are_alike(
+      had + supplies_of([cartons]),
+      rules.received_by(county, plan.transfers[..done + 1], transfer.to),
+    )
   }
 
   stocks
@@ -116,8 +178,14 @@ pub spec fn is_never_shorter(held: Stock, county: County) -> Bool {
   shelf = county.shelves.get(Int(held.shelf)) else return false
   every day in 0..end_of_time {
     if rules.has_to_cover(county, shelf, departure, day) {
+      otherwise = if day < county.period_end {
+        rules.kept_by(county, [], held.shelf)
+      } else {
+        supplies_of(held.kept_or_late)
+      }
+
       daily.missed_on(supplies_of(held.kept), shelf.usage, day)
-        <= daily.missed_on(rules.kept_by(county, [], held.shelf), shelf.usage, day)
+        <= daily.missed_on(otherwise, shelf.usage, day)
     }
   }
 }
@@ -131,16 +199,39 @@ pub spec fn wastes_no_more(held: Stock, county: County) -> Bool {
 // that it's due to receive don't count, since their trip could be called off.
 pub fn Stock.keeps_what_it_needs(self, county: County) -> Bool {
   spec own = rules.kept_by(county, [], @shelf)
-  claim if daily.is_part_of(supplies_of(@kept), own) { result == is_never_shorter(self, county) }
+  spec is_within = daily.is_part_of(supplies_of(@kept), supplies_of(@kept_or_late))
+    and daily.is_part_of(supplies_of(@kept_or_late), own)
+  claim if is_within { result == is_never_shorter(self, county) }
 
   departure = @last_departure else return true
   until = covered_until(@shelf.deliveries, departure, county.period_end)
-  proof if daily.is_part_of(supplies_of(@kept), own) {
-    daily.compare_missed(supplies_of(@kept), own, county.shelves[@shelf].usage, until)
+  usage = county.shelves[@shelf].usage
+  proof if is_within {
+    daily.compare_missed(supplies_of(@kept), supplies_of(@kept_or_late), usage, county.period_end)
+    daily.compare_missed(supplies_of(@kept_or_late), own, usage, county.period_end)
   }
 
-  project(@kept, @shelf.usage, until).units_short()
-    == project(county.own_lots(@shelf), @shelf.usage, until).units_short()
+  // The early cartons are replaced in the period, so only the late ones answer for the days after
+  // it.
+  misses_no_more(@kept_or_late, county.own_lots(@shelf), usage, county.period_end)
+    and misses_no_more(@kept, @kept_or_late, usage, until)
+}
+
+// Whether `fewer`, which is part of `more`, meets every need that `more` does before the day `end`.
+fn misses_no_more(fewer: [Lot], more: [Lot], usage: Usage, end: Day) -> Bool {
+  claim if daily.is_part_of(supplies_of(fewer), supplies_of(more)) {
+    result == every day in 0..end {
+      daily.missed_on(supplies_of(fewer), usage, day)
+        <= daily.missed_on(supplies_of(more), usage, day)
+    }
+  }
+
+  proof if daily.is_part_of(supplies_of(fewer), supplies_of(more)) {
+    daily.compare_missed(supplies_of(fewer), supplies_of(more), usage, end)
+  }
+
+  fewer == more
+    or project(fewer, usage, end).units_short() == project(more, usage, end).units_short()
 }
 
 // The receiver's rule: every unit that comes is used before it expires, and none of the shelf's own

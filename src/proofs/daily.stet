@@ -165,6 +165,7 @@ proof fn more_stays(
 pub proof fn compare_missed(fewer: [Supply], more: [Supply], usage: Usage, end: Int) {
   require is_part_of(fewer, more), end <= end_of_time
   decreases end
+  claim every day in 0..end { missed_on(fewer, usage, day) >= missed_on(more, usage, day) }
   claim missed_before(fewer, usage, end) >= missed_before(more, usage, end)
   claim (missed_before(fewer, usage, end) == missed_before(more, usage, end))
     == every day in 0..end { missed_on(fewer, usage, day) <= missed_on(more, usage, day) }

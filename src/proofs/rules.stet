@@ -45,6 +45,8 @@ pub proof fn carton_joins(
 ) {
   require plan.adds_carton(before, after, carton)
   claim kept_by(county, after, id) == kept_by(county, before + [carton], id)
+  claim kept_by(county, early_ones(county, after), id)
+    == kept_by(county, early_ones(county, before + [carton]), id)
   claim daily.are_alike(received_by(county, after, id), received_by(county, before + [carton], id))
   claim every transfer in after {
     any other in before + [carton] {
@@ -71,6 +73,7 @@ pub proof fn stays_unharmed(
   usage = county.shelves[id].usage
   kept = kept_by(county, more, id)
   carton_moves(county, before, carton, id)
+  carton_moves(county, early_ones(county, before), carton, id)
   carton_joins(county, before, after, carton, id)
   daily.giving_adds_no_waste(
     kept,

@@ -3,7 +3,8 @@ part of stock
 
 pub proof fn checks_are_the_rules(held: Stock, county: County, transfers: [Transfer]) {
   require follows(held, county, transfers), Int(held.shelf) < county.shelves.size
-  claim daily.is_part_of(supplies_of(held.kept), rules.kept_by(county, [], held.shelf))
+  claim daily.is_part_of(supplies_of(held.kept), supplies_of(held.kept_or_late))
+  claim daily.is_part_of(supplies_of(held.kept_or_late), rules.kept_by(county, [], held.shelf))
   claim if is_never_shorter(held, county) { rules.gives_only_spare(county, transfers, held.shelf) }
   claim wastes_no_more(held, county) == rules.uses_in_time(county, transfers, held.shelf)
 
@@ -33,5 +34,6 @@ pub proof fn still_follows(
   claim follows(held, county, now)
 
   rules.carton_moves(county, before, carton, held.shelf)
+  rules.carton_moves(county, rules.early_ones(county, before), carton, held.shelf)
   rules.carton_joins(county, before, now, carton, held.shelf)
 }
