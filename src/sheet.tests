@@ -39,3 +39,8 @@ test "missing columns are named" {
   expect read_packs("units,expires\n") == ["packs.csv: there's no item_name column"]
   expect read_packs("").size == 3
 }
+
+test "other columns may share a heading" {
+  others = each("Remarks,Remarks", "Checked by,checked by", " , ")
+  expect read_packs("item_name,units,expires,{others}\nGauze,7,never,a,b\n") == ["Gauze 7 -"]
+}
