@@ -44,3 +44,19 @@ test "other columns may share a heading" {
   others = each("Remarks,Remarks", "Checked by,checked by", " , ")
   expect read_packs("item_name,units,expires,{others}\nGauze,7,never,a,b\n") == ["Gauze 7 -"]
 }
+
+data OtherColumn { position: u8, heading: Text, cell: Text, is_repeated: Bool }
+
+test "no other column changes what's read" (others: List<OtherColumn>) {
+  var columns: List<(Text, Text)> = [("item_name", "Gauze"), ("units", "7"), ("expires", "never")]
+  for other in others {
+    column = ("Other {other.heading}", other.cell)
+    columns.insert(Int(other.position) % (columns.size + 1), column)
+    if other.is_repeated { columns.push(column) }
+  }
+
+  var saved = csv.Writer.for_programs(each(',', ';', '\t', '|'))
+  saved.write_row(columns.map(column => column.0))
+  saved.write_row(columns.map(column => column.1))
+  expect read_packs(saved.take_text()) == ["Gauze 7 -"]
+}
