@@ -9,22 +9,33 @@ pub data InvalidSheet { problems: List<Text> }
 
 pub data InvalidRow { reason: Text }
 
-pub type Row { reader: read csv.Reader }
+pub type Row { names: [Text], cells: [Text] }
 
 // Passes each row to `handle`. A bad row doesn't stop the rest, so that one run shows them all.
 pub fn each_row(file: Str, text: Str, columns: [Str], handle: fn(Row) fails InvalidRow) {
   var problems = List<Text>()
   {
-    var reader = csv.named_reader(text, csv.guess_separator(text))
-    reader.rename_columns(name => name.trim().lower_ascii().replace(" ", "_"))
-    absent = columns.filter(column => not reader.names.has(column))
-    if not absent.is_empty() {
-      fail InvalidSheet { problems: absent.map(column => "{file}: there's no {column} column") }
+    var reader = csv.reader(text, separator_of(text, columns))
+    names = read_headings(edit reader)
+    for column in columns {
+      match names.count(name => name == column) {
+        0 => problems.push("{file}: there's no {column} column")
+        1 => {}
+        else => problems.push("{file}: there's more than one {column} column")
+      }
     }
+
+    if not problems.is_empty() { fail InvalidSheet { problems } }
 
     while reader.next() {
       if reader.row.all(cell => cell.is_blank()) { continue }
-      handle(Row { reader }) catch e { problems.push("{file} line {reader.line}: {e.reason}") }
+      if reader.row.size != names.size {
+        fail csv.ParseError { line: reader.line, kind: :wrong_cell_count }
+      }
+
+      handle(Row { names, cells: reader.row }) catch e {
+        problems.push("{file} line {reader.line}: {e.reason}")
+      }
     }
   } catch csv.ParseError(e) {
     problems.push("{file} line {e.line}: {e.kind.message()}")
@@ -33,8 +44,25 @@ pub fn each_row(file: Str, text: Str, columns: [Str], handle: fn(Row) fails Inva
   if not problems.is_empty() { fail InvalidSheet { problems } }
 }
 
+const separators: List<csv.Separator> = [',', ';', '\t', '|']
+
+// It's the one that finds the most of these columns, whatever punctuation the others hold.
+fn separator_of(text: Str, columns: [Str]) -> csv.Separator {
+  separators.min_by(separator => {
+    var reader = csv.reader(text, separator)
+    names = read_headings(edit reader) catch _ { [] }  // Quotes look misplaced to a wrong one.
+    columns.count(column => not names.has(column))
+  }) else panic("there are separators")
+}
+
+fn read_headings(edit reader: csv.Reader) -> List<Text> {
+  if not reader.next() { return [] }
+  reader.row.map(name => name.trim().lower_ascii().replace(" ", "_"))
+}
+
 pub fn Row.cell(self, column: Str) -> Str {
-  unicode.trim(@reader.get(column) else panic("each_row was told of every column that's read"))
+  at = @names.find(column) else panic("each_row was told of every column that's read")
+  unicode.trim(@cells[at])
 }
 
 // The failure for a cell, as in `units "ten" isn't a whole number`.

@@ -40,9 +40,21 @@ test "missing columns are named" {
   expect read_packs("").size == 3
 }
 
+test "a column that's read can't be there twice" {
+  expect read_packs("item_name,units,expires,Units\nGauze,7,never,8\n")
+    == ["packs.csv: there's more than one units column"]
+}
+
 test "other columns may share a heading" {
   others = each("Remarks,Remarks", "Checked by,checked by", " , ")
   expect read_packs("item_name,units,expires,{others}\nGauze,7,never,a,b\n") == ["Gauze 7 -"]
+}
+
+test "punctuation in another column isn't taken for the separator" {
+  expect read_packs("item_name,units,expires,Store (A;B;C;D;E)\nGauze,7,never,A;B\n")
+    == ["Gauze 7 -"]
+  expect read_packs(",;\"\n,a\";item_name;units;expires;\"\n,a\"\n;;Gauze;7;never;\n")
+    == ["Gauze 7 -"]
 }
 
 data OtherColumn { position: u8, heading: Text, cell: Text, is_repeated: Bool }
