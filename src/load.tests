@@ -106,3 +106,19 @@ test "a trip's legs join up, and have one driver" {
     `trips.csv line 5: cold_space "-1" isn't a whole number from 0 to 1000000000`,
   ]
 }
+
+test "the leg after a mistyped one isn't blamed" {
+  trips = [
+    "T,2027-01-05,Akinyi,Hospital,Ahero,4,1",
+    "T,2027-01-05,Akinyi,Ahero,Bond,4,1",
+    "T,2027-01-05,Akinyi,Bondo,Hospital,4,1",
+  ]
+  expect problems(sheets(trips: trips)) == [`trips.csv line 3: to "Bond" isn't in facilities.csv`]
+}
+
+test "a short row doesn't hide later mistakes, and a line of spaces isn't one" {
+  expect problems(sheets(["Ahero,Gloves,1", "  ", "Bond,Gloves,1,1"])) == [
+    "usage.csv line 2: a row has a different number of cells than the header",
+    `usage.csv line 4: facility "Bond" isn't in facilities.csv`,
+  ]
+}
