@@ -122,3 +122,57 @@ test "a short row doesn't hide later mistakes, and a line of spaces isn't one" {
     `usage.csv line 4: facility "Bond" isn't in facilities.csv`,
   ]
 }
+
+type Slip = bad_cell(u8) | cell_too_few | cell_too_many
+
+// Spoils some of the rows, by their lines. No column accepts a cell with a tab inside it.
+fn with_slips(text: Str, slips: Map<Int, Slip>) -> Text {
+  var typed = ""
+  for at, line in text.lines() {
+    var cells = line.split(',').list()
+    match slips.get(at + 1) {
+      some(:bad_cell(column)) => cells[Int(column) % cells.size] = "a\tb"
+      some(:cell_too_few) => cells.truncate(cells.size - 1)
+      some(:cell_too_many) => cells.push("1")
+      none => {}
+    }
+
+    typed.add("{cells.join(",")}\n")
+  }
+
+  typed
+}
+
+type RowLine = Int where 2 <= it <= 5
+
+test "the rows that are reported are just those with a mistake" (drawn: List<(RowLine, Slip)>) {
+  slips = Map.of(drawn, ((line, slip)) => (Int(line), slip))
+  var entered = sheets(
+    usage: ["Ahero,Gloves,1,1", "Bondo,Gloves,1,1", "Ahero,Vaccine,1,1", "Bondo,Vaccine,1,1"],
+    stock: [
+      "Ahero,Gloves,A,1,never", "Ahero,Gloves,B,1,never", "Bondo,Gloves,A,1,never",
+      "Bondo,Gloves,B,1,never",
+    ],
+    deliveries: ["Ahero,Gloves,2027-01-05,9,"; 4],
+    trips: [
+      "T,2027-01-05,Akinyi,Hospital,Ahero,4,1",
+      "T,2027-01-05,Akinyi,Ahero,Bondo,4,1",
+      "U,2027-01-05,Otieno,Chiga,Ahero,4,1",
+      "T,2027-01-05,Akinyi,Bondo,Hospital,4,1",
+    ],
+  )
+  entered.items += "Masks,10,ordinary\nGauze,10,ordinary\n"
+
+  edit text = match each(0..6) {
+    0 => entered.facilities
+    1 => entered.items
+    2 => entered.usage
+    3 => entered.stock
+    4 => entered.deliveries
+    else => entered.trips
+  }
+
+  text = with_slips(text, slips)
+  expect problems(entered).map(problem => "{problem.words().list()[2]}")
+    == slips.keys().sorted().map(line => "{line}:")
+}
