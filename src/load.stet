@@ -140,7 +140,7 @@ fn Loader.read_deliveries(edit self, text: Str) {
 // Each row is one leg. A trip is the rows with one name and one date, so a weekly run can keep its
 // name without cartons being left on board from one week to the next.
 fn Loader.read_trips(edit self, text: Str) {
-  var trips = Map<(Text, Day), Trip>()
+  var trips = Map<(Text, Day), Trip>(), legs_placed = 0
   columns = ["trip", "date", "driver", "from", "to", "ordinary_space", "cold_space"]
   sheet.each_row("trips.csv", text, columns, row => {
     day = @county.day_of(row.date("date"))
@@ -154,8 +154,12 @@ fn Loader.read_trips(edit self, text: Str) {
     })
 
     reached = trip.stops[trip.stops.size - 1]
+    is_a_leg_missing = legs_placed < row.position
     trip.stops.push(to)  // Even after a mistake below, the next row carries on from here.
-    if from != reached {
+    legs_placed += 1
+
+    // A row that was refused above may be the leg that leads here.
+    if from != reached and not is_a_leg_missing {
       fail row.invalid("from", "isn't {reached.name}, where this trip's previous leg ended")
     }
 

@@ -116,6 +116,14 @@ test "the leg after a mistyped one isn't blamed" {
   expect problems(sheets(trips: trips)) == [`trips.csv line 3: to "Bond" isn't in facilities.csv`]
 }
 
+test "legs that don't join are still refused after a blank row" {
+  trips = [
+    "T,2027-01-05,Akinyi,Hospital,Ahero,4,1", ",,,,,,", "T,2027-01-05,Akinyi,Bondo,Chiga,4,1",
+  ]
+  expect problems(sheets(trips: trips))
+    == [`trips.csv line 4: from "Bondo" isn't Ahero, where this trip's previous leg ended`]
+}
+
 test "a short row doesn't hide later mistakes, and a line of spaces isn't one" {
   expect problems(sheets(["Ahero,Gloves,1", "  ", "Bond,Gloves,1,1"])) == [
     "usage.csv line 2: a row has a different number of cells than the header",

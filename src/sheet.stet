@@ -9,9 +9,11 @@ pub data InvalidSheet { problems: List<Text> }
 
 pub data InvalidRow { reason: Text }
 
-pub type Row { names: [Text], cells: [Text] }
+// `position` counts the rows above this one, good or bad, apart from the header and blank ones.
+pub type Row { pub readonly position: Int, names: [Text], cells: [Text] }
 
 // Passes each row to `handle`. A bad row doesn't stop the rest, so that one run shows them all.
+// Only broken CSV does, such as a stray quote.
 pub fn each_row(file: Str, text: Str, columns: [Str], handle: fn(Row) fails InvalidRow) {
   var problems = List<Text>()
   {
@@ -27,15 +29,20 @@ pub fn each_row(file: Str, text: Str, columns: [Str], handle: fn(Row) fails Inva
 
     if not problems.is_empty() { fail InvalidSheet { problems } }
 
+    var position = 0
     while reader.next() {
       if reader.row.all(cell => cell.is_blank()) { continue }
-      if reader.row.size != names.size {
-        fail csv.ParseError { line: reader.line, kind: :wrong_cell_count }
-      }
+      {
+        if reader.row.size != names.size {
+          fail InvalidRow { reason: "a row has a different number of cells than the header" }
+        }
 
-      handle(Row { names, cells: reader.row }) catch e {
+        handle(Row { position, names, cells: reader.row })
+      } catch e {
         problems.push("{file} line {reader.line}: {e.reason}")
       }
+
+      position += 1
     }
   } catch csv.ParseError(e) {
     problems.push("{file} line {e.line}: {e.kind.message()}")
