@@ -184,6 +184,15 @@ test "a mistake prints no report" with scenarios {
   })
 }
 
+test "what a message quotes can't break its line or hide the rest" with scenarios {
+  with_sheets(sheets(usage: ["Ahero,Gloves,\"1\n\u{1b}[8m\",1"]), () => {
+    expect run_command("county") == refusal(
+      1,
+      "usage.csv line 2: units \"1\u{fffd}\u{fffd}[8m\" isn't a whole number from 0 to 1000000000",
+    )
+  })
+}
+
 test "the ends of the calendar and the largest counts can be planned" with scenarios {
   entered = sheets(
     usage: ["Ahero,Gloves,1,1000000000", "Bondo,Gloves,1000000000,1"],
