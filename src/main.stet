@@ -3,6 +3,7 @@
 // Reads the officer's sheets and prints the report. No other module uses the files or the clock.
 import cli
 import io
+import printf
 import system
 import time
 import zone
@@ -62,7 +63,10 @@ fn chosen_report(county: County, options: Options) -> Text {
 
 data PeriodTooLong {}
 
-fn complain(message: Str) { io.print_error("clinic-share: {message}") }
+// A message may quote a cell, which can hold anything.
+fn complain(message: Str) {
+  io.print_error("clinic-share: {printf.replace_control_chars(message)}")
+}
 
 fn main() -> u8 {
   options = cli.read<Options>("clinic-share") catch e { return cli.report(e) }
