@@ -31,7 +31,9 @@ pub fn if_nothing_moves(county: County) -> Outlook { under(Plan(county)) }
 pub spec fn is_exact(shortage: Shortage, plan: Plan) -> Bool {
   shelf = plan.county.shelves.get(Int(shortage.shelf)) else return false
   held = rules.held_by(plan.county, plan.transfers, shortage.shelf)
-  shortage.spells.size > 0
+  rules.runs_short(plan.county, plan.transfers, shortage.shelf)
+    and shortage.spells.size > 0
+    and are_in_order(shortage.spells, plan.county.period_end)
     and are_missed(shortage.spells, held, shelf.usage, plan.county.period_end)
 }
 
@@ -69,6 +71,7 @@ pub fn under(plan: Plan) -> Outlook {
     proof daily.alike_fare_alike(daily.supplies_of(lots), held, usage)
     projected = projection.project(lots, usage, county.period_end)
     if not projected.gaps.is_empty() {
+      proof daily.missed_on_some_day(held, usage, county.period_end)
       expected.shortages.push(Shortage { shelf, spells: spells_of(projected.gaps, usage) })
     }
 
@@ -93,6 +96,7 @@ fn spells_of(gaps: [Gap], usage: Usage) -> List<Gap> {
   proved require are_in_order(gaps, projection.end_of_time)
   claim result.sum(gap => gap.units) == gaps.sum(gap => gap.units)
   claim result.is_empty() == gaps.is_empty()
+  claim if gaps.last() is some(gap) { are_in_order(result, gap.last + 1) }
   claim every day in 0..projection.end_of_time {
     if daily.needed_on(usage, day) > 0 { has_day(result, day) == has_day(gaps, day) }
   }
@@ -100,7 +104,7 @@ fn spells_of(gaps: [Gap], usage: Usage) -> List<Gap> {
   var spells = List<Gap>()
   for done, gap in gaps {
     invariant if spells.last() is some(spell) {
-      spell.first <= spell.last and spell.last == gaps[done - 1].last
+      are_in_order(spells, spell.last + 1) and spell.last == gaps[done - 1].last
     }
 
     invariant every day in 0..projection.end_of_time {

@@ -9,6 +9,14 @@ pub proof fn needs_add_up(usage: Usage, from: Int, to: Int) {
   if from < to { needs_add_up(usage, from, to - 1) }
 }
 
+pub proof fn missed_on_some_day(supplies: [Supply], usage: Usage, end: Int) {
+  require missed_before(supplies, usage, end) > 0
+  decreases end
+  claim any day in 0..end { missed_on(supplies, usage, day) > 0 }
+
+  if missed_on(supplies, usage, end - 1) == 0 { missed_on_some_day(supplies, usage, end - 1) }
+}
+
 // Nothing arrives or expires between these two days.
 pub spec fn is_quiet(supplies: [Supply], usage: Usage, from: Int, to: Int) -> Bool {
   0 <= from < to <= end_of_time
