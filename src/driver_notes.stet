@@ -5,6 +5,7 @@ import ./county { County, TripId }
 import ./layout { grid, heading, number, words }
 import ./plan { Plan, Transfer }
 import ./routes { Ride }
+import ./rules
 
 // The part of a transfer's way that one vehicle does.
 type Stage = whole_way | to_hospital(onward: Ride) | from_hospital
@@ -14,9 +15,15 @@ data Cargo { transfer: Transfer, ride: Ride, stage: Stage }
 pub data UnknownDriver { name: Text }
 
 // A note for each trip that carries something. Each driver's are together, by date.
-pub fn for_everyone(plan: Plan) -> Text { notes(plan, _ => true) }
+pub fn for_everyone(plan: Plan) -> Text {
+  proved require rules.harms_nobody(plan.county, plan.transfers)
+
+  notes(plan, _ => true)
+}
 
 pub fn for_driver(plan: Plan, name: Str) -> Text {
+  proved require rules.harms_nobody(plan.county, plan.transfers)
+
   key = unicode.name_key(name)
   if not plan.county.trips.any(trip => unicode.name_key(trip.driver) == key) {
     fail UnknownDriver { name }
@@ -27,6 +34,9 @@ pub fn for_driver(plan: Plan, name: Str) -> Text {
 }
 
 fn notes(plan: Plan, is_wanted: fn(Str) -> Bool) -> Text {
+  // No driver is given a plan that breaks either rule, whatever code made or changed it.
+  proved require rules.harms_nobody(plan.county, plan.transfers)
+
   cargo = cargo_by_trip(plan)
   var text = ""
   for trip in cargo.keys()

@@ -4,6 +4,7 @@ import ./driver_notes
 import ./layout { grid, heading, number, words }
 import ./outlook { Outlook, Shortage, Waste }
 import ./plan { Plan, Transfer }
+import ./rules
 
 pub fn forecast(county: County) -> Text {
   expected = outlook.if_nothing_moves(county)
@@ -15,6 +16,8 @@ pub fn forecast(county: County) -> Text {
 }
 
 pub fn whole_plan(plan: Plan) -> Text {
+  proved require rules.harms_nobody(plan.county, plan.transfers)
+
   // The list of purchases is made from the shortages that this plan leaves.
   claim shortage_rows returned _
   claim before shortage_rows(_, listed) { listed == outlook.under(plan).shortages }

@@ -91,6 +91,24 @@ pub spec fn gives_only_spare(county: County, transfers: [Transfer], id: ShelfId)
   }
 }
 
+// The harm that the rule prevents, with no mention of early cartons. Until a delivery has followed
+// something that it gave, a facility does as well as if it had given nothing.
+pub proof fn lasts_until_delivery(county: County, transfers: [Transfer], id: ShelfId, day: Int) {
+  require are_linked(county.shelves, county.batches), Int(id) < county.shelves.size
+  require gives_only_spare(county, transfers, id), 0 <= day < end_of_time
+  require every transfer in transfers {
+    not is_from(county, transfer, id) or every delivery in county.shelves[id].deliveries {
+      not leaves_on(county, transfer) < delivery.ready <= day
+    }
+  }
+
+  claim daily.missed_on(kept_by(county, transfers, id), county.shelves[id].usage, day)
+    <= daily.missed_on(kept_by(county, [], id), county.shelves[id].usage, day)
+
+  keeps_all(county, transfers, id)
+  keeps_all(county, early_ones(county, transfers), id)
+}
+
 // **Cartons are used before they expire.** They add nothing to any day's waste, so nor does other
 // stock expire in their place. What never expires counts as waste if it's still there at the end of
 // time.

@@ -11,6 +11,13 @@ pub spec fn may_add(county: County, transfers: [Transfer], carton: Transfer) -> 
     and uses_in_time(county, transfers + [carton], carton.to)
 }
 
+proof fn keeps_all(county: County, transfers: [Transfer], id: ShelfId) {
+  require are_linked(county.shelves, county.batches)
+  claim if every transfer in transfers { not is_from(county, transfer, id) } {
+    kept_by(county, transfers, id) == kept_by(county, [], id)
+  }
+}
+
 pub proof fn carton_moves(county: County, transfers: [Transfer], carton: Transfer, id: ShelfId) {
   require are_linked(county.shelves, county.batches), Int(id) < county.shelves.size
 
