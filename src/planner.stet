@@ -234,7 +234,6 @@ fn Planner.receiver_after(self, offer: Offer) -> Stock {
     rules.received_by(@county, @decided.transfers, offer.to) + [coming],
   )
   receiver.receive(offer.carton(@county))
-  prove daily.are_alike(daily.supplies_of(receiver.received), had + [coming])
   proof rules.carton_moves(@county, @decided.transfers, as_transfer(offer), offer.to)
   proof rules.carton_moves(
     @county,

@@ -144,15 +144,12 @@ pub fn after(plan: Plan) -> SideTable<ShelfId, Stock> {
     prove every held in stocks.items { knows_departures(held, county, plan.transfers[..done + 1]) }
 
     cartons = batch.lot(transfer.units(county), transfer.route.ready(county))
-    spec had = supplies_of(stocks.items.get(Int(transfer.to))?.received else [])
-    stocks[transfer.to].receive(cartons)
     prove supplies_of([cartons]) == [rules.cartons_of(county, transfer)]
-    prove rules.received_by(county, plan.transfers[..done + 1], transfer.to)
-      == rules.received_by(county, plan.transfers[..done], transfer.to) + supplies_of([cartons])
-    prove are_alike(
-      had + supplies_of([cartons]),
-      rules.received_by(county, plan.transfers[..done + 1], transfer.to),
-    )
+    proof if stocks.items.get(Int(transfer.to)) is some(held) {
+      rules.receives_next(supplies_of(held.received), county, plan.transfers, done)
+    }
+
+    stocks[transfer.to].receive(cartons)
   }
 
   stocks

@@ -43,7 +43,6 @@ pub proof fn quiet_days(supplies: [Supply], usage: Usage, from: Int, to: Int) {
   if from < to - 1 {
     quiet_days(supplies, usage, from, to - 1)
     needs_add_up(usage, from, to - 1)
-    prove every expiry in to - 1..=end_of_time { arriving(supplies, to - 1, expiry) == 0 }
   }
 }
 

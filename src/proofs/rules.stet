@@ -42,6 +42,15 @@ pub proof fn carton_moves(county: County, transfers: [Transfer], carton: Transfe
     }
 }
 
+pub proof fn receives_next(had: [Supply], county: County, transfers: [Transfer], done: Int) {
+  require 0 <= done < transfers.size
+  require daily.are_alike(had, received_by(county, transfers[..done], transfers[done].to))
+  claim daily.are_alike(
+    had + [cartons_of(county, transfers[done])],
+    received_by(county, transfers[..done + 1], transfers[done].to),
+  )
+}
+
 // It makes no difference whether a carton joins a transfer or gets one of its own.
 pub proof fn carton_joins(
   county: County,
