@@ -10,7 +10,7 @@ Moves spare medical supplies among a county's clinics on trips that are already 
     tmp/clinic-share example --today 2027-01-08 --driver Akinyi  # one driver's notes
     tmp/clinic-share example --today 2027-01-08 --forecast       # what happens if nothing is moved
 
-[example/plan.txt](example/plan.txt) is what the first prints. `--today` is the morning of the stock count, and is the computer's date if you leave it out. Give it when you print a plan again on a later day. `--days` sets the planning period, which is 90 days otherwise.
+[example/plan.txt](example/plan.txt) is what the first prints. `--today` is the morning of the stock count, and is the computer's date if you leave it out. **Give it when you print a plan or a driver's notes again on a later day,** or you'll get a different plan, which knows nothing of the cartons that are on their way. `--days` sets the planning period, which is 90 days otherwise.
 
 The command changes no files. It exits with 1 for mistakes in a sheet, which it lists by line, and with 2 for a wrong option or a file that can't be read.
 
@@ -31,9 +31,9 @@ Copy [example/](example) and edit its six sheets in a spreadsheet. Save them as 
 
 Staff are assumed to use what expires first. The next carton always goes to the earliest shortage that one can reach, and comes from stock that would be wasted where there's a choice. Space that's left goes to cartons that would expire where they are, and that another facility will use in time.
 
-A facility gives a carton only if that adds no shortage of its own, in the planning period or before its next delivery after the trip. **With no such delivery listed, it gives only what would expire.** It receives a carton only if it will use all of it in time, without any of its own stock expiring in its place.
+A facility gives a carton only if that adds no shortage of its own, in the planning period or before its next delivery after the trip. **With no such delivery listed, it gives only what it would never use,** such as stock that would expire. It receives a carton only if it will use all of it in time, without any of its own stock expiring in its place.
 
-The plan is made a carton at a time, so where space is tight, another arrangement may save more.
+The plan is made a carton at a time, so where space or spare stock is scarce, another arrangement may save more.
 
 ## What's proved, checked and tested
 
@@ -41,11 +41,11 @@ The proofs start from the county as it was read from the sheets, and stop before
 
 **Proved of the projection** (src/projection.stet). It gives the same shortages and the same total of waste as a short day-by-day model, in src/daily.stet. So nothing is used before it arrives or after it expires, what expires first is used first, and a need is missed only when nothing usable is left.
 
-**Proved of the choice of cartons** (src/planner.stet). src/rules.stet states these by that model, without any of the code that chooses:
-- No facility gives away stock that it needs. What it gives adds no shortage on any day of the period, even if nothing that it's due to receive comes. Cartons that no delivery follows by the end of the period also add none after it, up to the next delivery, beyond any that its earlier cartons leave.
+**Proved of the choice of cartons** (src/planner.stet). src/rules.stet states these by that model, without any of the code that chooses, and they hold for every plan whose notes are printed:
+- No facility gives away stock that it needs. What it gives adds no shortage on any day of the period, even if nothing that it's due to receive comes. If no delivery follows a carton by the end of the period, that carton also adds none up to the next delivery, or ever if none is listed.
 - Cartons go only where they can be used before expiry. What a facility receives adds nothing to any day's waste, so none of its own stock expires in their place either.
 
-**Proved of the purchases** (src/outlook.stet, src/report.stet). There's one row for each item and facility that the transfers leave short in the period, and no other. The shortage behind each row has exactly the units that are missed, and its dates cover every day on which some are, and no day whose need is met. Its cartons are the fewest that hold those units. Writing these into the row is only tested.
+**Proved of the purchases** (src/outlook.stet, src/report.stet). There's one row for each item and facility that the transfers leave short in the period, and no other. The shortage behind each row has exactly the units that are missed, and its dates lie in the period and cover every day on which some are, and no day whose need is met. Its cartons are the fewest that hold those units. Writing these into the row is only tested.
 
 **Checked as each carton is added,** with a proof that no plan gets past those checks (src/plan.stet). A carton that failed one would stop the command before it printed a plan.
 - Only whole cartons move, and what stays of a batch plus what leaves is exactly what was counted.
@@ -54,6 +54,6 @@ The proofs start from the county as it was read from the sheets, and stop before
 
 **Only tested:** reading the sheets, which of the allowed cartons are chosen, the lists of waste, the summary, the set-aside list, the drivers' notes and all other printing.
 
-One test follows the printed notes for a thousand random counties, carton by carton, through a separate unit-by-unit model. It checks the rules above, every cell of every table and note, and that no single further carton could have helped. Those counties have items that compete for space, stock that never expires, overdue deliveries and ones with no expiry, one batch number at several facilities, missing usage rows, and rates over 1 to 30 days.
+One test follows the printed notes for a thousand random counties, carton by carton, through a separate unit-by-unit model. It checks the rules above, every cell of every table and note, and that no single further carton could have helped. Those counties have items that compete for space, stock that never expires, overdue deliveries and ones with no expiry, one batch number at several facilities, missing usage rows, shelves with stock to spare both before and after their last delivery, and rates over 1 to 30 days.
 
-A county of 200 facilities, 100 items and 600 trips takes a few seconds. One of 300 facilities, 200 items and 1,500 trips took 30 seconds and 80 MB.
+A county of 200 facilities, 100 items and 600 trips takes a few seconds. One of 300 facilities, 200 items and 1,500 trips took 17 to 30 seconds and 80 MB. Time grows steeply with the batches of one item at one facility: 25 took a hundredth of a second, 100 took 2 seconds and 200 took 26.
