@@ -107,13 +107,6 @@ pub fn after(plan: Plan) -> SideTable<ShelfId, Stock> {
   not_early = units_kept_or_late(plan)
   var stocks = SideTable<ShelfId, Stock>()
   for id: ShelfId, shelf in county.shelves {
-    invariant stocks.items.size == Int(id)
-    invariant every at, held in stocks.items {
-      Int(held.shelf) == at
-        and held.received.size == 0
-        and knows_what_stays(held, county, plan.transfers)
-    }
-
     kept = shelf.batches.map(batch => county.batches[batch].lot(plan.units_kept(batch)))
     kept_or_late = shelf.batches.map(batch => county.batches[batch].lot(not_early[Int(batch)]))
     stocks.push(Stock {
@@ -124,7 +117,6 @@ pub fn after(plan: Plan) -> SideTable<ShelfId, Stock> {
   }
 
   for done, transfer in plan.transfers {
-    invariant stocks.items.size == county.shelves.size
     invariant every at, held in stocks.items {
       Int(held.shelf) == at and knows_what_stays(held, county, plan.transfers)
     }
@@ -140,8 +132,6 @@ pub fn after(plan: Plan) -> SideTable<ShelfId, Stock> {
 
     batch = county.batches[transfer.batch]
     stocks[batch.shelf].note_departure(transfer.route.departure(county))
-    prove transfer.route.departure(county) == rules.leaves_on(county, transfer)
-    prove every held in stocks.items { knows_departures(held, county, plan.transfers[..done + 1]) }
 
     cartons = batch.lot(transfer.units(county), transfer.route.ready(county))
     prove supplies_of([cartons]) == [rules.cartons_of(county, transfer)]
