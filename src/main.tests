@@ -63,6 +63,7 @@ const otienos_note = """
   ========================
   Trip: Lab run
   Date: Monday 2027-01-04
+  Plan: 2027-01-01 to 2027-01-30
 
   Stop 1: Hospital
   Nothing to load or unload.
@@ -90,6 +91,7 @@ const akinyis_note = """
   ========================
   Trip: Outreach
   Date: Wednesday 2027-01-06
+  Plan: 2027-01-01 to 2027-01-30
 
   Stop 1: Hospital
   Action  Cartons  Units  Item     Batch  Expires     Space  Details
@@ -156,6 +158,22 @@ test "the period is 90 days from the computer's date, unless it's given" with sc
   with_sheets(sheets(), () => {
     now = Clock.now()
     expect run_command("county").stdout.contains("{time.date(now)} to {time.date(now + 24h * 89)}")
+  })
+}
+
+// A plan that began on the day of Akinyi's trip wouldn't know of the cartons that wait for her.
+test "nothing is printed without the date of the stock count" with scenarios {
+  kind = each("", " --driver Akinyi", " --forecast")
+  with_sheets(uneven_county(), () => {
+    expect run_command("county{kind}") == refusal(2, "--counted is needed (see --help)")
+  })
+}
+
+test "the day of printing can't be given as --today" with scenarios {
+  counted = each("", " --counted 2027-01-01")
+  with_sheets(uneven_county(), () => {
+    expect run_command("county{counted} --today 2027-01-06 --driver Akinyi")
+      == refusal(2, "unknown option --today (see --help)")
   })
 }
 
