@@ -68,7 +68,12 @@ fn complain(message: Str) {
   io.print_error("clinic-share: {printf.replace_control_chars(message)}")
 }
 
-fn main() -> u8 {
+// A note has to be the same whatever day it's printed on, so nothing is read but the command line
+// and the text of files. That leaves out the clock, the time zone, a file's date and chance.
+fn main() -> u8 uses settings, files.read, Stdout, Stderr, Console, Log, Exit.quit {
+  claim never uses settings except [cli.read]
+  claim never uses files except [io.read_text]
+
   options = cli.read<Options>("clinic-share") catch e { return cli.report(e) }
   run(options) catch failure {
     match failure {

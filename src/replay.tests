@@ -39,7 +39,8 @@ const weekdays: List<Text> = [
 
 fn instructions(world: World, printed: Str) -> List<Instruction> {
   var found = List<Instruction>(), driver = "", trip = "", journey = 0, stop = 0
-  for line in printed.lines() {
+  lines = printed.lines()
+  for at, line in lines {
     match line.words().list() {
       ["Transfer", "note", "for", name] => driver = name
       ["Trip:", name] => trip = name
@@ -48,6 +49,7 @@ fn instructions(world: World, printed: Str) -> List<Instruction> {
         expect 0 <= world.journeys[journey].day < model.period
         expect weekday == weekdays[world.journeys[journey].day % 7]
         expect driver == "D{world.journeys[journey].driver}"
+        expect lines[at + 1] == "Plan: {date(0)} to {date(model.period - 1)}"
       }
       ["Stop", position, facility] => {
         stop = digits(position) - 1
