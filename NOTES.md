@@ -1,7 +1,6 @@
 # Notes
 
 ## Open questions for the owner
-- **Should the date of the stock count be required?** It isn't, and the computer's date is used. So a note that's printed on the morning of a trip without `--today` comes from a new plan, made from an old count. In the example, Akinyi's note on January 13 then leaves out the two cartons that are waiting at the hospital. The alternative is to require `--today`, or to enter the date in a sheet.
 - **May a carton go where most of it will be used?** No, only where all of it will. A clinic with none that could use 9 units of 10 gets nothing, even if all 10 then expire at the giver. The alternative is to send it whenever the county wastes less.
 - **Is a good plan enough, or must it be the best?** A carton isn't reconsidered. It takes the earliest trip even if a later one would do, and may take the only trip or the only giver that could have served another clinic. That clinic's shortage is then listed as a purchase.
 - **Should stock that expires just after the period be rescued?** It's moved only to relieve a shortage, and isn't listed as waste. A longer `--days` brings it in.
@@ -20,6 +19,7 @@
 5. No vehicle is given more cartons than it has spare space for.
 6. Cartons travel only on trips already planned, and change vehicles only at the hospital.
 7. Every shortage that the transfers leave is on the list of purchases.
+8. The same sheets and options give the same notes, whatever day they're printed on.
 
 ## Other rules that a user would notice
 - The hospital gives and receives under the same rules as a clinic. It doesn't use cartons that it's holding for another facility.

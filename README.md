@@ -6,11 +6,13 @@ Moves spare medical supplies among a county's clinics on trips that are already 
 
     stet build -o tmp/clinic-share
 
-    tmp/clinic-share example --today 2027-01-08                  # the whole plan
-    tmp/clinic-share example --today 2027-01-08 --driver Akinyi  # one driver's notes
-    tmp/clinic-share example --today 2027-01-08 --forecast       # what happens if nothing is moved
+    tmp/clinic-share example --counted 2027-01-08                  # the whole plan
+    tmp/clinic-share example --counted 2027-01-08 --driver Akinyi  # one driver's notes
+    tmp/clinic-share example --counted 2027-01-08 --forecast       # what happens if nothing is moved
 
-[example/plan.txt](example/plan.txt) is what the first prints. `--today` is the morning of the stock count, and is the computer's date if you leave it out. **Give it when you print a plan or a driver's notes again on a later day,** or you'll get a different plan, which knows nothing of the cartons that are on their way. `--days` sets the planning period, which is 90 days otherwise.
+[example/plan.txt](example/plan.txt) is what the first prints. Every run needs `--counted`, the date of the stock count. The planning period starts that morning, and lasts 90 days unless you give `--days`.
+
+**To print a note again on a later day, use the same sheets, `--counted` and `--days`.** Changing any of them makes another plan, which knows nothing of the cartons that are on their way. Each note's `Plan:` line has its plan's first and last days, to compare with the plan's title. It doesn't show whether a sheet was edited, so keep a copy of the folder until the last trip is done.
 
 The command changes no files. It exits with 1 for mistakes in a sheet, which it lists by line, and with 2 for a wrong option or a file that can't be read.
 
@@ -46,6 +48,8 @@ The proofs start from the county as it was read from the sheets, and stop before
 - Cartons go only where they can be used before expiry. What a facility receives adds nothing to any day's waste, so none of its own stock expires in their place either.
 
 **Proved of the purchases** (src/outlook.stet, src/report.stet). There's one row for each item and facility that the transfers leave short in the period, and no other. The shortage behind each row has exactly the units that are missed, and its dates lie in the period and cover every day on which some are, and no day whose need is met. Its cartons are the fewest that hold those units. Writing these into the row is only tested.
+
+**Enforced by the compiler** (src/main.stet). The command reads only its command line and the text of files, and never the clock. So the same sheets and options give the same notes, whatever day they're printed on.
 
 **Checked as each carton is added,** with a proof that no plan gets past those checks (src/plan.stet). A carton that failed one would stop the command before it printed a plan.
 - Only whole cartons move, and what stays of a batch plus what leaves is exactly what was counted.

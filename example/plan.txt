@@ -23,6 +23,7 @@ Transfer note for Akinyi
 ========================
 Trip: Vaccine run
 Date: Wednesday 2027-01-13
+Plan: 2027-01-08 to 2027-04-07
 
 Stop 1: County Hospital
 Action  Cartons  Units  Item      Batch    Expires     Space     Details
@@ -45,6 +46,7 @@ Transfer note for Otieno
 ========================
 Trip: Lab run
 Date: Monday 2027-01-11
+Plan: 2027-01-08 to 2027-04-07
 
 Stop 1: County Hospital
 Action  Cartons  Units  Item    Batch    Expires     Space     Details
@@ -76,6 +78,7 @@ Transfer note for Otieno
 ========================
 Trip: Lab run
 Date: Monday 2027-01-18
+Plan: 2027-01-08 to 2027-04-07
 
 Stop 1: County Hospital
 Action  Cartons  Units  Item          Batch    Expires     Space     Details

@@ -66,6 +66,7 @@ fn note(county: County, trip: TripId, take carried: List<Cargo>) -> Text {
   var text = heading("Transfer note for {trip.driver}")
   text.add("Trip: {trip.name}\n")
   text.add("Date: {zone.format("%A %F", county.date_of(trip.day).start_of_day())}\n")
+  text.add("Plan: {layout.period(county)}\n")
 
   carried.sort_by(cargo => (cargo.transfer.to.item, cargo.transfer.batch))
   for stop, facility in trip.stops {

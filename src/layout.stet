@@ -28,4 +28,6 @@ pub fn dates(county: County, first: Int, last: Int) -> Text {
   if first == last { "{start}" } else { "{start} to {county.date_of(last)}" }
 }
 
+pub fn period(county: County) -> Text { dates(county, 0, county.period_end - 1) }
+
 pub fn trip(county: County, id: TripId) -> Text { "{id.name} on {county.date_of(id.day)}" }

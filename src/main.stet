@@ -1,12 +1,10 @@
 // clinic-share FOLDER
 //
-// Reads the officer's sheets and prints the report. No other module uses the files or the clock.
+// Reads the officer's sheets and prints the report. No other module uses the files.
 import cli
 import io
 import printf
-import system
 import time
-import zone
 import ./county { County, are_linked }
 import ./driver_notes { UnknownDriver }
 import ./load { Sheets }
@@ -15,12 +13,13 @@ import ./report
 import ./sheet { InvalidSheet }
 
 // Moves spare medical supplies among a county's clinics, on trips that are already planned.
+// To print a note again on a later day, give the same sheets, --counted and --days.
 data Options {
-  folder: cli.File,   // the folder that holds the CSV sheets
-  today: time.Date?,  // the day that the stock count is for, if it isn't today
-  days: Days = 90,    // how many days to plan for
-  driver: Text?,      // print only this driver's transfer notes
-  forecast: Bool,     // print only the shortages and waste to expect if nothing is moved
+  folder: cli.File,    // the folder that holds the CSV sheets
+  counted: time.Date,  // the date of the stock count, which is the plan's first day
+  days: Days = 90,     // how many days to plan for
+  driver: Text?,       // print only this driver's transfer notes
+  forecast: Bool,      // print only the shortages and waste to expect if nothing is moved
 } where driver is none or not forecast, "give either --driver or --forecast"
 
 type Days = Int where it >= 1
@@ -38,12 +37,9 @@ fn read_sheets(folder: Path) -> Sheets {
   }
 }
 
-fn local_date() -> time.Date { zone.local(system.time_zone()).to_local(Clock.now()).date }
-
 fn run(options: Options) {
-  today = options.today else local_date()
-  if today.plus_days(options.days - 1) is none { fail PeriodTooLong {} }
-  loaded = load.load(read_sheets(options.folder.path()), today, options.days)
+  if options.counted.plus_days(options.days - 1) is none { fail PeriodTooLong {} }
+  loaded = load.load(read_sheets(options.folder.path()), options.counted, options.days)
   for warning in loaded.warnings { complain("warning: {warning}") }
   text = chosen_report(loaded.county, options)
   io.with_stdout(add => add(text))
@@ -83,7 +79,6 @@ fn main() -> u8 uses settings, files.read, Stdout, Stderr, Console, Log, Exit.qu
       }
       PeriodTooLong(_) => complain("--days goes past the end of the calendar")
       UnknownDriver(driver) => complain("\"{driver.name}\" drives no trip in this period")
-      zone.UnknownZone(_) => complain("this computer's time zone is unknown, so give --today")
       io.Error(e) => complain(e.unquoted())
     }
 

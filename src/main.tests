@@ -54,7 +54,8 @@ test "the forecast shows shortages and waste" with scenarios {
 
     """
   with_sheets(uneven_county(), () => {
-    expect run_command("county --today 2027-01-01 --days 30 --forecast") == CommandResult { stdout }
+    expect run_command("county --counted 2027-01-01 --days 30 --forecast")
+      == CommandResult { stdout }
   })
 }
 
@@ -107,7 +108,7 @@ const akinyis_note = """
 
 test "each driver gets their own notes" with scenarios {
   with_sheets(uneven_county(), () => {
-    command = "county --today 2027-01-01 --days 30 --driver"
+    command = "county --counted 2027-01-01 --days 30 --driver"
     expect run_command("{command} otieno") == CommandResult { stdout: otienos_note }
     expect run_command("{command} Akinyi") == CommandResult { stdout: akinyis_note }
     expect run_command("{command} Wafula")
@@ -149,15 +150,23 @@ test "the whole plan has every driver's notes, and what's left to buy" with scen
 
     """
   with_sheets(uneven_county(), () => {
-    expect run_command("county --today 2027-01-01 --days 30")
+    expect run_command("county --counted 2027-01-01 --days 30")
       == CommandResult { stdout: "{opening}\n{akinyis_note}\n{otienos_note}\n{closing}" }
   })
 }
 
-test "the period is 90 days from the computer's date, unless it's given" with scenarios {
+test "the period is 90 days from the count, unless it's given" with scenarios {
   with_sheets(sheets(), () => {
-    now = Clock.now()
-    expect run_command("county").stdout.contains("{time.date(now)} to {time.date(now + 24h * 89)}")
+    expect run_command("county --counted 2027-01-08").stdout.contains("2027-01-08 to 2027-04-07")
+  })
+}
+
+test "a note is the same whatever day it's printed on" with scenarios {
+  days = each(-400, 0, 5, 400)
+  with_sheets(uneven_county(), () => {
+    scenarios.move_clock(24h * days)
+    expect run_command("county --counted 2027-01-01 --days 30 --driver Akinyi")
+      == CommandResult { stdout: akinyis_note }
   })
 }
 
@@ -177,9 +186,52 @@ test "the day of printing can't be given as --today" with scenarios {
   })
 }
 
+// Two cartons go from Ahero to Kombewa, and wait at the hospital from January 11 to 13.
+fn relay_county() -> Sheets {
+  Sheets {
+    ..sheets(
+      usage: ["Ahero,Gloves,1,1", "Kombewa,Gloves,2,1"],
+      stock: ["Ahero,Gloves,GL-1,40,2027-01-27"],
+      trips: [
+        "Lab run,2027-01-11,Otieno,Ahero,Hospital,4,0",
+        "Vaccine run,2027-01-13,Akinyi,Hospital,Kombewa,3,2",
+      ],
+    ),
+    facilities: "facility,kind\nHospital,hospital\nAhero,clinic\nKombewa,clinic\n",
+  }
+}
+
+const relay_command = "county --counted 2027-01-08 --days 20"
+
+const onward_note = """
+  Transfer note for Akinyi
+  ========================
+  Trip: Vaccine run
+  Date: Wednesday 2027-01-13
+  Plan: 2027-01-08 to 2027-01-27
+
+  Stop 1: Hospital
+  Action  Cartons  Units  Item    Batch  Expires     Space     Details
+  Load          2     20  Gloves  GL-1   2027-01-27  ordinary  for Kombewa, left by Lab run on 2027-01-11
+  Signed for the facility: ____________________  Driver: ____________________
+
+  Stop 2: Kombewa
+  Action  Cartons  Units  Item    Batch  Expires     Space     Details
+  Unload        2     20  Gloves  GL-1   2027-01-27  ordinary  from Ahero
+  Signed for the facility: ____________________  Driver: ____________________
+
+  """
+
+test "a driver's note has the cartons that wait at the hospital, and names its plan"
+    with scenarios {
+  with_sheets(relay_county(), () => {
+    expect run_command("{relay_command} --driver Akinyi") == CommandResult { stdout: onward_note }
+  })
+}
+
 test "an overdue delivery is a warning" with scenarios {
   with_sheets(uneven_county(), () => {
-    ran = run_command("county --today 2027-01-22")
+    ran = run_command("county --counted 2027-01-22")
     expect ran.exit_code == 0
     expect ran.stderr
       == "clinic-share: warning: the delivery of Gloves to Bondo was due on 2027-01-21, and isn't counted\n"
@@ -192,19 +244,20 @@ fn refusal(exit_code: u8, message: Str) -> CommandResult {
 
 test "a mistake prints no report" with scenarios {
   with_sheets(sheets(usage: ["Aero,Gloves,1,1"]), () => {
-    expect run_command("county")
+    expect run_command("county --counted 2027-01-01")
       == refusal(1, `usage.csv line 2: facility "Aero" isn't in facilities.csv`)
-    expect run_command("x") == refusal(2, "x/facilities.csv: no such file or folder")
-    expect run_command("county --days 9999999999")
+    expect run_command("x --counted 2027-01-01")
+      == refusal(2, "x/facilities.csv: no such file or folder")
+    expect run_command("county --counted 2027-01-01 --days 9999999999")
       == refusal(2, "--days goes past the end of the calendar")
-    expect run_command("county --forecast --driver Otieno").exit_code == 2
-    expect run_command("county --days 0").exit_code == 2
+    expect run_command("county --counted 2027-01-01 --forecast --driver Otieno").exit_code == 2
+    expect run_command("county --counted 2027-01-01 --days 0").exit_code == 2
   })
 }
 
 test "what a message quotes can't break its line or hide the rest" with scenarios {
   with_sheets(sheets(usage: ["Ahero,Gloves,\"1\n\u{1b}[8m\",1"]), () => {
-    expect run_command("county") == refusal(
+    expect run_command("county --counted 2027-01-01") == refusal(
       1,
       "usage.csv line 2: units \"1\u{fffd}\u{fffd}[8m\" isn't a whole number from 0 to 1000000000",
     )
@@ -219,9 +272,9 @@ test "the ends of the calendar and the largest counts can be planned" with scena
     trips: ["T,0000-01-01,Akinyi,Ahero,Bondo,2,0", "T,9999-12-31,Akinyi,Ahero,Bondo,1000000000,0"],
   )
   with_sheets(entered, () => {
-    expect run_command("county --today 0000-01-01 --days 3652425").stdout
+    expect run_command("county --counted 0000-01-01 --days 3652425").stdout
       .starts_with("Sharing plan for 0000-01-01 to 9999-12-31: 2 cartons to move")
-    expect run_command("county --today 9999-12-31 --days 1").stdout
+    expect run_command("county --counted 9999-12-31 --days 1").stdout
       .starts_with("Sharing plan for 9999-12-31: 0 cartons to move")
   })
 }

@@ -8,7 +8,7 @@ import ./rules
 
 pub fn forecast(county: County) -> Text {
   expected = outlook.if_nothing_moves(county)
-  "Forecast for {period(county)}, if nothing is moved\n"
+  "Forecast for {layout.period(county)}, if nothing is moved\n"
     + heading("Shortages")
     + shortage_table(county, expected.shortages)
     + heading("Expiring unused")
@@ -24,7 +24,7 @@ pub fn whole_plan(plan: Plan) -> Text {
 
   county = plan.county
   remaining = outlook.under(plan)
-  "Sharing plan for {period(county)}: {plan.carton_count().with_noun("carton", "cartons")} to move\n"
+  "Sharing plan for {layout.period(county)}: {plan.carton_count().with_noun("carton", "cartons")} to move\n"
     + heading("Units short and wasted, before and after the transfers")
     + summary_table(county, outlook.if_nothing_moves(county), remaining)
     + heading("Set aside today, and keep sealed")
@@ -35,8 +35,6 @@ pub fn whole_plan(plan: Plan) -> Text {
     + heading("Still expiring unused")
     + waste_table(county, remaining.waste)
 }
-
-fn period(county: County) -> Text { layout.dates(county, 0, county.period_end - 1) }
 
 // Items and facilities are listed in the order of their own sheets.
 fn listing_order(county: County, shelf: ShelfId) -> (Int, Int) {

@@ -41,7 +41,7 @@ BEGIN {
   }
 }'
 
-"$PROGRAM" . --today 2027-01-01 > plan
+"$PROGRAM" . --counted 2027-01-01 > plan
 
 # Thousands of cartons move, and every unit of each batch that's loaded is unloaded.
 awk '

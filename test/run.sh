@@ -20,24 +20,31 @@ expect_text() {
 
 example=$(dirname "$0")/../example
 
-expect_exit 0 "$PROGRAM" "$example" --today 2027-01-08
+expect_exit 0 "$PROGRAM" "$example" --counted 2027-01-08
 diff "$example/plan.txt" out
 
-expect_exit 0 "$PROGRAM" "$example" --today 2027-01-08 --driver Akinyi
+expect_exit 0 "$PROGRAM" "$example" --counted 2027-01-08 --driver Akinyi
 expect_text out 'Transfer note for Akinyi'
+expect_text out 'Plan: 2027-01-08 to 2027-04-07'
+expect_text out 'Load          1    500  Gloves    GL-2611'
+expect_text out 'Load          2   1000  Gloves    GL-2403'
 
-# Without --today, it reads the computer's own clock and time zone.
-expect_exit 0 "$PROGRAM" "$example" --forecast
+expect_exit 0 "$PROGRAM" "$example" --counted 2027-01-08 --forecast
 expect_text out 'if nothing is moved'
+
+expect_exit 2 "$PROGRAM" "$example" --driver Akinyi
+expect_text err --counted
+diff /dev/null out
 
 mkdir mistyped
 cp "$example"/*.csv mistyped
 echo 'Ahero,Gloves,GL-9,ten,2028-01' >> mistyped/stock.csv
-expect_exit 1 "$PROGRAM" mistyped
+expect_exit 1 "$PROGRAM" mistyped --counted 2027-01-08
 expect_text err 'stock.csv line 12: units "ten"'
 
-expect_exit 2 "$PROGRAM" missing
+expect_exit 2 "$PROGRAM" missing --counted 2027-01-08
 expect_text err 'no such file or folder'
 
 expect_exit 0 "$PROGRAM" --help
 expect_text out usage
+expect_text out 'the same sheets, --counted and --days'
