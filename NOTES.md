@@ -24,14 +24,14 @@
 ## Other rules that a user would notice
 - The hospital gives and receives under the same rules as a clinic. It doesn't use cartons that it's holding for another facility.
 - Stock can be used on its expiry date. A delivery can be used on its date, and a transferred carton from the day after the vehicle calls.
-- Cartons that will leave are set aside today, and their giver doesn't use them meanwhile.
+- Cartons that will leave are set aside on the day of the count, and their giver doesn't use them meanwhile.
 - Only stock in the count is moved. A delivery can be shared once it has come and has been entered by batch.
 - A batch's units are taken to be in full cartons as far as they go. The rest stay where they are.
 - Ordinary goods don't take cold space, even if it's empty.
 - A trip lasts one day. Rows with the same trip name and another date are another trip, and trips outside the period are ignored.
 - Each carton answers to the delivery that follows its own trip. A facility may give fresh stock before its last delivery, and still give what would expire after it.
 - A facility doesn't give on the strength of cartons that it's due to receive.
-- A delivery dated before today isn't counted, and gets a warning. One with no expiry is taken not to expire.
+- A delivery dated before the stock count is left out, and gets a warning. One with no expiry is taken not to expire.
 - Part of a unit of need is rounded up, so a facility that uses 1 unit in 30 days needs one today, and the next in 30 days. A need that's missed isn't made up later.
 - No item is more urgent than another. Shortages on the same day are served in the order of usage.csv.
 - A carton goes through the hospital only if that relieves a shortage sooner, or saves more waste, than a direct ride would.

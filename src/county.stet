@@ -26,7 +26,7 @@ pub data Shelf {
   deliveries: List<Lot> = [],
 }
 
-// The part of a maker's batch that's on one shelf today. `expired` is the day after its expiry
+// The part of a maker's batch that was counted on one shelf. `expired` is the day after its expiry
 // date.
 pub data Batch { shelf: ShelfId, number: Text, units: Count, expired: Day }
 
@@ -44,9 +44,9 @@ pub fn Space.holding(self, storage: Storage) -> edit Count {
 // One vehicle's journey on one day. `spare[i]` is its spare space from stop i to the next.
 pub data Trip { name: Text, driver: Text, day: Day, stops: List<FacilityId>, spare: List<Space> }
 
-// The planning period runs from today up to, but not including, the day `period_end`.
+// The planning period runs from the stock count up to, but not including, the day `period_end`.
 pub data County {
-  today: time.Date,
+  counted: time.Date,
   period_end: Day,
   facilities: List<Facility>,
   hospital: FacilityId,
@@ -70,10 +70,10 @@ pub spec fn are_linked(shelves: [Shelf], batches: [Batch]) -> Bool {
     }
 }
 
-pub fn County.day_of(self, date: time.Date) -> Day { time.days_between(@today, date) }
+pub fn County.day_of(self, date: time.Date) -> Day { time.days_between(@counted, date) }
 
 pub fn County.date_of(self, day: Int) -> time.Date {
-  @today.plus_days(day) else panic("a day that's shown is in the period or was read as a date")
+  @counted.plus_days(day) else panic("a day that's shown is in the period or was read as a date")
 }
 
 // Some of a batch's units, usable from the day `ready`.

@@ -1,10 +1,10 @@
-// A small county for tests, which give just the rows that they care about. Today is 2027-01-01.
+// A small county for tests, which give just the rows that they care about. Day 0 is 2027-01-01.
 import time
 import ./county { County, FacilityId }
 import ./load { Sheets }
 import ./projection { Day }
 
-pub const today = time.Date { year: 2027, month: 1, day: 1 }
+pub const counted = time.Date { year: 2027, month: 1, day: 1 }
 
 pub const hospital = FacilityId(0)
 pub const ahero = FacilityId(1)
@@ -30,5 +30,5 @@ pub fn sheets(
 }
 
 pub fn county_of(entered: Sheets, days: Day = 30) -> County {
-  load.load(entered, today, days).county
+  load.load(entered, counted, days).county
 }

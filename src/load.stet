@@ -32,10 +32,10 @@ type Loader {
 
 // Stops after the first sheet that has mistakes, since they'd cause false ones in those that
 // follow.
-pub fn load(sheets: Sheets, today: time.Date, period_end: Day) -> Loaded {
+pub fn load(sheets: Sheets, counted: time.Date, period_end: Day) -> Loaded {
   claim if succeeds { are_linked(result.county.shelves, result.county.batches) }
 
-  var loader = read_facilities(sheets.facilities, today, period_end)
+  var loader = read_facilities(sheets.facilities, counted, period_end)
   loader.read_items(sheets.items)
   loader.read_usage(sheets.usage)
   loader.read_stock(sheets.stock)
@@ -44,7 +44,7 @@ pub fn load(sheets: Sheets, today: time.Date, period_end: Day) -> Loaded {
   Loaded { county: loader.county, warnings: loader.warnings }
 }
 
-fn read_facilities(text: Str, today: time.Date, period_end: Day) -> Loader {
+fn read_facilities(text: Str, counted: time.Date, period_end: Day) -> Loader {
   var facilities = List<Facility>(), facility_ids = Map<Text, FacilityId>()
   var hospitals = List<FacilityId>()
   sheet.each_row("facilities.csv", text, ["facility", "kind"], row => {
@@ -62,7 +62,7 @@ fn read_facilities(text: Str, today: time.Date, period_end: Day) -> Loader {
     problems: ["facilities.csv: exactly one facility has to be of the kind hospital"],
   }
 
-  Loader { county: County { today, period_end, facilities, hospital }, facility_ids }
+  Loader { county: County { counted, period_end, facilities, hospital }, facility_ids }
 }
 
 fn add_name<Id>(edit ids: Map<Text, Id>, row: Row, column: Str, take id: Id) {

@@ -1,4 +1,4 @@
-import ./fixtures { ahero, bondo, chiga, county_of, hospital, sheets, today }
+import ./fixtures { ahero, bondo, chiga, county_of, hospital, sheets, counted }
 
 fn problems(entered: Sheets) -> List<Text> {
   _ = county_of(entered) catch e { return e.problems }
@@ -16,7 +16,7 @@ test "stock and deliveries become lots, however their names are typed" {
     ],
   )
 
-  loaded = load(entered, today, 30)
+  loaded = load(entered, counted, 30)
   expect loaded.county.own_lots(ShelfId(0)) == [
     Lot { units: 25, ready: 0, expired: 1 },
     Lot { units: 5, ready: 0, expired: end_of_time },

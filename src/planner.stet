@@ -297,7 +297,7 @@ fn spares_of(county: County, held: Stock) -> List<Spare> {
   for at, batch in held.shelf.batches {
     if held.kept[at].units < held.shelf.item.units_per_carton { continue }
 
-    // What can't be spared today can't be spared on a later day either.
+    // What can't be spared on day 0 can't be spared on a later day either.
     giver = without_carton(county, copy held, batch, 0)
     if giver.keeps_what_it_needs(county) {
       waste_saved = waste(county, held) - waste(county, giver)

@@ -11,10 +11,10 @@ pub const max_count = 1_000_000_000
 pub type Count = Int where 0 <= it <= max_count
 pub type PositiveCount = Int where 1 <= it <= max_count
 
-// Later than any date, however early today is.
+// Later than any date, however early the stock count is.
 pub const end_of_time = 4_000_000
 
-// A day, counted from today, which is day 0.
+// A day, numbered from that of the stock count, which is day 0.
 pub type Day = Int where -end_of_time <= it <= end_of_time
 
 // A facility uses `units` in every `days` days.
@@ -29,14 +29,14 @@ pub data Gap { first: Int, last: Int, units: Int }
 // `unused` has the units that are left of each lot, in the order that the lots were given.
 pub data Projection { gaps: List<Gap>, unused: List<Count> }
 
-// The units needed from today up to, but not on, `day`. Part of a unit takes a whole one.
+// The units needed from day 0 up to, but not on, `day`. Part of a unit takes a whole one.
 pub fn Usage.needed_before(self, day: Day) -> Int {
   claim result == daily.needed_before(self, day)
 
   (day * @units).ceil_div(@days)
 }
 
-// The day on which the nth unit from today is needed.
+// The day on which the nth unit from day 0 is needed.
 fn Usage.day_of_unit(self, nth: Int) -> Int {
   claim if nth > 0 { daily.is_day_of_unit(self, result, nth) }
 
@@ -92,7 +92,7 @@ pub spec fn are_in_order(gaps: [Gap], end: Int) -> Bool {
   }
 }
 
-// Projects the days from today up to, but not including, `end`. It jumps from one arrival or expiry
+// Projects the days from day 0 up to, but not including, `end`. It jumps from one arrival or expiry
 // to the next, so a distant `end` costs nothing.
 pub fn project(lots: [Lot], usage: Usage, end: Day) -> Projection {
   require end >= 0

@@ -1,10 +1,10 @@
 // Carries out printed transfer notes as the drivers and the hospital's store would, knowing only
 // what the notes say. Each name is a letter and a number, such as F2 for facility 2.
-import ./fixtures { today }
+import ./fixtures { counted }
 import ./model { Handover, Moves, World }
 
 pub fn date(day: Int) -> Text {
-  "{today.plus_days(day) else panic("the model's days are near")}"
+  "{counted.plus_days(day) else panic("the model's days are near")}"
 }
 
 pub fn expiry(last_day: Int) -> Text {

@@ -1,6 +1,6 @@
 // Plans random counties, carries out the printed notes as a driver would, and judges the result by
 // the model.
-import ./fixtures { county_of, today }
+import ./fixtures { county_of }
 import ./load { Sheets }
 import ./model { Fate, Moves, World, facility_count, no_expiry }
 import ./planner

@@ -8,7 +8,7 @@ import ./projection { Count, Day, Lot, Usage, end_of_time, project }
 import ./rules
 
 // `kept` has a lot for each of the shelf's batches and deliveries. Cartons that will leave are set
-// aside today, so they're in none of them. `last_departure` is the day that the last one leaves.
+// aside on day 0, so they're in none of them. `last_departure` is the day that the last one leaves.
 //
 // A carton leaves early if a delivery follows it by the end of the period, and otherwise late.
 // `kept_or_late` is what would be kept if only the early ones left.
