@@ -18,6 +18,7 @@ pub data Sheets {
   trips: Text,
 }
 
+// The warnings are in the order that the sheets are read, and then by line.
 pub data Loaded { county: County, warnings: List<Text> }
 
 // The county so far, with the indexes that later sheets look names up in.
@@ -94,8 +95,10 @@ fn Loader.read_usage(edit self, text: Str) {
   })
 }
 
+data ListedExpiry { line: Int, expired: Day }
+
 fn Loader.read_stock(edit self, text: Str) {
-  var seen = Set<(ShelfId, Text)>()
+  var seen = Set<(ShelfId, Text)>(), first_expiries = Map<(ItemId, Text), ListedExpiry>()
   sheet.each_row("stock.csv", text, ["facility", "item", "batch", "units", "expires"], row => {
     shelf = @shelf(row)
     if not seen.add((shelf, row.key("batch"))) {
@@ -107,6 +110,12 @@ fn Loader.read_stock(edit self, text: Str) {
       number: row.name("batch"),
       units: row.count("units"),
       expired: @expired(row),
+    }
+
+    listed = ListedExpiry { line: row.line, expired: batch.expired }
+    first = first_expiries.get_or_insert((shelf.item, row.key("batch")), listed)
+    if listed.expired != first.expired {
+      @warnings.push(row.message("this batch has another expiry date on line {first.line}"))
     }
 
     @county.shelves[shelf].batches.push(BatchId(@county.batches.size))

@@ -184,3 +184,80 @@ test "the rows that are reported are just those with a mistake" (drawn: List<(Ro
   expect problems(entered).map(problem => "{problem.words().list()[2]}")
     == slips.keys().sorted().map(line => "{line}:")
 }
+
+fn warnings(entered: Sheets) -> List<Text> { load(entered, counted, 30).warnings }
+
+fn every_shelf() -> Sheets {
+  var entered = sheets()
+  entered.usage += ["Hospital", "Ahero", "Bondo", "Chiga"]
+    .map(facility => "{facility},Gloves,1,1\n{facility},Vaccine,1,1\n")
+    .join("")
+  entered
+}
+
+test "each row of a batch is compared with its first, and lines are numbered as for mistakes" {
+  stock = """
+    facility,item,batch,units,expires,remarks
+    Ahero,Vaccine,G1,5,2029-01,
+
+    Ahero,Gloves,G1,5,2027-03,"on two
+    lines"
+    Bondo,gloves,g1,5,never,
+    Chiga,Gloves,G1,0,never,
+    Hospital,Gloves,G1,5,2027-03-31,
+    """
+  expect warnings(Sheets { ..every_shelf(), stock }) == [
+    "stock.csv line 6: this batch has another expiry date on line 4",
+    "stock.csv line 7: this batch has another expiry date on line 4",
+  ]
+}
+
+// Ways to write a cell. Those that have the same meaning say the same thing.
+table TypedItem | cell: Str | meaning: Int {
+  gloves        | "Gloves"  | 0
+  capitals      | "GLOVES"  | 0
+  vaccine       | "Vaccine" | 1
+}
+
+table TypedBatch | cell: Str | meaning: Int {
+  first          | "B1"      | 0
+  lower_case     | " b1"     | 0
+  second         | "B2"      | 1
+}
+
+table TypedExpiry | cell: Str    | meaning: Int {
+  month           | "2027-03"    | 0
+  end_of_month    | "2027-03-31" | 0
+  day_before      | "2027-03-30" | 1
+  last_date       | "9999-12-31" | 2
+  lasting         | "never"      | 3
+  capitals        | "NEVER"      | 3
+}
+
+type TypedFacility = hospital | ahero | bondo | chiga
+
+data StockRow { facility: TypedFacility, item: TypedItem, batch: TypedBatch, expires: TypedExpiry }
+
+fn StockRow.is_batch_of(self, other: StockRow) -> Bool {
+  @item.meaning == other.item.meaning and @batch.meaning == other.batch.meaning
+}
+
+test "just the rows whose expiry isn't their batch's first get a warning" (drawn: List<StockRow>) {
+  var stock = "facility,item,batch,units,expires\n"
+  var rows = List<StockRow>(), expected = List<Text>()
+  for row in drawn {
+    // A batch that's listed twice at one facility is a mistake, and is refused.
+    if rows.any(other => row.is_batch_of(other) and row.facility == other.facility) { continue }
+    if rows.find_where(other => row.is_batch_of(other)) is some(first)
+        and rows[first].expires.meaning != row.expires.meaning {
+      expected.push(
+        "stock.csv line {rows.size + 2}: this batch has another expiry date on line {first + 2}"
+      )
+    }
+
+    stock += "{row.facility.name},{row.item.cell},{row.batch.cell},5,{row.expires.cell}\n"
+    rows.push(row)
+  }
+
+  expect warnings(Sheets { ..every_shelf(), stock }) == expected
+}

@@ -229,6 +229,33 @@ test "a driver's note has the cartons that wait at the hospital, and names its p
   })
 }
 
+fn warned(stdout: Str, warning: Str) -> CommandResult {
+  CommandResult { stdout, stderr: "clinic-share: warning: {warning}\n" }
+}
+
+test "a batch with two expiry dates is a warning, and both are believed" with scenarios {
+  var entered = relay_county()
+  entered.stock += "Kombewa,Gloves,gl-1,6,2028-01-27\n"
+  stdout = """
+    Forecast for 2027-01-08 to 2027-01-27, if nothing is moved
+
+    Shortages
+    =========
+    Item    Facility  Units  Cartons  Short on
+    Gloves  Kombewa      34        4  2027-01-11 to 2027-01-27
+
+    Expiring unused
+    ===============
+    Item    Facility  Batch  Units  Expires
+    Gloves  Ahero     GL-1      20  2027-01-27
+
+    """
+  with_sheets(entered, () => {
+    expect run_command("{relay_command} --forecast")
+      == warned(stdout, "stock.csv line 3: this batch has another expiry date on line 2")
+  })
+}
+
 test "an overdue delivery is a warning" with scenarios {
   with_sheets(uneven_county(), () => {
     ran = run_command("county --counted 2027-01-22")

@@ -10,7 +10,13 @@ pub data InvalidSheet { problems: List<Text> }
 pub data InvalidRow { reason: Text }
 
 // `position` counts the rows above this one, good or bad, apart from the header and blank ones.
-pub type Row { pub readonly position: Int, names: [Text], cells: [Text] }
+pub type Row {
+  file: Str,
+  pub readonly line: Int,
+  pub readonly position: Int,
+  names: [Text],
+  cells: [Text],
+}
 
 // Passes each row to `handle`. A bad row doesn't stop the rest, so that one run shows them all.
 // Only broken CSV does, such as a stray quote.
@@ -32,14 +38,15 @@ pub fn each_row(file: Str, text: Str, columns: [Str], handle: fn(Row) fails Inva
     var position = 0
     while reader.next() {
       if reader.row.all(cell => cell.is_blank()) { continue }
+      row = Row { file, line: reader.line, position, names, cells: reader.row }
       {
         if reader.row.size != names.size {
           fail InvalidRow { reason: "a row has a different number of cells than the header" }
         }
 
-        handle(Row { position, names, cells: reader.row })
+        handle(row)
       } catch e {
-        problems.push("{file} line {reader.line}: {e.reason}")
+        problems.push(row.message(e.reason))
       }
 
       position += 1
@@ -71,6 +78,9 @@ pub fn Row.cell(self, column: Str) -> Str {
   at = @names.find(column) else panic("each_row was told of every column that's read")
   unicode.trim(@cells[at])
 }
+
+// A mistake or a warning, with the place where the officer will find this row.
+pub fn Row.message(self, text: Str) -> Text { "{@file} line {@line}: {text}" }
 
 // The failure for a cell, as in `units "ten" isn't a whole number`.
 pub fn Row.invalid(self, column: Str, complaint: Str) -> InvalidRow {

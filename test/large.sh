@@ -41,7 +41,8 @@ BEGIN {
   }
 }'
 
-"$PROGRAM" . --counted 2027-01-01 > plan
+# Expiry dates are drawn for each row, so most rows of stock.csv get a warning.
+"$PROGRAM" . --counted 2027-01-01 > plan 2> err || { tail err; exit 1; }
 
 # Thousands of cartons move, and every unit of each batch that's loaded is unloaded.
 awk '
