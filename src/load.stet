@@ -124,6 +124,7 @@ fn Loader.read_stock(edit self, text: Str) {
 }
 
 fn Loader.read_deliveries(edit self, text: Str) {
+  var first_lines = Map<(ShelfId, Lot), Int>()
   sheet.each_row("deliveries.csv", text, ["facility", "item", "date", "units", "expires"], row => {
     shelf = @shelf(row)
     date = row.date("date")
@@ -141,6 +142,11 @@ fn Loader.read_deliveries(edit self, text: Str) {
         "the delivery of {shelf.item.name} to {shelf.facility.name} was due on {date}, and isn't counted"
       )
     } else {
+      first = first_lines.get_or_insert((shelf, lot), row.line)
+      if first != row.line {
+        @warnings.push(row.message("this repeats line {first}, and both are counted"))
+      }
+
       @county.shelves[shelf].deliveries.push(lot)
     }
   })

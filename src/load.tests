@@ -261,3 +261,31 @@ test "just the rows whose expiry isn't their batch's first get a warning" (drawn
 
   expect warnings(Sheets { ..every_shelf(), stock }) == expected
 }
+
+test "a repeated delivery names the earliest, however it's written, unless it's overdue" {
+  var entered = every_shelf()
+  entered.deliveries = """
+    facility,item,date,units,expires
+    Ahero,Gloves,2026-12-31,10,
+    Ahero,Gloves,2027-01-01,10,
+    AHERO, gloves ,2027-01-01,010,Never
+    Ahero,Gloves,2026-12-31,10,
+    Ahero,Gloves,2027-01-01,10,
+    """
+  overdue = "the delivery of Gloves to Ahero was due on 2026-12-31, and isn't counted"
+  expect warnings(entered) == [
+    overdue,
+    "deliveries.csv line 4: this repeats line 3, and both are counted",
+    overdue,
+    "deliveries.csv line 6: this repeats line 3, and both are counted",
+  ]
+}
+
+test "a delivery is a repeat only if all five cells agree, even after the period" {
+  first = "Ahero,Gloves,2027-03-05,10,2027-04"
+  shelf = "{each("Ahero", "Bondo")},{each("Gloves", "Vaccine")}"
+  second = "{shelf},2027-03-0{each(5, 6)},{each(10, 11)},{each("2027-04", "2027-04-29", "")}"
+  deliveries = sheets(deliveries: [first, second]).deliveries
+  expect warnings(Sheets { ..every_shelf(), deliveries }).size
+    == if second == first { 1 } else { 0 }
+}

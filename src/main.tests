@@ -256,6 +256,30 @@ test "a batch with two expiry dates is a warning, and both are believed" with sc
   })
 }
 
+test "a repeated delivery is a warning, and both are counted" with scenarios {
+  deliveries = sheets(deliveries: [
+    "Kombewa,Gloves,2027-01-18,10,2027-03", "kombewa,gloves,2027-01-18,10,2027-03-31",
+  ]).deliveries
+  stdout = """
+    Forecast for 2027-01-08 to 2027-01-27, if nothing is moved
+
+    Shortages
+    =========
+    Item    Facility  Units  Cartons  Short on
+    Gloves  Kombewa      20        2  2027-01-08 to 2027-01-17
+
+    Expiring unused
+    ===============
+    Item    Facility  Batch  Units  Expires
+    Gloves  Ahero     GL-1      20  2027-01-27
+
+    """
+  with_sheets(Sheets { ..relay_county(), deliveries }, () => {
+    expect run_command("{relay_command} --forecast")
+      == warned(stdout, "deliveries.csv line 3: this repeats line 2, and both are counted")
+  })
+}
+
 test "an overdue delivery is a warning" with scenarios {
   with_sheets(uneven_county(), () => {
     ran = run_command("county --counted 2027-01-22")

@@ -102,7 +102,9 @@ fn World.draw_batch(edit self, edit rng: random.Rng) {
 
 fn World.draw_delivery(edit self, edit rng: random.Rng) {
   day = rng.between(-3, 30)
-  @deliveries.push(@draw_goods(edit rng, day, day))
+  due = @draw_goods(edit rng, day, day)
+  @deliveries.push(due)
+  if rng.chance(0.1) { @deliveries.push(due) }
 }
 
 // A shelf has stock that's spare only because a delivery is coming, and stock that will expire

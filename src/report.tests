@@ -198,6 +198,10 @@ fn Trial.cases(self) -> List<(Text, Bool)> {
     ("a blank expiry", due_at_givers.any(due => due.last_day == no_expiry)),
     ("an overdue delivery", due_at_givers.any(due => due.first_day < 0)),
     (
+      "a repeated delivery",
+      due_at_givers.any(due => due_at_givers.count(other => other == due) > 1),
+    ),
+    (
       "one batch number from two givers",
       moved.any(batch => moved.any(other => {
         other.item == batch.item
