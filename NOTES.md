@@ -27,11 +27,10 @@
 - Only stock in the count is moved. A delivery can be shared once it has come and has been entered by batch.
 - A batch's units are taken to be in full cartons as far as they go. The rest stay where they are.
 - Ordinary goods don't take cold space, even if it's empty.
-- A trip lasts one day, and a change of vehicles takes until a later day. Rows with the same trip name and another date are another trip, and trips outside the period are ignored.
+- A trip lasts one day, and a change of vehicles takes until a later day. Rows with the same trip name and another date are another trip.
 - Each carton answers to the delivery that follows its own trip. A facility may give fresh stock before its last delivery, and still give what would expire after it. With no later delivery, it gives only what it would never use.
 - A facility doesn't give on the strength of cartons that it's due to receive.
-- A delivery dated before the stock count is left out, and gets a warning. One with no expiry is taken not to expire, so blank and `never` are the same when deliveries are compared for repeats.
-- A batch with two expiry dates, a repeated delivery and trips outside the period each get a warning. The sheets are still believed.
+- A delivery with no expiry is taken not to expire, so blank and `never` are the same when deliveries are compared for repeats.
 - Part of a unit of need is rounded up, so a facility that uses 1 unit in 30 days needs one today, and the next in 30 days. A need that's missed isn't made up later.
 - No item is more urgent than another. Shortages on the same day are served in the order of usage.csv.
 - A carton goes through the hospital only if that relieves a shortage sooner, or saves more waste, than a direct ride would.

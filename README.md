@@ -29,6 +29,15 @@ Copy [example/](example) and edit its six sheets in a spreadsheet. Save them as 
 | deliveries.csv | facility, item, date, units, expires | a delivery that isn't in the stock count yet. Leave `expires` blank if it isn't known |
 | trips.csv | trip, date, driver, from, to, ordinary_space, cold_space | one leg of a trip, in the order that it's driven, with its spare space in cartons |
 
+Likely slips get a warning on standard error, by sheet and then by line. A warning changes neither the report nor the exit code, and a run with mistakes in a sheet lists only those.
+
+| Sheet | There's a warning for | The plan |
+|-|-|-|
+| stock.csv | each row whose expiry differs from that of the first row with its item and batch | believes each row |
+| deliveries.csv | each row dated before `--counted` | doesn't count it |
+| deliveries.csv | each other row that repeats an earlier one | counts both |
+| trips.csv | trips outside the period, once for all of them | doesn't use them |
+
 ## How it decides
 
 Staff are assumed to use what expires first. The next carton always goes to the earliest shortage that one can reach, and comes from stock that would be wasted where there's a choice. Space that's left goes to cartons that would expire where they are, and that another facility will use in time.
@@ -56,8 +65,8 @@ The proofs start from the county as it was read from the sheets, and stop before
 - On every leg of every trip, the chilled cartons fit the cold space and the others fit the ordinary space.
 - Each transfer rides planned trips from where its batch is to where it's going, and changes vehicles only at the hospital, to one that leaves on a later day.
 
-**Only tested:** reading the sheets, which of the allowed cartons are chosen, the lists of waste, the summary, the set-aside list, the drivers' notes and all other printing.
+**Only tested:** reading the sheets, the warnings, which of the allowed cartons are chosen, the lists of waste, the summary, the set-aside list, the drivers' notes and all other printing.
 
-One test follows the printed notes for a thousand random counties, carton by carton, through a separate unit-by-unit model. It checks the rules above, every cell of every table and note, and that no single further carton could have helped. Those counties have items that compete for space, stock that never expires, overdue deliveries and ones with no expiry, one batch number at several facilities, missing usage rows, shelves with stock to spare both before and after their last delivery, and rates over 1 to 30 days.
+One test follows the printed notes for a thousand random counties, carton by carton, through a separate unit-by-unit model. It checks the rules above, every cell of every table and note, and that no single further carton could have helped. Those counties have items that compete for space, stock that never expires, deliveries that are overdue, repeated or have no expiry, one batch number at several facilities, missing usage rows, shelves with stock to spare both before and after their last delivery, and rates over 1 to 30 days.
 
 A county of 200 facilities, 100 items and 600 trips takes a few seconds. One of 300 facilities, 200 items and 1,500 trips took 17 to 30 seconds and 80 MB. Time grows steeply with the batches of one item at one facility: 25 took a hundredth of a second, 100 took 2 seconds and 200 took 26.

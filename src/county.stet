@@ -70,6 +70,8 @@ pub spec fn are_linked(shelves: [Shelf], batches: [Batch]) -> Bool {
     }
 }
 
+pub fn County.is_in_period(self, day: Day) -> Bool { 0 <= day < @period_end }
+
 pub fn County.day_of(self, date: time.Date) -> Day { time.days_between(@counted, date) }
 
 pub fn County.date_of(self, day: Int) -> time.Date {

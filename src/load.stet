@@ -156,9 +156,11 @@ fn Loader.read_deliveries(edit self, text: Str) {
 // name without cartons being left on board from one week to the next.
 fn Loader.read_trips(edit self, text: Str) {
   var trips = Map<(Text, Day), Trip>(), legs_placed = 0
+  var first_outside: Int? = none
   columns = ["trip", "date", "driver", "from", "to", "ordinary_space", "cold_space"]
   sheet.each_row("trips.csv", text, columns, row => {
     day = @county.day_of(row.date("date"))
+    if first_outside is none and not @county.is_in_period(day) { first_outside = row.line }
     (from, to) = (@facility(row, "from"), @facility(row, "to"))
     edit trip = trips.get_or_insert((row.key("trip"), day), Trip {
       name: row.name("trip"),
@@ -185,7 +187,14 @@ fn Loader.read_trips(edit self, text: Str) {
     trip.spare.push(Space { ordinary: row.count("ordinary_space"), cold: row.count("cold_space") })
   })
 
-  trips.retain((_, trip) => 0 <= trip.day < @county.period_end)
+  if first_outside is some(line) {
+    unused = trips.count((_, trip) => not @county.is_in_period(trip.day))
+    @warnings.push(
+      "trips.csv: trips outside the period aren't used: {unused}, the first on line {line}"
+    )
+  }
+
+  trips.retain((_, trip) => @county.is_in_period(trip.day))
   @county.trips = trips.values().sorted_by(trip => trip.day)
 }
 

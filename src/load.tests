@@ -219,10 +219,10 @@ table TypedItem | cell: Str | meaning: Int {
   vaccine       | "Vaccine" | 1
 }
 
-table TypedBatch | cell: Str | meaning: Int {
-  first          | "B1"      | 0
-  lower_case     | " b1"     | 0
-  second         | "B2"      | 1
+table TypedName | cell: Str | meaning: Int {
+  first         | "B1"      | 0
+  lower_case    | " b1"     | 0
+  second        | "B2"      | 1
 }
 
 table TypedExpiry | cell: Str    | meaning: Int {
@@ -236,7 +236,7 @@ table TypedExpiry | cell: Str    | meaning: Int {
 
 type TypedFacility = hospital | ahero | bondo | chiga
 
-data StockRow { facility: TypedFacility, item: TypedItem, batch: TypedBatch, expires: TypedExpiry }
+data StockRow { facility: TypedFacility, item: TypedItem, batch: TypedName, expires: TypedExpiry }
 
 fn StockRow.is_batch_of(self, other: StockRow) -> Bool {
   @item.meaning == other.item.meaning and @batch.meaning == other.batch.meaning
@@ -288,4 +288,30 @@ test "a delivery is a repeat only if all five cells agree, even after the period
   deliveries = sheets(deliveries: [first, second]).deliveries
   expect warnings(Sheets { ..every_shelf(), deliveries }).size
     == if second == first { 1 } else { 0 }
+}
+
+table TripDate | cell: Str    | is_outside: Bool {
+  wrong_year   | "2026-01-05" | true
+  day_before   | "2026-12-31" | true
+  first_day    | "2027-01-01" | false
+  last_day     | "2027-01-30" | false
+  day_after    | "2027-01-31" | true
+}
+
+test "one warning counts the trips outside the period" (legs: List<(TypedName, TripDate)>) {
+  var trips = "trip,date,driver,from,to,ordinary_space,cold_space\n"
+  var outside = List<(Int, TripDate)>()
+  for (name, date) in legs {
+    trips += "{name.cell},{date.cell},Akinyi,Ahero,Ahero,4,1\n"
+    if date.is_outside { outside.push_unique((name.meaning, date)) }
+  }
+
+  given = warnings(Sheets { ..sheets(), trips })
+  if legs.find_where(((_, date)) => date.is_outside) is some(first) {
+    expect given == [
+      "trips.csv: trips outside the period aren't used: {outside.size}, the first on line {first + 2}",
+    ]
+  } else {
+    expect given == []
+  }
 }

@@ -280,12 +280,97 @@ test "a repeated delivery is a warning, and both are counted" with scenarios {
   })
 }
 
+test "trips outside the period are a warning, and carry nothing" with scenarios {
+  var entered = relay_county()
+  entered.trips += """
+    Lab run,2027-01-28,Otieno,Hospital,Ahero,4,0
+    Lab run,2027-01-28,Otieno,Ahero,Hospital,4,0
+    Outreach,2026-01-09,Otieno,Ahero,Kombewa,4,0
+    """
+  stdout = """
+    Sharing plan for 2027-01-08 to 2027-01-27: 2 cartons to move
+
+    Units short and wasted, before and after the transfers
+    ======================================================
+    Item    Short before  Short after  Wasted before  Wasted after
+    Gloves            40           20             20             0
+
+    Set aside today, and keep sealed
+    ================================
+    Facility  Cartons  Item    Batch  For      Leaves with
+    Ahero           2  Gloves  GL-1   Kombewa  Lab run on 2027-01-11
+
+    {onward_note}
+    Transfer note for Otieno
+    ========================
+    Trip: Lab run
+    Date: Monday 2027-01-11
+    Plan: 2027-01-08 to 2027-01-27
+
+    Stop 1: Ahero
+    Action  Cartons  Units  Item    Batch  Expires     Space     Details
+    Load          2     20  Gloves  GL-1   2027-01-27  ordinary  for Kombewa, through the hospital
+    Signed for the facility: ____________________  Driver: ____________________
+
+    Stop 2: Hospital
+    Action  Cartons  Units  Item    Batch  Expires     Space     Details
+    Unload        2     20  Gloves  GL-1   2027-01-27  ordinary  hold for Kombewa, until Vaccine run on 2027-01-13
+    Signed for the facility: ____________________  Driver: ____________________
+
+    Shortages that still require a purchase
+    =======================================
+    Item    Facility  Units  Cartons  Short on
+    Gloves  Kombewa      20        2  2027-01-08 to 2027-01-13, 2027-01-24 to 2027-01-27
+
+    Still expiring unused
+    =====================
+    None.
+
+    """
+  with_sheets(entered, () => {
+    expect run_command(relay_command)
+      == warned(stdout, "trips.csv: trips outside the period aren't used: 2, the first on line 4")
+  })
+}
+
+fn county_with_every_slip() -> Sheets {
+  var entered = uneven_county()
+  entered.stock += "Bondo,Gloves,G1,0,2028-01-20\n"
+  entered.deliveries += "Bondo,Gloves,2027-01-21,10,\nBondo,Gloves,2026-01-21,10,\n"
+  entered.trips += "Outreach,2026-01-06,Akinyi,Hospital,Chiga,0,9\n"
+  entered
+}
+
+test "every kind of run gives the warnings, by sheet and then by line" with scenarios {
+  kind = each("", " --driver Akinyi", " --driver Wafula", " --forecast")
+  with_sheets(county_with_every_slip(), () => {
+    ran = run_command("county --counted 2027-01-01{kind}")
+    expect ran.exit_code == 0
+    expect ran.stderr.lines() == [
+      "clinic-share: warning: stock.csv line 6: this batch has another expiry date on line 2",
+      "clinic-share: warning: deliveries.csv line 3: this repeats line 2, and both are counted",
+      "clinic-share: warning: the delivery of Gloves to Bondo was due on 2026-01-21, and isn't counted",
+      "clinic-share: warning: trips.csv: trips outside the period aren't used: 1, the first on line 7",
+    ]
+  })
+}
+
+test "a mistake in the last sheet is listed without any warning" with scenarios {
+  var entered = county_with_every_slip()
+  entered.trips += "Outreach,2026-01-06,Akinyi,Chiga,Aero,0,9\n"
+  with_sheets(entered, () => {
+    expect run_command("county --counted 2027-01-01")
+      == refusal(1, `trips.csv line 8: to "Aero" isn't in facilities.csv`)
+  })
+}
+
 test "an overdue delivery is a warning" with scenarios {
   with_sheets(uneven_county(), () => {
     ran = run_command("county --counted 2027-01-22")
     expect ran.exit_code == 0
     expect ran.stderr
       == "clinic-share: warning: the delivery of Gloves to Bondo was due on 2027-01-21, and isn't counted\n"
+        + "clinic-share: warning: trips.csv: trips outside the period aren't used: 3, the first on line 2\n"
   })
 }
 
