@@ -48,7 +48,7 @@ The plan is made a carton at a time, so where space or spare stock is scarce, an
 
 ## What's proved, checked and tested
 
-The proofs start from the county as it was read from the sheets, and stop before the text that's printed. They're about any plan that's made. That the command finishes, and that it moves anything at all, is only tested.
+The proofs start from the county as it was read from the sheets, and stop before the wording and layout of what's printed. They're about any plan that's made. That the command finishes, and that it moves anything at all, is only tested.
 
 **Proved of the projection** (src/projection.stet). It gives the same shortages and the same total of waste as a short day-by-day model, in src/daily.stet. So nothing is used before it arrives or after it expires, what expires first is used first, and a need is missed only when nothing usable is left.
 
@@ -57,6 +57,8 @@ The proofs start from the county as it was read from the sheets, and stop before
 - Cartons go only where they can be used before expiry. What a facility receives adds nothing to any day's waste, so none of its own stock expires in their place either.
 
 **Proved of the purchases** (src/outlook.stet, src/report.stet). There's one row for each item and facility that the transfers leave short in the period, and no other. The shortage behind each row has exactly the units that are missed, and its dates lie in the period and cover every day on which some are, and no day whose need is met. Its cartons are the fewest that hold those units. Writing these into the row is only tested.
+
+**Proved of the command** (src/main.stet). What it prints is the report for the county that was read, whatever the warnings say. That a row with a warning is read as the table above says, and that the exit code stays 0, is only tested.
 
 **Enforced by the compiler** (src/main.stet). The command reads only its command line and the text of files, and never the clock. So the same sheets and options give the same notes, whatever day they're printed on.
 

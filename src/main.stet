@@ -38,6 +38,13 @@ fn read_sheets(folder: Path) -> Sheets {
 }
 
 fn run(options: Options) {
+  // What's printed comes from the county and the options alone, whatever the warnings are.
+  claim if succeeds {
+    any load.load(_, _, _) returned loaded {
+      io.printed() == chosen_report(loaded.county, options).bytes
+    }
+  }
+
   if options.counted.plus_days(options.days - 1) is none { fail PeriodTooLong {} }
   loaded = load.load(read_sheets(options.folder.path()), options.counted, options.days)
   for warning in loaded.warnings { complain("warning: {warning}") }
