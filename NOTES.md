@@ -31,7 +31,7 @@
 - Each carton answers to the delivery that follows its own trip. A facility may give fresh stock before its last delivery, and still give what would expire after it. With no later delivery, it gives only what it would never use.
 - A facility doesn't give on the strength of cartons that it's due to receive.
 - A delivery with no expiry is taken not to expire, so blank and `never` are the same when deliveries are compared for repeats.
-- Part of a unit of need is rounded up, so a facility that uses 1 unit in 30 days needs one today, and the next in 30 days. A need that's missed isn't made up later.
+- Part of a unit of need is rounded up, so a facility that uses 1 unit in 30 days needs one on the day of the count, and the next 30 days later. A need that's missed isn't made up later.
 - No item is more urgent than another. Shortages on the same day are served in the order of usage.csv.
 - A carton goes through the hospital only if that relieves a shortage sooner, or saves more waste, than a direct ride would.
 - Waste is what expires unused by the end of the period, including stock that has already expired.

@@ -12,7 +12,7 @@ Moves spare medical supplies among a county's clinics on trips that are already 
 
 [example/plan.txt](example/plan.txt) is what the first prints. Every run needs `--counted`, the date of the stock count. The planning period starts that morning, and lasts 90 days unless you give `--days`.
 
-**To print a note again on a later day, use the same sheets, `--counted` and `--days`.** Changing any of them makes another plan, which knows nothing of the cartons that are on their way. Each note's `Plan:` line has its plan's first and last days, to compare with the plan's title. It doesn't show whether a sheet was edited, so keep a copy of the folder until the last trip is done.
+**To print a note again on a later day, use the same sheets, `--counted` and `--days`.** Changing any of them can make another plan, which knows nothing of the cartons that are on their way. Each note's `Plan:` line has its plan's first and last days, to compare with the plan's title. It doesn't show whether a sheet was edited, so keep a copy of the folder until the last trip is done.
 
 The command changes no files. It exits with 1 for mistakes in a sheet, which it lists by line, and with 2 for a wrong option or a file that can't be read.
 
@@ -58,7 +58,7 @@ The proofs start from the county as it was read from the sheets, and stop before
 
 **Proved of the purchases** (src/outlook.stet, src/report.stet). There's one row for each item and facility that the transfers leave short in the period, and no other. The shortage behind each row has exactly the units that are missed, and its dates lie in the period and cover every day on which some are, and no day whose need is met. Its cartons are the fewest that hold those units. Writing these into the row is only tested.
 
-**Proved of the command** (src/main.stet). What it prints is the report for the county that was read, whatever the warnings say. That a row with a warning is read as the table above says, and that the exit code stays 0, is only tested.
+**Proved of the command** (src/main.stet). What it prints is the report for the county that was read, whatever the warnings say. That a row with a warning is read as the table of warnings says, and that the exit code stays 0, is only tested.
 
 **Enforced by the compiler** (src/main.stet). The command reads only its command line and the text of files, and never the clock. So the same sheets and options give the same notes, whatever day they're printed on.
 
