@@ -1,21 +1,24 @@
 # Notes
 
 ## Open questions for the owner
-- **Should "There's nothing to carry." name its plan?** It doesn't, since it has no `Date:` line for a `Plan:` line to follow. But a wrong `--counted` can give that answer to a driver who has cartons waiting, and nothing in it shows the slip.
+- **Can an item and a clinic have two rows in one driver's note?** The ticket gives them one. But a trip that goes from the hospital to a clinic twice may carry bought cartons both times, and one row would overfill the vehicle. So they have one row at each stop, and one for the whole trip under "Where the order goes".
 
 ## Rules that must always hold
 1. Only whole cartons move, and no unit of any batch is created or lost.
 2. No clinic gives away stock that it needs before its next delivery.
 3. Cartons go only where they can be used before they expire.
 4. Chilled goods travel only in cold space.
-5. No vehicle is given more cartons than it has spare space for.
+5. No vehicle is given more cartons than it has spare space for, on any leg, counting transfers and bought cartons together.
 6. Cartons travel only on trips already planned, and change vehicles only at the hospital.
 7. Every shortage that the transfers leave is on the list of purchases.
 8. The same sheets and options give the same notes, whatever day they're printed on.
 9. A warning never changes the report or the exit code.
+10. The order never costs more than the budget.
+11. Every carton in the order lessens a shortage.
+12. A budget never changes a transfer.
 
 ## Other rules that a user would notice
-- A carton goes only where all of it will be used, even if it otherwise expires at the giver.
+- A carton is transferred only where all of it will be used, even if it otherwise expires at the giver. One is bought even if just one of its units is needed in the period.
 - A good plan is enough. A carton isn't reconsidered, so it may take the only trip or giver that could have served another clinic, whose shortage is then a purchase.
 - Stock that expires after the period isn't rescued, or listed as waste. It's moved only to relieve a shortage.
 - A giver is never left shorter within the period, even after its next delivery.
@@ -32,10 +35,13 @@
 - A facility doesn't give on the strength of cartons that it's due to receive.
 - A delivery with no expiry is taken not to expire, so blank and `never` are the same when deliveries are compared for repeats.
 - Part of a unit of need is rounded up, so a facility that uses 1 unit in 30 days needs one on the day of the count, and the next 30 days later. A need that's missed isn't made up later.
-- No item is more urgent than another. Shortages on the same day are served in the order of usage.csv.
+- For transfers, no item is more urgent than another, whatever prices.csv says. Shortages on the same day are served in the order of usage.csv.
 - A carton goes through the hospital only if that relieves a shortage sooner, or saves more waste, than a direct ride would.
 - Waste is what expires unused by the end of the period, including stock that has already expired.
 - A purchase is rounded up to whole cartons for each facility.
+- Items of equal priority take turns by their days of shortage, whatever they cost.
+- The "fewest legs" of a tie are those that the bought carton rides, and not those of the whole trip.
+- `Why` is judged by the space that's left after the whole order. So a shortage that was passed over for its price says `no way in time` if cheaper cartons then filled the vehicle.
 - A sheet's cells are separated by commas, semicolons, tabs or bars. A column that's read has to be there just once.
 - Legs that don't join up are reported only once the rows above them in trips.csv can be read.
 - Every number in a sheet is whole and at most 1,000,000,000, which keeps the arithmetic exact.
