@@ -30,8 +30,14 @@ pub fn for_driver(plan: Plan, name: Str) -> Text {
   }
 
   text = notes(plan, driver => unicode.name_key(driver) == key)
-  if text.is_empty() { "There's nothing to carry.\n" } else { text.trim_start() }
+  if text.is_empty() {
+    "There's nothing to carry.\n{plan_line(plan.county)}"
+  } else {
+    text.trim_start()
+  }
 }
+
+fn plan_line(county: County) -> Text { "Plan: {layout.period(county)}\n" }
 
 fn notes(plan: Plan, is_wanted: fn(Str) -> Bool) -> Text {
   // No driver is given a plan that breaks either rule, whatever code made or changed it.
@@ -66,7 +72,7 @@ fn note(county: County, trip: TripId, take carried: List<Cargo>) -> Text {
   var text = heading("Transfer note for {trip.driver}")
   text.add("Trip: {trip.name}\n")
   text.add("Date: {zone.format("%A %F", county.date_of(trip.day).start_of_day())}\n")
-  text.add("Plan: {layout.period(county)}\n")
+  text.add(plan_line(county))
 
   carried.sort_by(cargo => (cargo.transfer.to.item, cargo.transfer.batch))
   for stop, facility in trip.stops {

@@ -112,7 +112,7 @@ test "each driver gets their own notes" with scenarios {
     expect run_command("{command} otieno") == CommandResult { stdout: otienos_note }
     expect run_command("{command} Akinyi") == CommandResult { stdout: akinyis_note }
     expect run_command("{command} Wafula")
-      == CommandResult { stdout: "There's nothing to carry.\n" }
+      == CommandResult { stdout: "There's nothing to carry.\nPlan: 2027-01-01 to 2027-01-30\n" }
     expect run_command("{command} Otino") == refusal(2, `"Otino" drives no trip in this period`)
   })
 }

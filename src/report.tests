@@ -151,7 +151,11 @@ fn check_own_notes(world: World, decided: Plan, printed: Str) {
   for name in Set.of(driven.map(journey => "D{journey.driver}")) {
     own = notes.filter(note => note.starts_with(name)).map(note => "{title}{note}")
     expect driver_notes.for_driver(decided, name)
-      == if own.is_empty() { "There's nothing to carry.\n" } else { own.join("\n") }
+      == if own.is_empty() {
+        "There's nothing to carry.\nPlan: {date(0)} to {date(model.period - 1)}\n"
+      } else {
+        own.join("\n")
+      }
   }
 }
 
