@@ -17,6 +17,9 @@ pub data Facility { name: Text }
 
 pub data Item { name: Text, units_per_carton: PositiveCount, storage: Storage }
 
+// The supplier's terms for an item. They're no part of a County, so they can't change a transfer.
+pub data Price { per_carton: PositiveCount, lead_days: Count, priority: PositiveCount }
+
 // One item at one facility.
 pub data Shelf {
   facility: FacilityId,

@@ -2,8 +2,8 @@
 import time
 import unicode
 import ./county {
-  Batch, BatchId, County, Facility, FacilityId, Item, ItemId, Shelf, ShelfId, Space, Storage, Trip,
-  are_linked,
+  Batch, BatchId, County, Facility, FacilityId, Item, ItemId, Price, Shelf, ShelfId, Space, Storage,
+  Trip, are_linked,
 }
 import ./projection { Day, Lot, Usage, end_of_time }
 import ./sheet { InvalidRow, InvalidSheet, Row }
@@ -16,10 +16,11 @@ pub data Sheets {
   stock: Text,
   deliveries: Text,
   trips: Text,
+  prices: Text? = none,  // only with a budget
 }
 
 // The warnings are in the order that the sheets are read, and then by line.
-pub data Loaded { county: County, warnings: List<Text> }
+pub data Loaded { county: County, prices: Map<ItemId, Price>, warnings: List<Text> }
 
 // The county so far, with the indexes that later sheets look names up in.
 type Loader {
@@ -42,7 +43,8 @@ pub fn load(sheets: Sheets, counted: time.Date, period_end: Day) -> Loaded {
   loader.read_stock(sheets.stock)
   loader.read_deliveries(sheets.deliveries)
   loader.read_trips(sheets.trips)
-  Loaded { county: loader.county, warnings: loader.warnings }
+  prices = if sheets.prices is some(text) { loader.read_prices(text) } else { Map<ItemId, Price>() }
+  Loaded { county: loader.county, prices, warnings: loader.warnings }
 }
 
 fn read_facilities(text: Str, counted: time.Date, period_end: Day) -> Loader {
@@ -196,6 +198,21 @@ fn Loader.read_trips(edit self, text: Str) {
 
   trips.retain((_, trip) => @county.is_in_period(trip.day))
   @county.trips = trips.values().sorted_by(trip => trip.day)
+}
+
+fn Loader.read_prices(self, text: Str) -> Map<ItemId, Price> {
+  var seen = Set<ItemId>(), prices = Map<ItemId, Price>()
+  sheet.each_row("prices.csv", text, ["item", "price", "lead_days", "priority"], row => {
+    item = @item(row)
+    if not seen.add(item) { fail row.invalid("item", "is listed twice") }
+    prices[item] = Price {
+      per_carton: row.positive_count("price"),
+      lead_days: row.count("lead_days"),
+      priority: row.positive_count("priority"),
+    }
+  })
+
+  prices
 }
 
 fn Loader.facility(self, row: Row, column: Str = "facility") -> FacilityId {

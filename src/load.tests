@@ -1,4 +1,4 @@
-import ./fixtures { ahero, bondo, chiga, county_of, hospital, sheets, counted }
+import ./fixtures { ahero, bondo, chiga, county_of, hospital, sheets, counted, with_prices }
 
 fn problems(entered: Sheets) -> List<Text> {
   _ = county_of(entered) catch e { return e.problems }
@@ -314,4 +314,29 @@ test "one warning counts the trips outside the period" (legs: List<(TypedName, T
   } else {
     expect given == []
   }
+}
+
+test "prices are read by item, and leave the county as it is" {
+  loaded = load(with_prices(sheets(), ["VACCINE,4000,0,2"]), counted, 30)
+  expect loaded.prices
+    == Map.of_pairs([(ItemId(1), Price { per_carton: 4000, lead_days: 0, priority: 2 })])
+  expect loaded.county == county_of(sheets())
+}
+
+test "a price names a known item, once, and has its numbers in range" {
+  expect problems(with_prices(sheets(), ["Gloves,0,4,1", "gloves,1200,9,1", "Tape,5,1,1"])) == [
+    `prices.csv line 2: price "0" isn't a whole number from 1 to 1000000000`,
+    `prices.csv line 3: item "gloves" is listed twice`,
+    `prices.csv line 4: item "Tape" isn't in items.csv`,
+  ]
+  expect problems(with_prices(sheets(), ["Gloves,1,-1,1", "Vaccine,1,0,0"])) == [
+    `prices.csv line 2: lead_days "-1" isn't a whole number from 0 to 1000000000`,
+    `prices.csv line 3: priority "0" isn't a whole number from 1 to 1000000000`,
+  ]
+}
+
+test "prices are read last" {
+  entered = sheets(trips: ["T,2027-01-05,Akinyi,Ahero,Bond,4,1"])
+  expect problems(with_prices(entered, ["Tape,5,1,1"]))
+    == [`trips.csv line 2: to "Bond" isn't in facilities.csv`]
 }
