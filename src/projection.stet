@@ -20,14 +20,15 @@ pub type Day = Int where -end_of_time <= it <= end_of_time
 // A facility uses `units` in every `days` days.
 pub data Usage { units: Count, days: PositiveCount }
 
-// Units that can be used from the day `ready` up to, but not on, the day `expired`.
-pub data Lot { units: Count, ready: Day, expired: Day }
+// Units that can be used from the day `ready` up to, but not on, the day `expired`. What's bought
+// for many days can be more than any number in a sheet.
+pub data Lot { units: Size, ready: Day, expired: Day }
 
 // Units that are needed and missing, from the day `first` to the day `last`.
 pub data Gap { first: Int, last: Int, units: Int }
 
 // `unused` has the units that are left of each lot, in the order that the lots were given.
-pub data Projection { gaps: List<Gap>, unused: List<Count> }
+pub data Projection { gaps: List<Gap>, unused: List<Size> }
 
 // The units needed from day 0 up to, but not on, `day`. Part of a unit takes a whole one.
 pub fn Usage.needed_before(self, day: Day) -> Int {
@@ -54,7 +55,7 @@ pub fn Projection.next_shortage(self, usage: Usage, from: Day) -> Int? {
 }
 
 // What's unused of the lots that have come by `day`, and will have expired by the day `expired_by`.
-pub spec fn units_left(lots: [Lot], unused: [Count], day: Int, expired_by: Int) -> Int {
+pub spec fn units_left(lots: [Lot], unused: [Size], day: Int, expired_by: Int) -> Int {
   require unused.size == lots.size
 
   range_list(0, lots.size).sum(i => {
@@ -63,7 +64,7 @@ pub spec fn units_left(lots: [Lot], unused: [Count], day: Int, expired_by: Int) 
 }
 
 // For every date of expiry, `unused` is what the model has thrown out or still has as `day` begins.
-pub spec fn is_left_on(lots: [Lot], usage: Usage, unused: [Count], day: Int) -> Bool {
+pub spec fn is_left_on(lots: [Lot], usage: Usage, unused: [Size], day: Int) -> Bool {
   supplies = supplies_of(lots)
   unused.size == lots.size and every expiry in day..=end_of_time {
     units_left(lots, unused, day, expiry)
@@ -118,7 +119,7 @@ pub fn project(lots: [Lot], usage: Usage, end: Day) -> Projection {
     result.unused.sum() == daily.wasted_by(supplies_of(lots), usage, end)
   }
 
-  var unused: List<Count> = lots.map(lot => lot.units), gaps = List<Gap>(), day: Day = 0
+  var unused: List<Size> = lots.map(lot => lot.units), gaps = List<Gap>(), day: Day = 0
   while day < end {
     invariant lots.sum(lot => lot.units) - unused.sum() + gaps.sum(gap => gap.units)
       == usage.needed_before(day)
@@ -171,8 +172,8 @@ fn next_change(lots: [Lot], day: Day, end: Day) -> Day {
 // did.
 spec fn were_used_in_order(
   lots: [Lot],
-  before: [Count],
-  after: [Count],
+  before: [Size],
+  after: [Size],
   day: Int,
   wanted: Int,
 ) -> Bool {
@@ -185,7 +186,7 @@ spec fn were_used_in_order(
 }
 
 // Takes `wanted` units from the lots that are usable on `day`, and returns how many were missing.
-fn use_up(lots: [Lot], edit unused: List<Count>, day: Day, wanted: Int) -> Int {
+fn use_up(lots: [Lot], edit unused: List<Size>, day: Day, wanted: Int) -> Int {
   require unused.size == lots.size
   proved require wanted >= 0
   claim unused.size == lots.size
@@ -223,7 +224,7 @@ fn use_up(lots: [Lot], edit unused: List<Count>, day: Day, wanted: Int) -> Int {
   missing
 }
 
-fn first_to_expire(lots: [Lot], unused: [Count], day: Day) -> Size? {
+fn first_to_expire(lots: [Lot], unused: [Size], day: Day) -> Size? {
   require unused.size == lots.size
   claim if result is some(at) { at < lots.size and lots[at].is_usable_on(day) }
   claim every i in 0..lots.size {

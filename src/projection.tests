@@ -18,6 +18,12 @@ test "the largest numbers stay exact to the end of time" {
   expect project(lots, Usage { units: 1, days: max_count }, end_of_time).unused == [max_count - 1]
 }
 
+test "one lot can hold all that's ever needed" {
+  lots = [Lot { units: max_count * end_of_time + 1, ready: 0, expired: end_of_time }]
+  expect project(lots, Usage { units: max_count, days: 1 }, end_of_time)
+    == Projection { gaps: [], unused: [1] }
+}
+
 type Few = Int where 0 <= it <= 20
 
 test "agrees with handing out one unit at a time" (

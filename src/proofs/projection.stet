@@ -3,7 +3,7 @@ part of projection
 
 // What `use_up` leaves, if it's asked for the needs of all the days from `day` to `next`, is what
 // the model has on the day `next`.
-proof fn jump(lots: [Lot], usage: Usage, before: [Count], after: [Count], day: Int, next: Int) {
+proof fn jump(lots: [Lot], usage: Usage, before: [Size], after: [Size], day: Int, next: Int) {
   require before.size == lots.size, after.size == lots.size, 0 <= day < next <= end_of_time
   require every lot in lots { not day < lot.ready < next and not day < lot.expired < next }
   require every i in 0..lots.size {
@@ -30,7 +30,7 @@ proof fn jump(lots: [Lot], usage: Usage, before: [Count], after: [Count], day: I
 }
 
 // Units that come from the first lot to expire come out of every total that has anything usable.
-proof fn use_first(lots: [Lot], before: [Count], after: [Count], day: Int, at: Int) {
+proof fn use_first(lots: [Lot], before: [Size], after: [Size], day: Int, at: Int) {
   require before.size == lots.size, after.size == lots.size, 0 <= at < lots.size
   require every i in 0..lots.size { i == at or after[i] == before[i] }
   require after[at] <= before[at], lots[at].ready <= day < lots[at].expired
