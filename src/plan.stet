@@ -8,8 +8,8 @@ pub data Transfer { batch: BatchId, to: ShelfId, route: Route, cartons: Size }
 pub type Plan {
   pub readonly county: read County,
   pub readonly transfers: List<Transfer>,
-  kept: List<Count>,        // for each batch, the units that stay where they are
-  free: List<List<Space>>,  // for each leg of each trip, the space that's still unused
+  kept: List<Count>,                     // for each batch, the units that stay where they are
+  pub readonly free: List<List<Space>>,  // for each leg of each trip, the space that's still unused
 }
   claim @kept.size == @county.batches.size and @free.size == @county.trips.size
   claim every at, trip in @county.trips { @free[at].size == trip.spare.size }
@@ -52,11 +52,11 @@ pub spec fn units_sent(county: County, transfers: [Transfer], batch: Int) -> Int
   })
 }
 
-spec fn covers(ride: Ride?, trip: Int, leg: Int) -> Bool {
+pub spec fn covers(ride: Ride?, trip: Int, leg: Int) -> Bool {
   ride is some(taken) and Int(taken.trip) == trip and taken.board <= leg < taken.alight
 }
 
-spec fn on_board(
+pub spec fn on_board(
   county: County,
   transfers: [Transfer],
   trip: Int,
@@ -73,7 +73,7 @@ spec fn on_board(
   })
 }
 
-spec fn carries(county: County, ride: Ride, from: FacilityId, to: FacilityId) -> Bool {
+pub spec fn carries(county: County, ride: Ride, from: FacilityId, to: FacilityId) -> Bool {
   trip = county.trips.get(Int(ride.trip)) else return false
   ride.board < ride.alight < trip.stops.size
     and trip.stops[ride.board] == from
@@ -139,8 +139,10 @@ pub fn Plan.send_carton(edit self, batch: BatchId, to: ShelfId, route: Route) {
 
   item = @county.items[batch.shelf.item]
   @kept[Int(batch)] -= item.units_per_carton
-  take_place(edit @free[Int(route.first.trip)], route.first, item.storage)
-  if route.onward is some(ride) { take_place(edit @free[Int(ride.trip)], ride, item.storage) }
+  take_places(edit @free[Int(route.first.trip)], route.first, item.storage, 1)
+  if route.onward is some(ride) {
+    take_places(edit @free[Int(ride.trip)], ride, item.storage, 1)
+  }
 
   same = @transfers.find_last_where(
     sent => sent.batch == batch and sent.to == to and sent.route == route
@@ -152,6 +154,6 @@ pub fn Plan.send_carton(edit self, batch: BatchId, to: ShelfId, route: Route) {
   }
 }
 
-fn take_place(edit legs: List<Space>, ride: Ride, storage: Storage) {
-  for leg in ride.board..ride.alight { legs[leg].holding(storage) -= 1 }
+pub fn take_places(edit legs: List<Space>, ride: Ride, storage: Storage, cartons: Count) {
+  for leg in ride.board..ride.alight { legs[leg].holding(storage) -= cartons }
 }

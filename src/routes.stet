@@ -13,7 +13,9 @@ pub fn Route.last(self) -> Ride { @onward else @first }
 pub fn Route.departure(self, county: County) -> Day { @first.trip.day }
 
 // The first day on which the carton can be used. A vehicle may come late, so it's the next one.
-pub fn Route.ready(self, county: County) -> Day { @last().trip.day + 1 }
+pub fn Ride.ready(self, county: County) -> Day { @trip.day + 1 }
+
+pub fn Route.ready(self, county: County) -> Day { @last().ready(county) }
 
 pub fn Route.joins(self, county: County, from: FacilityId, to: FacilityId) -> Bool {
   onward = @onward else return @first.joins(county, from, to)
@@ -22,7 +24,7 @@ pub fn Route.joins(self, county: County, from: FacilityId, to: FacilityId) -> Bo
     and @first.trip.day < onward.trip.day
 }
 
-fn Ride.joins(self, county: County, from: FacilityId, to: FacilityId) -> Bool {
+pub fn Ride.joins(self, county: County, from: FacilityId, to: FacilityId) -> Bool {
   @board < @alight and @trip.stops.get(@board) == from and @trip.stops.get(@alight) == to
 }
 
@@ -60,7 +62,7 @@ pub fn Timetable.new(county: County) -> Timetable {
 // No carton can be ready at this facility before the day that's returned, wherever it comes from.
 pub fn Timetable.soonest_ready(self, at: FacilityId, has_room: fn(Ride) -> Bool) -> Day? {
   first = try @legs_into[at].first_where(has_room)
-  Route { first }.ready(@county)
+  first.ready(@county)
 }
 
 // Returns the earliest direct route and the earliest through the hospital, of those that have room.
