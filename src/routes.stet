@@ -30,7 +30,8 @@ pub fn Ride.joins(self, county: County, from: FacilityId, to: FacilityId) -> Boo
 
 fn Ride.leg_count(self) -> Int { @alight - @board }
 
-// The rides between each two facilities, with the earliest and then the shortest first.
+// The rides between each two facilities, with the earliest and then the shortest first. Ties are in
+// the order of trips.csv, and then of the stops.
 pub type Timetable {
   county: read County,
   rides: Map<(FacilityId, FacilityId), List<Ride>>,
@@ -84,7 +85,7 @@ pub fn Timetable.routes(
   found
 }
 
-fn Timetable.earliest(
+pub fn Timetable.earliest(
   self,
   from: FacilityId,
   to: FacilityId,
@@ -93,4 +94,17 @@ fn Timetable.earliest(
 ) -> Ride? {
   between = try @rides.get((from, to))
   between.first_where(ride => @county.trips[ride.trip].day >= not_before and has_room(ride))
+}
+
+// The first of the rides with room on the latest day that has one, before the day `before`.
+pub fn Timetable.latest(
+  self,
+  from: FacilityId,
+  to: FacilityId,
+  before: Day,
+  has_room: fn(Ride) -> Bool,
+) -> Ride? {
+  between = try @rides.get((from, to))
+  last = try between.last_where(ride => @county.trips[ride.trip].day < before and has_room(ride))
+  @earliest(from, to, @county.trips[last.trip].day, has_room)
 }

@@ -1,0 +1,73 @@
+// Decides the order. Each carton goes to the item with the first priority, then to the earliest day
+// of shortage that one can reach, and then to the first row of usage.csv.
+import ./county { ItemId, Price, ShelfId }
+import ./order { Order }
+import ./plan { Plan }
+import ./projection { Count, Day }
+import ./routes { Ride, Timetable }
+
+// The first day of a shelf's shortage that one more carton can reach, and the ride that it takes.
+data Relief { day: Day, ride: Ride? }
+
+data Turn { priority: Int, day: Day, shelf: ShelfId }
+
+Turn is Ordered
+
+pub fn make_order(decided: Plan, prices: Map<ItemId, Price>, budget: Count) -> Order {
+  county = decided.county
+  timetable = Timetable(county)
+  var bought = Order(decided, prices, budget)
+
+  // Each shelf waits under a day that's no later than the first on which it can be relieved.
+  var waiting = Heap<Turn>()
+  for shelf: ShelfId, _ in county.shelves {
+    price = prices.get(county.shelves[shelf].item) else continue
+    waiting.push(Turn { priority: price.priority, day: 0, shelf }, is_sooner)
+  }
+
+  while waiting.pop(is_sooner) is some(turn) {
+    // Money and room only get less, so a shelf that's passed over needs no other turn.
+    if prices[county.shelves[turn.shelf].item].per_carton > bought.unspent { continue }
+    relief = next_relief(bought, timetable, turn.shelf) else continue
+
+    // The shelf stays first in line until that day is covered, so its cartons are bought together.
+    if relief.day <= turn.day { bought.buy(turn.shelf, relief.day, relief.ride) }
+    waiting.push(Turn { ..turn, day: relief.day }, is_sooner)
+  }
+
+  bought
+}
+
+fn is_sooner(a: Turn, b: Turn) -> Bool { a < b }
+
+// This takes no account of the money.
+fn next_relief(bought: Order, timetable: Timetable, to: ShelfId) -> Relief? {
+  county = bought.decided.county
+  shelf = county.shelves[to]
+  due = (try bought.prices.get(shelf.item)).lead_days
+  if due >= county.period_end { return none }
+  if shelf.facility == county.hospital {
+    return Relief { day: try next_shortage(bought, to, due), ride: none }
+  }
+
+  storage = county.items[shelf.item].storage
+  soonest = try timetable.earliest(
+    county.hospital,
+    shelf.facility,
+    due + 1,
+    ride => bought.room(ride, storage) > 0,
+  )
+  day = try next_shortage(bought, to, soonest.ready(county))
+  latest = timetable.latest(
+    county.hospital,
+    shelf.facility,
+    day,
+    ride => bought.room(ride, storage) > 0,
+  ) else panic("the soonest ride is in time")
+  Relief { day, ride: latest }
+}
+
+fn next_shortage(bought: Order, shelf: ShelfId, from: Day) -> Day? {
+  county = bought.decided.county
+  try bought.projected(shelf, county.period_end).next_shortage(county.shelves[shelf].usage, from)
+}
