@@ -12,8 +12,7 @@ fn ordered(
 ) -> List<Text> {
   loaded = load.load(with_prices(sheets(usage, held, trips: trips), prices), counted, 30)
   decided = planner.make_plan(loaded.county)
-  make_order(decided, loaded.prices, budget).lines
-    .flat_map(lines => lines.map(line => describe(loaded.county, line)))
+  make_order(decided, loaded.prices, budget).all_lines().map(line => describe(loaded.county, line))
 }
 
 fn describe(county: County, line: order.Line) -> Text {

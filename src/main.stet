@@ -5,28 +5,33 @@ import cli
 import io
 import printf
 import time
-import ./county { County, are_linked }
+import ./buyer
+import ./county { County, ItemId, Price, are_linked }
 import ./driver_notes { UnknownDriver }
 import ./load { Sheets }
 import ./planner
+import ./projection { Count }
 import ./report
 import ./sheet { InvalidSheet }
 
 // Moves spare medical supplies among a county's clinics, on trips that are already planned.
-// To print a note again on a later day, give the same sheets, --counted and --days.
+// To print a note again on a later day, give the same sheets, --counted, --days and --budget.
 data Options {
   folder: cli.File,    // the folder that holds the CSV sheets
   counted: time.Date,  // the date of the stock count, which is the plan's first day
   days: Days = 90,     // how many days to plan for
+  budget: Count?,      // order what's still short, for at most this many shillings, by prices.csv
   driver: Text?,       // print only this driver's transfer notes
   forecast: Bool,      // print only the shortages and waste to expect if nothing is moved
-} where driver is none or not forecast, "give either --driver or --forecast"
+}
+  where driver is none or not forecast, "give either --driver or --forecast",
+    budget is none or not forecast, "give either --budget or --forecast"
 
 type Days = Int where it >= 1
 
 Options is cli.Cli { folder as "FOLDER", driver as "--driver NAME" }
 
-fn read_sheets(folder: Path) -> Sheets {
+fn read_sheets(folder: Path, has_budget: Bool) -> Sheets {
   Sheets {
     facilities: io.read_text("{folder}/facilities.csv"),
     items: io.read_text("{folder}/items.csv"),
@@ -34,33 +39,37 @@ fn read_sheets(folder: Path) -> Sheets {
     stock: io.read_text("{folder}/stock.csv"),
     deliveries: io.read_text("{folder}/deliveries.csv"),
     trips: io.read_text("{folder}/trips.csv"),
+    prices: if has_budget { io.read_text("{folder}/prices.csv") } else { none },
   }
 }
 
 fn run(options: Options) {
-  // What's printed comes from the county and the options alone, whatever the warnings are.
+  // What's printed comes from the county, the prices and the options alone, whatever the warnings
+  // are.
   claim if succeeds {
     any load.load(_, _, _) returned loaded {
-      io.printed() == chosen_report(loaded.county, options).bytes
+      io.printed() == chosen_report(loaded.county, loaded.prices, options).bytes
     }
   }
 
   if options.counted.plus_days(options.days - 1) is none { fail PeriodTooLong {} }
-  loaded = load.load(read_sheets(options.folder.path()), options.counted, options.days)
+  entered = read_sheets(options.folder.path(), options.budget is not none)
+  loaded = load.load(entered, options.counted, options.days)
   for warning in loaded.warnings { complain("warning: {warning}") }
-  text = chosen_report(loaded.county, options)
+  text = chosen_report(loaded.county, loaded.prices, options)
   io.with_stdout(add => add(text))
 }
 
-fn chosen_report(county: County, options: Options) -> Text {
+fn chosen_report(county: County, prices: Map<ItemId, Price>, options: Options) -> Text {
   proved require are_linked(county.shelves, county.batches)
 
   if options.forecast { return report.forecast(county) }
   plan = planner.make_plan(county)
+  bought = options.budget.map(budget => buyer.make_order(plan, prices, budget))
   if options.driver is some(name) {
-    driver_notes.for_driver(plan, name)
+    driver_notes.for_driver(plan, name, bought)
   } else {
-    report.whole_plan(plan)
+    report.whole_plan(plan, bought)
   }
 }
 

@@ -1,6 +1,6 @@
 // These tests run the real main on a simulated machine.
 import server/scenarios { CommandResult, run_command, write_file }
-import ./fixtures { sheets }
+import ./fixtures { sheets, with_prices }
 
 fn with_sheets(entered: Sheets, scene: fn()) {
   scenarios.run(main, autostart: false, () => {
@@ -10,6 +10,7 @@ fn with_sheets(entered: Sheets, scene: fn()) {
     write_file("county/stock.csv", entered.stock)
     write_file("county/deliveries.csv", entered.deliveries)
     write_file("county/trips.csv", entered.trips)
+    if entered.prices is some(text) { write_file("county/prices.csv", text) }
     scene()
   })
 }
@@ -440,4 +441,88 @@ test "a damaged sheet is planned for, or refused with a reason" (position: u16, 
 
     expect report.whole_plan(planner.make_plan(loaded)).contains("require a purchase")
   }
+}
+
+fn priced_county(usage: [Str], stock: [Str], trips: [Str], prices: [Str]) -> Sheets {
+  Sheets {
+    ..with_prices(sheets(usage, stock, trips: trips), prices),
+    facilities: relay_county().facilities,
+    items: "item,units_per_carton,storage\nGloves,10,ordinary\nOxytocin,5,chilled\nGauze,10,ordinary\n",
+  }
+}
+
+// Nobody has gloves to spare, and there's a choice of trips for those that are bought.
+fn county_short_of_gloves(prices: [Str] = ["Gloves,1500,4,1"]) -> Sheets {
+  priced_county(
+    ["Hospital,Gloves,1,2", "Ahero,Gloves,1,1", "Kombewa,Gloves,1,1"],
+    ["Ahero,Gloves,GL-1,12,2027-04-18"],
+    [
+      "Lab run,2027-01-12,Otieno,Hospital,Kombewa,5,0",
+      "Lab run,2027-01-15,Otieno,Hospital,Ahero,5,0",
+      "Lab run,2027-01-15,Otieno,Ahero,Kombewa,1,4",
+      "Outreach,2027-01-19,Akinyi,Hospital,Ahero,5,0",
+      "Outreach,2027-01-20,Akinyi,Hospital,Ahero,5,0",
+    ],
+    prices,
+  )
+}
+
+test "a trip that carries only bought cartons gets a note, which names the budget" with scenarios {
+  stdout = """
+    Transfer note for Akinyi
+    ========================
+    Trip: Outreach
+    Date: Tuesday 2027-01-19
+    Plan: 2027-01-08 to 2027-01-27, budget 50000
+
+    Stop 1: Hospital
+    Action  Cartons  Units  Item    Batch    Expires  Space     Details
+    Load          1     10  Gloves  (order)  unknown  ordinary  for Ahero, due at the hospital on 2027-01-12
+    Signed for the facility: ____________________  Driver: ____________________
+
+    Stop 2: Ahero
+    Action  Cartons  Units  Item    Batch    Expires  Space     Details
+    Unload        1     10  Gloves  (order)  unknown  ordinary  from Hospital
+    Signed for the facility: ____________________  Driver: ____________________
+
+    """
+  with_sheets(county_short_of_gloves(), () => {
+    expect run_command("{relay_command} --budget 50000 --driver Akinyi") == CommandResult { stdout }
+    expect run_command("{relay_command} --budget 0 --driver Akinyi") == CommandResult {
+      stdout: "There's nothing to carry.\nPlan: 2027-01-08 to 2027-01-27, budget 0\n",
+    }
+  })
+}
+
+test "prices.csv isn't read without a budget" with scenarios {
+  with_sheets(Sheets { ..county_short_of_gloves(), prices: "item,price\nTape,free\n" }, () => {
+    expect run_command("{relay_command} --driver Akinyi")
+      == CommandResult { stdout: "There's nothing to carry.\nPlan: 2027-01-08 to 2027-01-27\n" }
+  })
+}
+
+test "a budget needs prices.csv" with scenarios {
+  with_sheets(relay_county(), () => {
+    expect run_command("{relay_command} --budget 0")
+      == refusal(2, "county/prices.csv: no such file or folder")
+  })
+}
+
+test "a mistake in prices.csv is listed without any warning" with scenarios {
+  var entered = county_short_of_gloves(["Gloves,1500,4,1", "gloves,1200,9,1"])
+  entered.trips += each("", "Outreach,2026-01-09,Otieno,Ahero,Kombewa,4,0")
+  with_sheets(entered, () => {
+    expect run_command("{relay_command} --budget 5000")
+      == refusal(1, `prices.csv line 3: item "gloves" is listed twice`)
+  })
+}
+
+test "a budget is whole shillings up to a billion, and isn't for a forecast" with scenarios {
+  with_sheets(county_short_of_gloves(), () => {
+    expect run_command("{relay_command} --budget 1000000000").exit_code == 0
+    for wrong in ["-1", "1000000001", "2.5", "1,000", "lots", "5000 --forecast"] {
+      ran = run_command("{relay_command} --budget {wrong}")
+      expect ran.exit_code == 2 and ran.stdout.is_empty() and ran.stderr.contains("--budget")
+    }
+  })
 }

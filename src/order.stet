@@ -33,6 +33,8 @@ pub fn Order.new(decided: Plan, prices: Map<ItemId, Price>, budget: Count) -> Or
 
 pub fn Order.cost(self) -> Count { @budget - @unspent }
 
+pub fn Order.all_lines(self) -> List<Line> { @lines.flat_map(own => own) }
+
 // The number of cartons that still fit on every leg of this ride.
 pub fn Order.room(self, ride: Ride, storage: Storage) -> Count {
   @free[Int(ride.trip)][ride.board..ride.alight].map(space => space.holding(storage)).min()

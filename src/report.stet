@@ -2,6 +2,7 @@
 import ./county { County, ItemId, ShelfId }
 import ./driver_notes
 import ./layout { grid, heading, number, words }
+import ./order { Order }
 import ./outlook { Outlook, Shortage, Waste }
 import ./plan { Plan, Transfer }
 import ./rules
@@ -15,7 +16,7 @@ pub fn forecast(county: County) -> Text {
     + waste_table(county, expected.waste)
 }
 
-pub fn whole_plan(plan: Plan) -> Text {
+pub fn whole_plan(plan: Plan, bought: Order? = none) -> Text {
   proved require rules.harms_nobody(plan.county, plan.transfers)
 
   // The list of purchases is made from the shortages that this plan leaves.
@@ -29,7 +30,7 @@ pub fn whole_plan(plan: Plan) -> Text {
     + summary_table(county, outlook.if_nothing_moves(county), remaining)
     + heading("Set aside today, and keep sealed")
     + set_aside_table(county, plan.transfers)
-    + driver_notes.for_everyone(plan)
+    + driver_notes.for_everyone(plan, bought)
     + heading("Shortages that still require a purchase")
     + shortage_table(county, remaining.shortages)
     + heading("Still expiring unused")
