@@ -40,6 +40,18 @@ pub fn make_order(decided: Plan, prices: Map<ItemId, Price>, budget: Count) -> O
 
 fn is_sooner(a: Turn, b: Turn) -> Bool { a < b }
 
+pub table Obstacle | words: Str {
+  no_price         | "no price"
+  budget           | "budget"
+  no_way           | "no way in time"
+}
+
+// Why the finished order leaves this shelf short.
+pub fn obstacle(bought: Order, timetable: Timetable, shelf: ShelfId) -> Obstacle {
+  if not bought.prices.has(bought.decided.county.shelves[shelf].item) { return :no_price }
+  if next_relief(bought, timetable, shelf) is none { :no_way } else { :budget }
+}
+
 // This takes no account of the money.
 fn next_relief(bought: Order, timetable: Timetable, to: ShelfId) -> Relief? {
   county = bought.decided.county

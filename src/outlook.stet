@@ -1,5 +1,6 @@
 // The shortages and the waste that the whole county can expect in the planning period.
 import ./county { BatchId, County, Item, ShelfId }
+import ./order { Order }
 import ./plan { Plan }
 import ./projection { Day, Gap, Usage, are_in_order, are_missed, has_day }
 import ./rules
@@ -89,6 +90,20 @@ pub fn under(plan: Plan) -> Outlook {
   }
 
   expected
+}
+
+pub fn shortages_after(bought: Order) -> List<Shortage> {
+  county = bought.decided.county
+  var shortages = List<Shortage>()
+  for shelf: ShelfId, _ in county.shelves {
+    usage = county.shelves[shelf].usage
+    gaps = bought.projected(shelf, county.period_end).gaps
+    if not gaps.is_empty() {
+      shortages.push(Shortage { shelf, spells: spells_of(gaps, usage) })
+    }
+  }
+
+  shortages
 }
 
 // Joins the gaps that have no day between them on which a need was met.

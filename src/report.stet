@@ -1,10 +1,12 @@
 // What the supplies officer reads.
-import ./county { County, ItemId, ShelfId }
+import ./buyer
+import ./county { County, ItemId, Price, ShelfId, TripId }
 import ./driver_notes
 import ./layout { grid, heading, number, words }
-import ./order { Order }
+import ./order { Line, Order }
 import ./outlook { Outlook, Shortage, Waste }
 import ./plan { Plan, Transfer }
+import ./routes { Timetable }
 import ./rules
 
 pub fn forecast(county: County) -> Text {
@@ -33,6 +35,7 @@ pub fn whole_plan(plan: Plan, bought: Order? = none) -> Text {
     + driver_notes.for_everyone(plan, bought)
     + heading("Shortages that still require a purchase")
     + shortage_table(county, remaining.shortages)
+    + (bought.map(placed => order_sections(placed)) else "")
     + heading("Still expiring unused")
     + waste_table(county, remaining.waste)
 }
@@ -122,6 +125,82 @@ fn shortage_row(county: County, shortage: Shortage) -> List<Text> {
     "{shortage.cartons(county.items[shortage.shelf.item])}",
     shortage.spells.map(spell => layout.dates(county, spell.first, spell.last)).join(", "),
   ]
+}
+
+fn order_sections(bought: Order) -> Text {
+  county = bought.decided.county
+  lines = bought.all_lines()
+  heading("Order: {bought.cost()} of a budget of {bought.budget}")
+    + order_table(county, bought.prices, lines)
+    + heading("Where the order goes")
+    + destination_table(county, lines)
+    + heading("Still short after the order")
+    + still_short_table(bought)
+}
+
+fn order_table(county: County, prices: Map<ItemId, Price>, lines: [Line]) -> Text {
+  var cartons = Map<ItemId, Int>()
+  for line in lines { cartons.get_or_insert(line.to.item, 0) += line.cartons }
+
+  grid(
+    [
+      words("Item"),
+      number("Cartons"),
+      number("Units"),
+      number("Price"),
+      number("Cost"),
+      words("Due"),
+    ],
+    cartons.keys().sorted().map(item => [
+      item.name,
+      "{cartons[item]}",
+      "{cartons[item] * item.units_per_carton}",
+      "{prices[item].per_carton}",
+      "{cartons[item] * prices[item].per_carton}",
+      "{county.date_of(prices[item].lead_days)}",
+    ]),
+  )
+}
+
+fn destination_table(county: County, lines: [Line]) -> Text {
+  // A trip that calls at a clinic twice can have two lines for it, which make one row.
+  var cartons = Map<(ShelfId, TripId?), Int>()
+  for line in lines.sorted_by(
+    each => (listing_order(county, each.to), each.ride?.trip else TripId(0))
+  ) {
+    cartons.get_or_insert((line.to, line.ride?.trip), 0) += line.cartons
+  }
+
+  grid(
+    [words("Item"), words("Facility"), number("Cartons"), words("Leaves with")],
+    cartons.map(((shelf, trip), count) => [
+      shelf.item.name,
+      shelf.facility.name,
+      "{count}",
+      if trip is some(id) { layout.trip(county, id) } else { "(stays)" },
+    ]),
+  )
+}
+
+fn still_short_table(bought: Order) -> Text {
+  county = bought.decided.county
+  timetable = Timetable(county)
+  shortages = outlook.shortages_after(bought)
+  grid(
+    [
+      words("Item"),
+      words("Facility"),
+      number("Units"),
+      number("Cartons"),
+      words("Why"),
+      words("Short on"),
+    ],
+    shortages.sorted_by(shortage => listing_order(county, shortage.shelf)).map(shortage => {
+      var row = shortage_row(county, shortage)
+      row.insert(row.size - 1, buyer.obstacle(bought, timetable, shortage.shelf).words)
+      row
+    }),
+  )
 }
 
 fn waste_table(county: County, waste: [Waste]) -> Text {
