@@ -23,6 +23,9 @@ pub data Goods { facility: Int, item: Int, number: Int?, units: Int, first_day: 
 // Each leg has its ordinary space and then its cold space. Journeys on other days may share a name.
 pub data Journey { name: Int, driver: Int, day: Int, stops: List<Int>, space: List<[Int; 2]> }
 
+// A row of prices.csv.
+pub data Terms { price: Int, lead_days: Int, priority: Int }
+
 // `needs` has the day of each unit that's needed, by facility and item.
 pub data World {
   hospital: Int,
@@ -31,16 +34,25 @@ pub data World {
   batches: List<Goods> = [],
   deliveries: List<Goods> = [],
   journeys: List<Journey> = [],
+  terms: Map<Int, Terms> = Map(),
+  budget: Int = 0,
   needs: Map<(Int, Int), List<Int>> = Map(),
 }
 
 // One carton of a batch that leaves or reaches a facility.
 pub data Handover { batch: Int, facility: Int, day: Int }
 
+// The part of a journey between two of its stops.
+pub data Lift { journey: Int, start: Int, end: Int }
+
+// One carton that's bought. It has no lift if it stays at the hospital.
+pub data Purchase { item: Int, facility: Int, lift: Lift? }
+
 // `aboard` has the item of each carton, by journey, leg and kind of space.
 pub data Moves {
   given: List<Handover> = [],
   received: List<Handover> = [],
+  bought: List<Purchase> = [],
   aboard: Map<(Int, Int, Storage), List<Int>> = Map(),
 }
 
@@ -73,6 +85,9 @@ pub fn draw(seed: u64) -> World {
     if rng.chance(0.25) { world.draw_two_kinds_of_spare(edit rng, item) }
   }
 
+  if rng.chance(0.7) { world.draw_shuttle(edit rng) }
+  world.draw_terms(edit rng)
+  world.budget = rng.below(200)
   world.needs = Map.of(world.rates, rate => ((rate.facility, rate.item), world.days_of_need(rate)))
   world
 }
@@ -156,6 +171,26 @@ fn World.draw_journey(edit self, edit rng: random.Rng) {
   })
 }
 
+// A journey that goes from the hospital to one facility twice, which chance alone seldom gives.
+fn World.draw_shuttle(edit self, edit rng: random.Rng) {
+  @draw_journey(edit rng)
+  (hospital, other) = (@hospital, rng.below(facility_count))
+  edit journey = @journeys[@journeys.size - 1]
+  journey.stops = [hospital, other, hospital, other]
+  journey.space = List.filled_by(3, _ => [rng.between(1, 2), rng.between(1, 2)])
+}
+
+fn World.draw_terms(edit self, edit rng: random.Rng) {
+  for item in 0..@items.size {
+    if rng.chance(0.15) { continue }
+    @terms[item] = Terms {
+      price: rng.between(1, 9),
+      lead_days: rng.below(if rng.chance(0.2) { period + 2 } else { 5 }),
+      priority: rng.between(1, 2),
+    }
+  }
+}
+
 // This goes on past the last expiry, until it would have used up all that never expires.
 fn World.days_of_need(self, rate: Rate) -> List<Int> {
   var lasting = (@batches + @deliveries)
@@ -186,6 +221,7 @@ pub fn World.fate(self, moves: Moves, facility: Int, item: Int) -> Fate {
     goods.push(Goods { ..batch, facility: carton.facility, units, first_day: carton.day + 1 })
   }
 
+  goods.append(moves.bought.map(carton => @goods_of(carton)))
   goods.retain(held => held.facility == facility and held.item == item)
   goods.sort_by(held => held.last_day)
   var outcome = Fate {}
@@ -235,8 +271,17 @@ pub fn World.broken_rule(self, moves: Moves) -> Str? {
   for carton in moves.received {
     item = @batches[carton.batch].item
     without = @fate(Moves { given: moves.given }, carton.facility, item)
-    if @fate(moves, carton.facility, item).wasted != without.wasted {
+    if @fate(Moves { ..moves, bought: [] }, carton.facility, item).wasted != without.wasted {
       return "a carton added to waste"
+    }
+  }
+
+  if @cost(moves) > @budget { return "the order costs more than the budget" }
+  for at, carton in moves.bought {
+    fewer = Moves { ..moves, bought: moves.bought[..at] + moves.bought[at + 1..] }
+    if @fate(moves, carton.facility, carton.item).in_period().missed.size
+        >= @fate(fewer, carton.facility, carton.item).in_period().missed.size {
+      return "a bought carton lessens no shortage"
     }
   }
 
@@ -305,4 +350,88 @@ pub fn World.with_one_more(self, moves: Moves) -> List<Moves> {
   }
 
   all
+}
+
+fn World.goods_of(self, carton: Purchase) -> Goods {
+  Goods {
+    facility: carton.facility,
+    item: carton.item,
+    number: none,
+    units: @items[carton.item].carton_size,
+    first_day: if carton.lift is some(lift) {
+      @journeys[lift.journey].day + 1
+    } else {
+      @terms[carton.item].lead_days
+    },
+    last_day: no_expiry,
+  }
+}
+
+pub fn World.cost(self, moves: Moves) -> Int {
+  moves.bought.sum(carton => @terms[carton.item].price)
+}
+
+// Every lift with room that a carton could take once it's due.
+fn World.lifts(self, moves: Moves, facility: Int, item: Int) -> List<Lift> {
+  storage = @items[item].storage
+  var all = List<Lift>()
+  for at, journey in @journeys {
+    if not @terms[item].lead_days < journey.day < period { continue }
+    for start, from in journey.stops {
+      if from != @hospital { continue }
+      for leg in start..journey.space.size {
+        taken = moves.aboard.get((at, leg, storage))?.size else 0
+        if taken >= journey.space[leg][Int(storage)] { break }
+        if journey.stops[leg + 1] == facility {
+          all.push(Lift { journey: at, start, end: leg + 1 })
+        }
+      }
+    }
+  }
+
+  all
+}
+
+// The earliest day of shortage that one more carton can reach, and that carton.
+pub fn World.next_purchase(self, moves: Moves, facility: Int, item: Int) -> (Int, Purchase)? {
+  due = (try @terms.get(item)).lead_days
+  lifts = @lifts(moves, facility, item)
+  for day in @fate(moves, facility, item).in_period().missed {
+    if facility == @hospital {
+      if due <= day { return (day, Purchase { item, facility, lift: none }) }
+      continue
+    }
+
+    lift = lifts
+        .filter(each => @journeys[each.journey].day < day)
+        .min_by(
+          each => (-@journeys[each.journey].day, each.end - each.start, each.journey, each.start)
+        )
+      else continue
+    return (day, Purchase { item, facility, lift })
+  }
+
+  none
+}
+
+// Adds the order to these transfers. It looks at every shelf again for each carton.
+pub fn World.with_order(self, take moves: Moves) -> Moves {
+  loop {
+    var choices = List<((Int, Int, Int), Purchase)>()
+    for row, rate in @rates {
+      (day, carton) = @next_purchase(moves, rate.facility, rate.item) else continue
+      terms = @terms[rate.item]
+      if @cost(moves) + terms.price <= @budget {
+        choices.push(((terms.priority, day, row), carton))
+      }
+    }
+
+    (_, chosen) = choices.min_by(choice => choice.0) else return moves
+    moves.bought.push(chosen)
+    lift = chosen.lift else continue
+    for leg in lift.start..lift.end {
+      moves.aboard.get_or_insert((lift.journey, leg, @items[chosen.item].storage), [])
+        .push(chosen.item)
+    }
+  }
 }

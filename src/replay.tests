@@ -22,7 +22,7 @@ pub fn digits(word: Str) -> Int {
   word.trim_chars(name_letters).to_int() else panic("not a number")
 }
 
-fn title_of(world: World, journey: Int) -> Text {
+pub fn title_of(world: World, journey: Int) -> Text {
   "T{world.journeys[journey].name} on {date(world.journeys[journey].day)}"
 }
 

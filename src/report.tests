@@ -42,7 +42,9 @@ fn as_sheets(world: World) -> Sheets {
     }
   }
 
-  entered
+  prices =
+    world.terms.map((item, terms) => "I{item},{terms.price},{terms.lead_days},{terms.priority}\n")
+  Sheets { ..entered, prices: "item,price,lead_days,priority\n{prices.join("")}" }
 }
 
 // The rows of the table that has this title, without the names of its columns.
@@ -239,4 +241,103 @@ test "the model's counties often need cold space and the hospital, and have each
 
   expect plans_with["cold space"] > 200
   expect plans_with.entry_list().filter(entry => entry.value <= 50) == []
+}
+
+fn expected_order(world: World, moves: Moves) -> List<List<Text>> {
+  var rows = List<List<Text>>()
+  for item, product in world.items {
+    cartons = moves.bought.count(carton => carton.item == item)
+    if cartons == 0 { continue }
+    terms = world.terms[item]
+    figures = [cartons, cartons * product.carton_size, terms.price, cartons * terms.price]
+    rows.push(["I{item}"] + figures.map(figure => "{figure}") + [date(terms.lead_days)])
+  }
+
+  rows
+}
+
+fn expected_destinations(world: World, moves: Moves) -> List<List<Text>> {
+  groups = moves.bought.group_by(carton => {
+    lift = carton.lift else return (carton.item, carton.facility, 0, 0)
+    (carton.item, carton.facility, world.journeys[lift.journey].day, lift.journey)
+  })
+
+  groups.keys().sorted().map(key => {
+    (item, facility, _, journey) = key
+    way = if facility == world.hospital { "(stays)" } else { replay.title_of(world, journey) }
+    ["I{item}", "F{facility}", "{groups[key].size}", way]
+  })
+}
+
+fn expected_still_short(world: World, moves: Moves) -> List<List<Text>> {
+  expected_purchases(world, outcomes(world, moves)).map(row => {
+    (item, facility) = (digits(row[0]), digits(row[1]))
+    why: Text = if not world.terms.has(item) {
+      "no price"
+    } else if world.next_purchase(moves, facility, item) is not none {
+      "budget"
+    } else {
+      "no way in time"
+    }
+
+    row[..4] + [why] + row[4..]
+  })
+}
+
+fn check_order(seed: u64) -> Trial {
+  world = model.draw(seed)
+  loaded = load.load(as_sheets(world), fixtures.counted, model.period)
+  decided = planner.make_plan(loaded.county)
+  bought = buyer.make_order(decided, loaded.prices, world.budget)
+  printed = whole_plan(decided, bought)
+
+  unpriced = county_of(Sheets { ..as_sheets(world), prices: none }, model.period)
+  plain = whole_plan(planner.make_plan(unpriced))
+  transfers = follow_notes(world, plain).moves
+  check_tables(world, transfers, printed, forecast(loaded.county))
+  expect cartons_set_aside(printed) == cartons_set_aside(plain)
+
+  moves = world.with_order(transfers)
+  expect world.broken_rule(moves) == none
+  expect rows_under(printed, "Order: {world.cost(moves)} of a budget of {world.budget}")
+    == expected_order(world, moves)
+  expect rows_under(printed, "Where the order goes") == expected_destinations(world, moves)
+  expect rows_under(printed, "Still short after the order") == expected_still_short(world, moves)
+
+  Trial { world, moves, printed }
+}
+
+test "a printed order is the model's, and keeps every rule" (seed: u64) { _ = check_order(seed) }
+
+fn Trial.order_cases(self) -> List<(Text, Bool)> {
+  riding = @moves.bought.filter(carton => carton.lift is not none)
+  [
+    ("cold space", riding.any(carton => @world.items[carton.item].storage is :chilled)),
+    ("transfers too", not riding.is_empty() and not @moves.given.is_empty()),
+    ("the hospital's own", @printed.contains("(stays)")),
+    ("no price", @printed.contains("no price")),
+    ("too little money", @printed.contains("  budget  ")),
+    ("no way in time", @printed.contains("no way in time")),
+    (
+      "two rides on one trip",
+      riding.any(carton => riding.any(other => {
+        other.item == carton.item
+          and other.facility == carton.facility
+          and other.lift?.journey == carton.lift?.journey
+          and other.lift != carton.lift
+      })),
+    ),
+  ]
+}
+
+test "the model's orders have each awkward case" {
+  set_time_limit(120s)
+  var orders_with = Map<Text, Int>()
+  for seed in 0..1000 {
+    for (case, is_met) in check_order(u64(seed)).order_cases() {
+      orders_with.get_or_insert(case, 0) += if is_met { 1 } else { 0 }
+    }
+  }
+
+  expect orders_with.entry_list().filter(entry => entry.value <= 50) == []
 }
