@@ -1,7 +1,7 @@
 // Carries out printed transfer notes as the drivers and the hospital's store would, knowing only
 // what the notes say. Each name is a letter and a number, such as F2 for facility 2.
 import ./fixtures { counted }
-import ./model { Handover, Moves, World }
+import ./model { Handover, Lift, Moves, Purchase, World }
 
 pub fn date(day: Int) -> Text {
   "{counted.plus_days(day) else panic("the model's days are near")}"
@@ -37,7 +37,12 @@ const weekdays: List<Text> = [
   "Friday", "Saturday", "Sunday", "Monday", "Tuesday", "Wednesday", "Thursday",
 ]
 
-fn instructions(world: World, printed: Str) -> List<Instruction> {
+pub fn plan_line(budget: Int?) -> Text {
+  "Plan: {date(0)} to {date(model.period - 1)}"
+    + (budget.map(amount => ", budget {amount}") else "")
+}
+
+fn instructions(world: World, printed: Str, budget: Int?) -> List<Instruction> {
   var found = List<Instruction>(), driver = "", trip = "", journey = 0, stop = 0
   lines = printed.lines()
   for at, line in lines {
@@ -49,7 +54,7 @@ fn instructions(world: World, printed: Str) -> List<Instruction> {
         expect 0 <= world.journeys[journey].day < model.period
         expect weekday == weekdays[world.journeys[journey].day % 7]
         expect driver == "D{world.journeys[journey].driver}"
-        expect lines[at + 1] == "Plan: {date(0)} to {date(model.period - 1)}"
+        expect lines[at + 1] == plan_line(budget)
       }
       ["Stop", position, facility] => {
         stop = digits(position) - 1
@@ -90,15 +95,18 @@ pub data Replay {
   set_aside: List<List<Text>> = [],
   on_the_way: List<Carton> = [],
   relayed: List<(Label, Int, Int)> = [],  // with the giver and the receiver
+  ordered: List<Purchase> = [],           // on board, with a lift that ends where it starts
 }
 
-pub fn follow_notes(world: World, printed: Str) -> Replay {
+pub fn follow_notes(world: World, printed: Str, budget: Int? = none) -> Replay {
+  steps = instructions(world, printed, budget)
+  for _, rows in steps.group_by(step => (step.journey, step.stop)) { check_listing(rows) }
+
   var done = Replay {}
-  for step in instructions(world, printed).sorted_by(each => world.journeys[each.journey].day) {
+  for step in steps.sorted_by(each => world.journeys[each.journey].day) {
     [action, cartons, units, item, number, expires, space, details] =
       step.cells else panic("a note's row has eight cells")
-    label = Label { item: digits(item), number: digits(number), expires }
-    product = world.items[label.item]
+    product = world.items[digits(item)]
     expect digits(cartons) > 0 and digits(units) == digits(cartons) * product.carton_size
     expect space == if product.storage is :chilled { "COLD" } else { "ordinary" }
     expect details.contains("fridge") == (details.starts_with("hold") and space == "COLD")
@@ -107,12 +115,19 @@ pub fn follow_notes(world: World, printed: Str) -> Replay {
       for leg in step.stop..world.journeys[step.journey].space.size {
         edit aboard = done.moves.aboard.get_or_insert((step.journey, leg, product.storage), [])
         if action == "Load" {
-          aboard.push(label.item)
+          aboard.push(digits(item))
         } else {
-          expect take_out(edit aboard, label.item)
+          expect take_out(edit aboard, digits(item))
         }
       }
 
+      if number == "(order)" {
+        expect expires == "unknown"
+        done.handle_ordered(world, step, digits(item), details)
+        continue
+      }
+
+      label = Label { item: digits(item), number: digits(number), expires }
       if action == "Load" {
         done.load(world, step, label, details)
       } else {
@@ -121,8 +136,43 @@ pub fn follow_notes(world: World, printed: Str) -> Replay {
     }
   }
 
-  expect done.on_the_way.is_empty() and done.relayed.is_empty()
+  expect done.on_the_way.is_empty() and done.relayed.is_empty() and done.ordered.is_empty()
   done
+}
+
+// Bought cartons are last among a stop's unloads and loads, with one row for each item and clinic.
+fn check_listing(rows: [Instruction]) {
+  ranks = rows.map(row => {
+    is_load = row.cells[0] == "Load"
+    if row.cells[4] != "(order)" { return (is_load, false, 0, 0) }
+    (is_load, true, digits(row.cells[3]), digits(row.cells[7].words().list()[1]))
+  })
+
+  ordered = ranks.filter(rank => rank.1)
+  expect ranks.is_sorted() and Set.of(ordered).size == ordered.size
+}
+
+fn Replay.handle_ordered(edit self, world: World, step: Instruction, item: Int, details: Str) {
+  here = world.journeys[step.journey].stops[step.stop]
+  if step.cells[0] == "Load" {
+    facility = digits(details.words().list()[1])
+    expect here == world.hospital
+    expect details == "for F{facility}, due at the hospital on {date(world.terms[item].lead_days)}"
+    lift = Lift { journey: step.journey, start: step.stop, end: step.stop }
+    @ordered.push(Purchase { item, facility, lift })
+    return
+  }
+
+  expect details == "from F{world.hospital}"
+  at = @ordered.find_where(carton => {
+    carton.item == item and carton.facility == here and carton.lift?.journey == step.journey
+  }) else panic("no such carton was loaded")
+
+  carton = @ordered.remove(at)
+  @moves.bought.push(Purchase {
+    ..carton,
+    lift: carton.lift.map(lift => Lift { ..lift, end: step.stop }),
+  })
 }
 
 fn Replay.load(edit self, world: World, step: Instruction, label: Label, details: Str) {

@@ -146,15 +146,15 @@ fn check_tables(world: World, moves: Moves, printed: Str, forecasted: Str) {
 }
 
 // A driver who asks for their own notes gets just those that the whole plan has for them.
-fn check_own_notes(world: World, decided: Plan, printed: Str) {
+fn check_own_notes(world: World, decided: Plan, printed: Str, bought: Order? = none) {
   title = "Transfer note for "
   notes = printed.cut_text("\nShortages that still").0.split_text("\n{title}").list()[1..]
   driven = world.journeys.filter(journey => 0 <= journey.day < model.period)
   for name in Set.of(driven.map(journey => "D{journey.driver}")) {
     own = notes.filter(note => note.starts_with(name)).map(note => "{title}{note}")
-    expect driver_notes.for_driver(decided, name)
+    expect driver_notes.for_driver(decided, name, bought)
       == if own.is_empty() {
-        "There's nothing to carry.\nPlan: {date(0)} to {date(model.period - 1)}\n"
+        "There's nothing to carry.\n{replay.plan_line(bought?.budget)}\n"
       } else {
         own.join("\n")
       }
@@ -297,7 +297,16 @@ fn check_order(seed: u64) -> Trial {
   check_tables(world, transfers, printed, forecast(loaded.county))
   expect cartons_set_aside(printed) == cartons_set_aside(plain)
 
+  check_own_notes(world, decided, printed, bought)
+  carried = follow_notes(world, printed, world.budget).moves
+  expect carried.given == transfers.given and carried.received == transfers.received
+  expect world.broken_rule(carried) == none
+
+  // The drivers carry just the cartons that the model buys for the clinics, on the same legs.
   moves = world.with_order(transfers)
+  riding = moves.bought.filter(carton => carton.lift is not none)
+  expect carried.bought.group_by(carton => carton) == riding.group_by(carton => carton)
+
   expect world.broken_rule(moves) == none
   expect rows_under(printed, "Order: {world.cost(moves)} of a budget of {world.budget}")
     == expected_order(world, moves)
