@@ -59,7 +59,7 @@ fn next_relief(bought: Order, timetable: Timetable, to: ShelfId) -> Relief? {
   due = (try bought.prices.get(shelf.item)).lead_days
   if due >= county.period_end { return none }
   if shelf.facility == county.hospital {
-    return Relief { day: try next_shortage(bought, to, due), ride: none }
+    return Relief { day: try bought.next_shortage(to, due), ride: none }
   }
 
   storage = county.items[shelf.item].storage
@@ -69,7 +69,7 @@ fn next_relief(bought: Order, timetable: Timetable, to: ShelfId) -> Relief? {
     due + 1,
     ride => bought.room(ride, storage) > 0,
   )
-  day = try next_shortage(bought, to, soonest.ready(county))
+  day = try bought.next_shortage(to, soonest.ready(county))
   latest = timetable.latest(
     county.hospital,
     shelf.facility,
@@ -77,9 +77,4 @@ fn next_relief(bought: Order, timetable: Timetable, to: ShelfId) -> Relief? {
     ride => bought.room(ride, storage) > 0,
   ) else panic("the soonest ride is in time")
   Relief { day, ride: latest }
-}
-
-fn next_shortage(bought: Order, shelf: ShelfId, from: Day) -> Day? {
-  county = bought.decided.county
-  try bought.projected(shelf, county.period_end).next_shortage(county.shelves[shelf].usage, from)
 }

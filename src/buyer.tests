@@ -2,6 +2,7 @@ import ./county { County }
 import ./fixtures { counted, sheets, with_prices }
 import ./load
 import ./planner
+import ./replay
 
 fn ordered(
   budget: Count,
@@ -75,4 +76,13 @@ test "a billion cartons can be bought" {
     ["Hospital,Gloves,1000000000,1", "Ahero,Gloves,1000000000,1"],
     ["T,2027-01-02,Akinyi,Hospital,Ahero,1000000000,0"],
   ) == ["600000000 Gloves for Hospital", "400000000 Gloves for Ahero on T 0-1"]
+}
+
+test "a trip every day for ten years is quick to buy for" {
+  trips = List.filled_by(3650, day => "T,{replay.date(day)},Akinyi,Hospital,Ahero,1,0\n")
+  var entered = with_prices(sheets(["Ahero,Gloves,10,1"]), ["Gloves,1,0,1"])
+  entered.trips += trips.join("")
+  loaded = load.load(entered, counted, 3650)
+  decided = planner.make_plan(loaded.county)
+  expect make_order(decided, loaded.prices, 9999).all_lines().size == 3648
 }
