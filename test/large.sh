@@ -16,9 +16,11 @@ BEGIN {
   print "facility,item,batch,units,expires" > "stock.csv"
   print "facility,item,date,units,expires" > "deliveries.csv"
   print "trip,date,driver,from,to,ordinary_space,cold_space" > "trips.csv"
+  print "item,price,lead_days,priority" > "prices.csv"
 
   for (i = 0; i < items; i++) {
     print "I" i, 10 + below(90), (i % 5 ? "ordinary" : "chilled") > "items.csv"
+    if (i % 7) print "I" i, 500 + 37 * i, i % 15, 1 + i % 3 > "prices.csv"
   }
 
   for (f = 0; f < facilities; f++) {
@@ -52,3 +54,24 @@ END {
   if (cartons < 10000) { print "only " cartons " cartons were loaded"; exit 1 }
   for (batch in aboard) if (aboard[batch] != 0) { print batch " does not add up"; exit 1 }
 }' plan
+
+# A budget changes no transfer.
+"$PROGRAM" . --counted 2027-01-01 --budget 100000 > priced 2> err || { tail err; exit 1; }
+transfers() { awk '/^(Load|Unload) / && $5 != "(order)" { $1 = $1; print }' "$1"; }
+transfers plan > without
+transfers priced | cmp - without
+
+# Those transfers fill the vehicles. With no stock to share, there's room to spend nearly all of the
+# budget, and the order's rows add up to its heading.
+echo facility,item,batch,units,expires > stock.csv
+"$PROGRAM" . --counted 2027-01-01 --budget 5000000 > priced
+awk '
+/^Order: / { total = $2; is_order = 1 }
+/^$/ { is_order = 0 }
+is_order && /^I[0-9]/ { cost += $2 * (500 + 37 * substr($1, 2)) }
+END {
+  if (cost != total || cost > 5000000 || cost < 4995000) {
+    print "the rows cost " cost ", and the heading says " total
+    exit 1
+  }
+}' priced

@@ -29,6 +29,10 @@ expect_text out 'Plan: 2027-01-08 to 2027-04-07'
 expect_text out 'Load          1    500  Gloves    GL-2611'
 expect_text out 'Load          2   1000  Gloves    GL-2403'
 
+expect_exit 0 "$PROGRAM" "$example" --counted 2027-01-08 --budget 20000
+expect_text out 'Order: 6000 of a budget of 20000'
+expect_text out 'for Ahero, due at the hospital on 2027-01-15'
+
 expect_exit 0 "$PROGRAM" "$example" --counted 2027-01-08 --forecast
 expect_text out 'if nothing is moved'
 
