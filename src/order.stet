@@ -1,6 +1,8 @@
 // The cartons that are bought once the transfers are decided. Whatever the buyer does, an Order
 // keeps the claims below. It can only read the plan, so it never changes a transfer.
-import ./county { County, ItemId, Price, ShelfId, Space, Storage }
+part proofs/order
+
+import ./county { County, Item, ItemId, Price, ShelfId, Space, Storage }
 import ./plan { Plan, take_places }
 import ./projection { Count, Day, Lot, Projection, end_of_time, project }
 import ./routes { Ride }
@@ -13,7 +15,7 @@ pub type Order {
   pub readonly decided: read Plan,
   pub readonly prices: read Map<ItemId, Price>,
   pub readonly budget: Count,
-  pub readonly unspent: Count,
+  pub readonly unspent: Int,
   pub readonly lines: List<List<Line>>,  // for each shelf
   free: List<List<Space>>,               // for each leg of each trip, the space that's still unused
   stocks: SideTable<ShelfId, Stock>,     // what the transfers leave, without the order
@@ -21,6 +23,78 @@ pub type Order {
   // For each shelf, the bought units that it has as the last day that was bought for begins. From
   // that day on, this one lot can stand for all its lines, which keeps buying quick.
   reserves: List<Lot>,
+}
+  claim @lines.size == @decided.county.shelves.size
+
+  // **The order never costs more than the budget.**
+  claim cost_of(@decided.county, @prices, @lines) + @unspent == @budget and @unspent >= 0
+
+  // **Transfers and bought cartons together fit the space on every leg.**
+  claim fits(@decided, @lines, @free)
+
+  // **Planned trips.** A clinic's cartons ride one trip from the hospital, after they're due.
+  claim every at, own in @lines {
+    every line in own {
+      Int(line.to) == at
+        and line.cartons > 0
+        and gets_there(@decided.county, @prices, line.to, line.ride)
+    }
+  }
+
+spec fn item_of(county: County, shelf: ShelfId) -> Item? {
+  county.items.get(Int((try county.shelves.get(Int(shelf))).item))
+}
+
+spec fn price_of(county: County, prices: Map<ItemId, Price>, shelf: ShelfId) -> Price? {
+  prices.get((try county.shelves.get(Int(shelf))).item)
+}
+
+spec fn cost_of(county: County, prices: Map<ItemId, Price>, lines: [List<Line>]) -> Int {
+  lines.sum(
+    own => own.sum(line => line.cartons * (price_of(county, prices, line.to)?.per_carton else 0))
+  )
+}
+
+spec fn places_of(county: County, lines: [Line], trip: Int, leg: Int, storage: Storage) -> Int {
+  lines.sum(line => {
+    is_aboard = plan.covers(line.ride, trip, leg)
+    if is_aboard and item_of(county, line.to)?.storage == storage { line.cartons } else { 0 }
+  })
+}
+
+spec fn on_board(
+  county: County,
+  lines: [List<Line>],
+  trip: Int,
+  leg: Int,
+  storage: Storage,
+) -> Int {
+  lines.sum(own => places_of(county, own, trip, leg, storage))
+}
+
+// Each kind of space on each leg is taken by a transfer, taken by a bought carton, or free.
+spec fn fits(decided: Plan, lines: [List<Line>], free: [List<Space>]) -> Bool {
+  county = decided.county
+  free.size == county.trips.size
+    and every at, trip in county.trips { free[at].size == trip.spare.size }
+    and every at, trip in county.trips {
+      every leg, spare in trip.spare {
+        every storage: Storage {
+          plan.on_board(county, decided.transfers, at, leg, storage)
+              + on_board(county, lines, at, leg, storage)
+              + free[at][leg].holding(storage)
+            == if storage is :chilled { spare.cold } else { spare.ordinary }
+        }
+      }
+    }
+}
+
+spec fn gets_there(county: County, prices: Map<ItemId, Price>, to: ShelfId, ride: Ride?) -> Bool {
+  shelf = county.shelves.get(Int(to)) else return false
+  price = prices.get(shelf.item) else return false
+  taken = ride else return shelf.facility == county.hospital
+  plan.carries(county, taken, county.hospital, shelf.facility)
+    and price.lead_days < county.trips[taken.trip].day
 }
 
 pub fn Order.new(decided: Plan, prices: Map<ItemId, Price>, budget: Count) -> Order {
@@ -39,7 +113,11 @@ pub fn Order.new(decided: Plan, prices: Map<ItemId, Price>, budget: Count) -> Or
 // Bought stock is taken not to expire.
 fn lasting(units: Size, ready: Day) -> Lot { Lot { units, ready, expired: end_of_time } }
 
-pub fn Order.cost(self) -> Count { @budget - @unspent }
+pub fn Order.cost(self) -> Int {
+  claim result == cost_of(@decided.county, @prices, @lines) and result <= @budget
+
+  @budget - @unspent
+}
 
 pub fn Order.all_lines(self) -> List<Line> { @lines.flat_map(own => own) }
 
@@ -113,9 +191,12 @@ pub fn Order.buy(edit self, to: ShelfId, day: Day, ride: Ride?) {
   }
 
   add_line(edit @lines[Int(to)], added)
+  proof still_fits(@decided, old @lines, @lines, old @free, @free, added, item.storage)
 }
 
 fn add_line(edit lines: List<Line>, added: Line) {
+  claim adds_line(old lines, lines, added)
+
   same = lines.find_where(line => line.to == added.to and line.ride == added.ride)
   if same is some(at) { lines[at].cartons += added.cartons } else { lines.push(added) }
 }

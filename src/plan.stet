@@ -154,6 +154,23 @@ pub fn Plan.send_carton(edit self, batch: BatchId, to: ShelfId, route: Route) {
   }
 }
 
+pub spec fn takes_places(
+  before: [Space],
+  after: [Space],
+  ride: Ride,
+  storage: Storage,
+  cartons: Int,
+) -> Bool {
+  after.size == before.size and every leg, space in after {
+    every kind: Storage {
+      taken = if kind == storage and ride.board <= leg < ride.alight { cartons } else { 0 }
+      space.holding(kind) == before[leg].holding(kind) - taken
+    }
+  }
+}
+
 pub fn take_places(edit legs: List<Space>, ride: Ride, storage: Storage, cartons: Count) {
+  claim takes_places(old legs, legs, ride, storage, cartons)
+
   for leg in ride.board..ride.alight { legs[leg].holding(storage) -= cartons }
 }
