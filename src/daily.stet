@@ -1,6 +1,6 @@
 // What becomes of one shelf's stock, a day at a time. The claims about shortages and waste are
 // written in these terms. None of this runs, and it calls none of the code that it judges.
-part proofs/daily
+part proofs/daily, proofs/bought
 
 import ./projection { Lot, Usage, end_of_time }
 
@@ -69,5 +69,25 @@ pub spec fn wasted_by(supplies: [Supply], usage: Usage, day: Int) -> Int {
 pub spec fn adds_no_waste(own: [Supply], extra: [Supply], usage: Usage) -> Bool {
   every day in 0..=end_of_time {
     wasted_on(own + extra, usage, day) <= wasted_on(own, usage, day)
+  }
+}
+
+pub spec fn without_units(supplies: [Supply], at: Int, units: Int) -> [Supply] {
+  require 0 <= at < supplies.size
+
+  supplies.with_item_at(at, Supply { ..supplies[at], units: supplies[at].units - units })
+}
+
+// With any one carton of `extra` left out, more would be missed before the day `end`.
+pub spec fn needs_every_carton(
+  own: [Supply],
+  extra: [Supply],
+  usage: Usage,
+  carton: Int,
+  end: Int,
+) -> Bool {
+  every at in 0..extra.size {
+    missed_before(own + extra, usage, end)
+      < missed_before(own + without_units(extra, at, carton), usage, end)
   }
 }

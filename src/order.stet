@@ -3,9 +3,11 @@
 part proofs/order
 
 import ./county { County, Item, ItemId, Price, ShelfId, Space, Storage }
+import ./daily { Supply, supplies_of }
 import ./plan { Plan, take_places }
 import ./projection { Count, Day, Lot, Projection, end_of_time, project }
 import ./routes { Ride }
+import ./rules
 import ./stock { Stock }
 
 // Cartons that are bought for one shelf, and go the same way. The hospital's own have no ride.
@@ -40,6 +42,18 @@ pub type Order {
         and gets_there(@decided.county, @prices, line.to, line.ride)
     }
   }
+
+  // The stocks and the reserves are never out of date.
+  claim @stocks.items.size == @lines.size and @reserves.size == @lines.size
+  claim every at, held in @stocks.items {
+    Int(held.shelf) == at and stock.follows(held, @decided.county, @decided.transfers)
+  }
+  claim every at, own in @lines {
+    is_reserve(@reserves[at], @decided, @prices, ShelfId(at), own)
+  }
+
+  // **Every carton lessens a shortage,** whatever was bought after it.
+  claim every at, own in @lines { are_needed(@decided, @prices, ShelfId(at), own) }
 
 spec fn item_of(county: County, shelf: ShelfId) -> Item? {
   county.items.get(Int((try county.shelves.get(Int(shelf))).item))
@@ -97,6 +111,36 @@ spec fn gets_there(county: County, prices: Map<ItemId, Price>, to: ShelfId, ride
     and price.lead_days < county.trips[taken.trip].day
 }
 
+// The hospital can use its cartons on the day that they're due, and a clinic the day after their
+// trip.
+spec fn supply_of(county: County, prices: Map<ItemId, Price>, line: Line) -> Supply {
+  Supply {
+    units: line.cartons * (item_of(county, line.to)?.units_per_carton else 0),
+    ready: if line.ride is some(ride) {
+      rules.day_of(county, ride.trip) + 1
+    } else {
+      price_of(county, prices, line.to)?.lead_days else 0
+    },
+    expired: end_of_time,
+  }
+}
+
+spec fn brought_by(county: County, prices: Map<ItemId, Price>, lines: [Line]) -> [Supply] {
+  lines.map(line => supply_of(county, prices, line))
+}
+
+spec fn are_needed(decided: Plan, prices: Map<ItemId, Price>, id: ShelfId, lines: [Line]) -> Bool {
+  county = decided.county
+  shelf = county.shelves.get(Int(id)) else return false
+  daily.needs_every_carton(
+    rules.held_by(county, decided.transfers, id),
+    brought_by(county, prices, lines),
+    shelf.usage,
+    item_of(county, id)?.units_per_carton else 0,
+    county.period_end,
+  )
+}
+
 pub fn Order.new(decided: Plan, prices: Map<ItemId, Price>, budget: Count) -> Order {
   Order {
     decided,
@@ -151,7 +195,15 @@ pub fn Order.next_shortage(self, shelf: ShelfId, from: Day) -> Day? {
 
 // The units that a shelf would miss before the day `end`, if nothing were bought.
 fn Order.short_without(self, shelf: ShelfId, end: Day) -> Int {
-  project(@stocks[shelf].lots(), @decided.county.shelves[shelf].usage, end).units_short()
+  require Int(shelf) < @decided.county.shelves.size
+
+  spec held = rules.held_by(@decided.county, @decided.transfers, shelf)
+  claim result == daily.missed_before(held, @decided.county.shelves[shelf].usage, end)
+
+  usage = @decided.county.shelves[shelf].usage
+  lots = @stocks[shelf].lots()
+  proof daily.alike_fare_alike(supplies_of(lots), held, usage)
+  project(lots, usage, end).units_short()
 }
 
 // The cartons reach their shelf by this day, and don't leave the hospital until after they're due.
@@ -192,6 +244,15 @@ pub fn Order.buy(edit self, to: ShelfId, day: Day, ride: Ride?) {
 
   add_line(edit @lines[Int(to)], added)
   proof still_fits(@decided, old @lines, @lines, old @free, @free, added, item.storage)
+  proof still_needed(
+    @decided,
+    @prices,
+    (old @lines)[Int(to)],
+    @lines[Int(to)],
+    added,
+    reserve,
+    @reserves[Int(to)],
+  )
 }
 
 fn add_line(edit lines: List<Line>, added: Line) {

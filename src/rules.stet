@@ -7,7 +7,7 @@ import ./daily { Supply, supplies_of }
 import ./plan { Transfer }
 import ./projection { end_of_time }
 
-spec fn day_of(county: County, trip: TripId) -> Int { county.trips.get(Int(trip))?.day else 0 }
+pub spec fn day_of(county: County, trip: TripId) -> Int { county.trips.get(Int(trip))?.day else 0 }
 
 pub spec fn leaves_on(county: County, transfer: Transfer) -> Int {
   day_of(county, transfer.route.first.trip)

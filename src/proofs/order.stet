@@ -67,3 +67,83 @@ proof fn still_fits(
     line_takes_space(county, before, after, added, at, leg, storage)
   }
 }
+
+spec fn is_reserve(
+  reserve: Lot,
+  decided: Plan,
+  prices: Map<ItemId, Price>,
+  id: ShelfId,
+  lines: [Line],
+) -> Bool {
+  county = decided.county
+  shelf = county.shelves.get(Int(id)) else return false
+  held = rules.held_by(county, decided.transfers, id)
+  daily.is_reserve(reserve, held, brought_by(county, prices, lines), shelf.usage)
+}
+
+// The new reserve is what's left of the old one, and the added cartons. They've come by its day,
+// which needs some of the last of them.
+spec fn tops_up(
+  decided: Plan,
+  prices: Map<ItemId, Price>,
+  added: Line,
+  was: Lot,
+  now: Lot,
+) -> Bool {
+  county = decided.county
+  shelf = county.shelves.get(Int(added.to)) else return false
+  item = item_of(county, added.to) else return false
+  held = rules.held_by(county, decided.transfers, added.to)
+  coming = supply_of(county, prices, added)
+  used = daily.missed_before(held, shelf.usage, now.ready)
+    - daily.missed_before(held, shelf.usage, was.ready)
+  was.ready <= now.ready < county.period_end
+    and 0 <= coming.ready <= now.ready
+    and now.units == max(was.units - used, 0) + coming.units
+    and now.units - daily.missed_on(held, shelf.usage, now.ready) < item.units_per_carton
+}
+
+proof fn line_comes(
+  county: County,
+  prices: Map<ItemId, Price>,
+  before: [Line],
+  after: [Line],
+  added: Line,
+  day: Int,
+) {
+  require adds_line(before, after, added)
+  claim daily.come_by(brought_by(county, prices, after), day)
+    == daily.come_by(brought_by(county, prices, before), day)
+      + daily.come_by([supply_of(county, prices, added)], day)
+}
+
+proof fn still_needed(
+  decided: Plan,
+  prices: Map<ItemId, Price>,
+  before: [Line],
+  after: [Line],
+  added: Line,
+  was: Lot,
+  now: Lot,
+) {
+  require adds_line(before, after, added), added.cartons > 0
+  require every line in before { line.to == added.to and line.cartons > 0 }
+  require is_reserve(was, decided, prices, added.to, before),
+    tops_up(decided, prices, added, was, now)
+  claim is_reserve(now, decided, prices, added.to, after)
+  claim are_needed(decided, prices, added.to, after)
+
+  county = decided.county
+  usage = county.shelves[added.to].usage
+  carton = item_of(county, added.to)?.units_per_carton else 0
+  held = rules.held_by(county, decided.transfers, added.to)
+  fewer = brought_by(county, prices, before)
+  more = brought_by(county, prices, after)
+  prove every day in 0..now.ready { daily.come_by(fewer, day) <= daily.come_by(more, day) } by {
+    line_comes(county, prices, before, after, added, day)
+  }
+
+  line_comes(county, prices, before, after, added, now.ready)
+  daily.reserve_moves_on(was, now, held, fewer, more, usage)
+  daily.no_carton_is_spare(now, held, more, usage, carton, county.period_end)
+}
