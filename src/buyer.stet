@@ -14,6 +14,9 @@ data Turn { priority: Int, day: Day, shelf: ShelfId }
 Turn is Ordered
 
 pub fn make_order(decided: Plan, prices: Map<ItemId, Price>, budget: Count) -> Order {
+  claim identical(result.decided, decided) and identical(result.prices, prices)
+  claim result.budget == budget
+
   county = decided.county
   timetable = Timetable(county)
   var bought = Order(decided, prices, budget)

@@ -9,6 +9,8 @@ import ./buyer
 import ./county { County, ItemId, Price, are_linked }
 import ./driver_notes { UnknownDriver }
 import ./load { Sheets }
+import ./order { Order }
+import ./plan { Plan }
 import ./planner
 import ./projection { Count }
 import ./report
@@ -60,8 +62,32 @@ fn run(options: Options) {
   io.with_stdout(add => add(text))
 }
 
+spec fn is_order_for(
+  bought: Order?,
+  decided: Plan,
+  prices: Map<ItemId, Price>,
+  options: Options,
+) -> Bool {
+  placed = bought else return options.budget is none
+  identical(placed.decided, decided)
+    and identical(placed.prices, prices)
+    and options.budget == placed.budget
+}
+
 fn chosen_report(county: County, prices: Map<ItemId, Price>, options: Options) -> Text {
   proved require are_linked(county.shelves, county.batches)
+
+  // **A budget never changes a transfer.** The plan that's printed comes from the county alone, and
+  // the order is the one for that plan, these prices and this budget.
+  claim before report.whole_plan(printed, ordered) {
+    identical(printed, planner.make_plan(county))
+      and is_order_for(ordered, printed, prices, options)
+  }
+
+  claim before driver_notes.for_driver(printed, _, ordered) {
+    identical(printed, planner.make_plan(county))
+      and is_order_for(ordered, printed, prices, options)
+  }
 
   if options.forecast { return report.forecast(county) }
   plan = planner.make_plan(county)

@@ -129,6 +129,13 @@ spec fn brought_by(county: County, prices: Map<ItemId, Price>, lines: [Line]) ->
   lines.map(line => supply_of(county, prices, line))
 }
 
+// All that a shelf has, with the transfers and the order.
+pub spec fn held_with(bought: Order, id: ShelfId) -> [Supply] {
+  county = bought.decided.county
+  own = bought.lines.get(Int(id)) else return []
+  rules.held_by(county, bought.decided.transfers, id) + brought_by(county, bought.prices, own)
+}
+
 spec fn are_needed(decided: Plan, prices: Map<ItemId, Price>, id: ShelfId, lines: [Line]) -> Bool {
   county = decided.county
   shelf = county.shelves.get(Int(id)) else return false
@@ -174,15 +181,33 @@ pub fn Order.room(self, ride: Ride, storage: Storage) -> Count {
 pub fn Line.units(self, county: County) -> Size { @cartons * @to.item.units_per_carton }
 
 fn Line.lot(self, county: County, prices: Map<ItemId, Price>) -> Lot {
+  claim supplies_of([result]) == [supply_of(county, prices, self)]
+
   ready = if @ride is some(ride) { ride.ready(county) } else { prices[@to.item].lead_days }
   lasting(@units(county), ready)
 }
 
 // What becomes of a shelf before the day `end`, with the transfers and the order.
 pub fn Order.projected(self, shelf: ShelfId, end: Day) -> Projection {
+  require Int(shelf) < @decided.county.shelves.size
+  claim projection.are_in_order(result.gaps, end)
+  claim projection.are_missed(
+    result.gaps,
+    held_with(self, shelf),
+    @decided.county.shelves[shelf].usage,
+    end,
+  )
+
   county = @decided.county
   bought = @lines[Int(shelf)].map(line => line.lot(county, @prices))
-  project(@stocks[shelf].lots() + bought, county.shelves[shelf].usage, end)
+  spec brought = brought_by(county, @prices, @lines[Int(shelf)])
+  prove supplies_of(bought) == brought
+  lots = @stocks[shelf].lots() + bought
+  usage = county.shelves[shelf].usage
+  prove supplies_of(lots)
+    == supplies_of(@stocks[shelf].kept) + supplies_of(@stocks[shelf].received) + brought
+  proof daily.alike_fare_alike(supplies_of(lots), held_with(self, shelf), usage)
+  project(lots, usage, end)
 }
 
 // A shelf's first day of shortage from the day `from` on, but not before the last one bought for.

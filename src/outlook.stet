@@ -92,10 +92,50 @@ pub fn under(plan: Plan) -> Outlook {
   expected
 }
 
+spec fn is_still_short(bought: Order, id: ShelfId) -> Bool {
+  shelf = bought.decided.county.shelves.get(Int(id)) else return false
+  any day in 0..bought.decided.county.period_end {
+    daily.missed_on(order.held_with(bought, id), shelf.usage, day) > 0
+  }
+}
+
+spec fn is_exact_after(shortage: Shortage, bought: Order) -> Bool {
+  county = bought.decided.county
+  shelf = county.shelves.get(Int(shortage.shelf)) else return false
+  shortage.spells.size > 0
+    and are_in_order(shortage.spells, county.period_end)
+    and are_missed(
+      shortage.spells,
+      order.held_with(bought, shortage.shelf),
+      shelf.usage,
+      county.period_end,
+    )
+}
+
 pub fn shortages_after(bought: Order) -> List<Shortage> {
+  // Every shortage that the order leaves is listed, once, and with its units and days.
+  claim every at in 0..bought.decided.county.shelves.size {
+    if is_still_short(bought, ShelfId(at)) {
+      any shortage in result { Int(shortage.shelf) == at }
+    }
+  }
+
+  claim every at in 1..result.size { result[at - 1].shelf < result[at].shelf }
+  claim every shortage in result { is_exact_after(shortage, bought) }
+
   county = bought.decided.county
   var shortages = List<Shortage>()
   for shelf: ShelfId, _ in county.shelves {
+    invariant every at in 0..Int(shelf) {
+      if is_still_short(bought, ShelfId(at)) {
+        any shortage in shortages { Int(shortage.shelf) == at }
+      }
+    }
+
+    invariant every shortage in shortages {
+      Int(shortage.shelf) < shelf and is_exact_after(shortage, bought)
+    }
+
     usage = county.shelves[shelf].usage
     gaps = bought.projected(shelf, county.period_end).gaps
     if not gaps.is_empty() {
