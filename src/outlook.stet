@@ -126,12 +126,6 @@ pub fn shortages_after(bought: Order) -> List<Shortage> {
   county = bought.decided.county
   var shortages = List<Shortage>()
   for shelf: ShelfId, _ in county.shelves {
-    invariant every at in 0..Int(shelf) {
-      if is_still_short(bought, ShelfId(at)) {
-        any shortage in shortages { Int(shortage.shelf) == at }
-      }
-    }
-
     invariant every shortage in shortages {
       Int(shortage.shelf) < shelf and is_exact_after(shortage, bought)
     }

@@ -44,7 +44,6 @@ proof fn lasting_displaces_nothing(
   claim on_shelf(own + extra, usage, day, expiry) == on_shelf(own, usage, day, expiry)
 
   if day >= 0 {
-    lasting_arrives(own, extra, day, expiry)
     lasting_displaces_nothing(own, extra, usage, day - 1, expiry)
     lasting_displaces_nothing(own, extra, usage, day - 1, day - 1)
   }
@@ -63,7 +62,6 @@ proof fn relief_on(own: [Supply], extra: [Supply], usage: Usage, day: Int) {
 
   lasting_arrives(own, extra, day, end_of_time)
   lasting_displaces_nothing(own, extra, usage, day, day)
-  prove come_by(extra, -1) == 0 and come_by(extra, day - 1) <= come_by(extra, day)
   if day > 0 { relief_on(own, extra, usage, day - 1) }
 }
 
@@ -78,10 +76,7 @@ proof fn relief_between(own: [Supply], extra: [Supply], usage: Usage, from: Int,
     == min(relief(own, extra, usage, from) + missed, come_by(extra, from))
 
   relief_on(own, extra, usage, max(from, to - 1))
-  if from < to {
-    relief_between(own, extra, usage, from, to - 1)
-    prove come_by(extra, to - 1) == come_by(extra, from)
-  }
+  if from < to { relief_between(own, extra, usage, from, to - 1) }
 }
 
 proof fn more_relieves_more(
@@ -145,13 +140,13 @@ pub proof fn no_carton_is_spare(
 
   day = reserve.ready
   relief_on(own, extra, usage, day)
-  relief_between(own, extra, usage, day, end)
   if day + 1 < end { relief_between(own, extra, usage, day + 1, end) }
+
+  // More needs are met than all the other cartons have units for.
   prove relief(own, extra, usage, end) > come_by(extra, day) - carton
   prove every at in 0..extra.size {
     relief(own, without_units(extra, at, carton), usage, end) <= come_by(extra, day) - carton
   } by {
     relief_between(own, without_units(extra, at, carton), usage, day, end)
-    prove come_by(without_units(extra, at, carton), day) == come_by(extra, day) - carton
   }
 }
