@@ -1,24 +1,25 @@
 # clinic-share
 
-Moves spare medical supplies among a county's clinics on trips that are already planned, so that stock is used before it expires. It projects shortages and waste, gives whole cartons the spare space on those trips, through the hospital where that's needed, and prints each driver's transfer notes and the shortages that still require a purchase.
+Moves spare medical supplies among a county's clinics on trips that are already planned, so that stock is used before it expires. It projects shortages and waste, gives whole cartons the spare space on those trips, through the hospital where that's needed, and prints each driver's transfer notes and the shortages that still require a purchase. Given a budget, it turns those into an order.
 
 ## Running it
 
     stet build -o tmp/clinic-share
 
     tmp/clinic-share example --counted 2027-01-08                  # the whole plan
+    tmp/clinic-share example --counted 2027-01-08 --budget 20000   # the same, with an order
     tmp/clinic-share example --counted 2027-01-08 --driver Akinyi  # one driver's notes
     tmp/clinic-share example --counted 2027-01-08 --forecast       # what happens if nothing is moved
 
-[example/plan.txt](example/plan.txt) is what the first prints. Every run needs `--counted`, the date of the stock count. The planning period starts that morning, and lasts 90 days unless you give `--days`.
+[example/plan.txt](example/plan.txt) is what the first prints. Every run needs `--counted`, the date of the stock count. The planning period starts that morning, and lasts 90 days unless you give `--days`. `--budget` is whole shillings, from 0 to 1,000,000,000. It works with `--driver`, but not with `--forecast`.
 
-**To print a note again on a later day, use the same sheets, `--counted` and `--days`.** Changing any of them can make another plan, which knows nothing of the cartons that are on their way. Each note's `Plan:` line has its plan's first and last days, to compare with the plan's title. It doesn't show whether a sheet was edited, so keep a copy of the folder until the last trip is done.
+**To print a note again on a later day, use the same sheets, `--counted`, `--days` and `--budget`.** Changing any of them can make another plan, which knows nothing of the cartons that are on their way. Each note's `Plan:` line has its plan's first and last days, to compare with the plan's title, and its budget if it had one. A note that's printed without the budget leaves out the bought cartons. It doesn't show whether a sheet was edited, so keep a copy of the folder until the last trip is done.
 
 The command changes no files. It exits with 1 for mistakes in a sheet, which it lists by line, and with 2 for a wrong option or a file that can't be read.
 
 ## The sheets
 
-Copy [example/](example) and edit its six sheets in a spreadsheet. Save them as CSV in UTF-8, with dates written as 2027-03-31. Other columns are ignored, and so are capitals in names.
+Copy [example/](example) and edit its seven sheets in a spreadsheet. prices.csv is needed, and read, only with a budget. Save them as CSV in UTF-8, with dates written as 2027-03-31. Other columns are ignored, and so are capitals in names.
 
 | Sheet | Columns | Each row is |
 |-|-|-|
@@ -28,6 +29,7 @@ Copy [example/](example) and edit its six sheets in a spreadsheet. Save them as 
 | stock.csv | facility, item, batch, units, expires | a batch at a facility. It expires on a date, at the end of a month such as 2027-03, or `never` |
 | deliveries.csv | facility, item, date, units, expires | a delivery that isn't in the stock count yet. Leave `expires` blank if it isn't known |
 | trips.csv | trip, date, driver, from, to, ordinary_space, cold_space | one leg of a trip, in the order that it's driven, with its spare space in cartons |
+| prices.csv | item, price, lead_days, priority | an item that can be bought: its price per carton, the days until it's due at the hospital, and its priority, where 1 comes first |
 
 Likely slips get a warning on standard error, by sheet and then by line. A warning changes neither the report nor the exit code, and a run with mistakes in a sheet lists only those.
 
@@ -46,29 +48,50 @@ A facility gives a carton only if that adds no shortage of its own, in the plann
 
 The plan is made a carton at a time, so where space or spare stock is scarce, another arrangement may save more.
 
+### The order
+
+Transfers are decided first, and bought cartons get the space that's left. The order is placed on the day of the count. The hospital can use an item on the day that it's due. A clinic's carton rides one later trip from the hospital, and can be used the day after. **Bought stock is taken not to expire,** so check its dates when it comes.
+
+Each carton is for the item with the first priority, then the earliest day of shortage that a carton can still reach, then the first row of usage.csv. What costs more than is left is passed over. A carton takes the latest trip that's in time. Ties go to the fewest legs, then the trip that starts highest in trips.csv, then the earliest stop.
+
+The drivers' notes show these cartons with the batch `(order)`. The title, the summary and the lists of purchases and waste count only the transfers. After the purchases come the order, where it goes, and what's still short:
+
+| Why | It means |
+|-|-|
+| `no price` | the item has no row in prices.csv |
+| `budget` | one more carton could still reach a day of this shortage |
+| `no way in time` | none could, because of the lead time, the trips or their space |
+
 ## What's proved, checked and tested
 
 The proofs start from the county as it was read from the sheets, and stop before the wording and layout of what's printed. They're about any plan that's made. That the command finishes, and that it moves anything at all, is only tested.
 
 **Proved of the projection** (src/projection.stet). It gives the same shortages and the same total of waste as a short day-by-day model, in src/daily.stet. So nothing is used before it arrives or after it expires, what expires first is used first, and a need is missed only when nothing usable is left.
 
-**Proved of the choice of cartons** (src/planner.stet). src/rules.stet states these by that model, without any of the code that chooses, and they hold for every plan whose notes are printed:
+**Proved of the choice of transfers** (src/planner.stet). src/rules.stet states these by that model, without any of the code that chooses, and they hold for every plan whose notes are printed:
 - No facility gives away stock that it needs. What it gives adds no shortage on any day of the period, even if nothing that it's due to receive comes. If no delivery follows a carton by the end of the period, that carton also adds none up to the next delivery, or ever if none is listed.
 - Cartons go only where they can be used before expiry. What a facility receives adds nothing to any day's waste, so none of its own stock expires in their place either.
 
 **Proved of the purchases** (src/outlook.stet, src/report.stet). There's one row for each item and facility that the transfers leave short in the period, and no other. The shortage behind each row has exactly the units that are missed, and its dates lie in the period and cover every day on which some are, and no day whose need is met. Its cartons are the fewest that hold those units. Writing these into the row is only tested.
 
-**Proved of the command** (src/main.stet). What it prints is the report for the county that was read, whatever the warnings say. That a row with a warning is read as the table of warnings says, and that the exit code stays 0, is only tested.
+**Proved of the order** (src/order.stet, src/outlook.stet, src/main.stet).
+- Its cartons, at the prices that were read, never cost more than the budget.
+- Every carton lessens a shortage. With any one of them left out of the finished order, its facility would miss more units in the period.
+- A budget never changes a transfer. The transfers that are printed are worked out without the budget or the prices.
+- Every shortage that the order leaves is found, once, with exactly its units and days, as for the purchases. Making the table from them, and its column `Why`, are only tested.
+
+**Proved of the command** (src/main.stet). What it prints is the report for the county and the prices that were read, whatever the warnings say. That a row with a warning is read as the table of warnings says, and that the exit code stays 0, is only tested.
 
 **Enforced by the compiler** (src/main.stet). The command reads only its command line and the text of files, and never the clock. So the same sheets and options give the same notes, whatever day they're printed on.
 
-**Checked as each carton is added,** with a proof that no plan gets past those checks (src/plan.stet). A carton that failed one would stop the command before it printed a plan.
+**Checked as each carton is added,** with a proof that no plan gets past those checks (src/plan.stet, src/order.stet). A carton that failed one would stop the command before it printed a plan.
 - Only whole cartons move, and what stays of a batch plus what leaves is exactly what was counted.
-- On every leg of every trip, the chilled cartons fit the cold space and the others fit the ordinary space.
+- On every leg of every trip, the chilled cartons fit the cold space and the others fit the ordinary space, counting transfers and bought cartons together.
 - Each transfer rides planned trips from where its batch is to where it's going, and changes vehicles only at the hospital, to one that leaves on a later day.
+- Each carton that's bought for a clinic rides one planned trip from the hospital to that clinic, dated after it's due.
 
-**Only tested:** reading the sheets, the warnings, which of the allowed cartons are chosen, the lists of waste, the summary, the set-aside list, the drivers' notes and all other printing.
+**Only tested:** reading the sheets, the warnings, which of the allowed cartons are moved or bought, and on which trips, that buying goes on while a carton could help, the lists of waste, the summary, the set-aside list, the drivers' notes and all other printing.
 
-One test follows the printed notes for a thousand random counties, carton by carton, through a separate unit-by-unit model. It checks the rules above, every cell of every table and note, and that no single further carton could have helped. Those counties have items that compete for space, stock that never expires, deliveries that are overdue, repeated or have no expiry, one batch number at several facilities, missing usage rows, shelves with stock to spare both before and after their last delivery, and rates over 1 to 30 days.
+One test follows the printed notes for a thousand random counties, carton by carton, through a separate unit-by-unit model. It checks the rules above, every cell of every table and note, and that no single further carton could have helped. Those counties have items that compete for space, stock that never expires, deliveries that are overdue, repeated or have no expiry, one batch number at several facilities, missing usage rows, shelves with stock to spare both before and after their last delivery, and rates over 1 to 30 days. Another gives those counties prices and a budget, and compares the order and the notes with a model that buys one carton at a time.
 
-A county of 200 facilities, 100 items and 600 trips takes a few seconds. One of 300 facilities, 200 items and 1,500 trips took 17 to 30 seconds and 80 MB. Time grows steeply with the batches of one item at one facility: 25 took a hundredth of a second, 100 took 2 seconds and 200 took 26.
+A county of 200 facilities, 100 items and 600 trips takes a few seconds. One of 300 facilities, 200 items and 1,500 trips took 17 to 30 seconds and 80 MB. The largest budget added under 2 seconds to that, and took up to 170 MB. Time grows steeply with the batches of one item at one facility: 25 took a hundredth of a second, 100 took 2 seconds and 200 took 26.
