@@ -1,7 +1,7 @@
 # Notes
 
 ## Open questions for the owner
-- **Can an item and a clinic have two rows in one driver's note?** The ticket gives them one. But a trip that goes from the hospital to a clinic twice may carry bought cartons both times, and one row would overfill the vehicle. So they have one row at each stop, and one for the whole trip under "Where the order goes".
+- **Should `--keep N` free stock that a facility needs before a listed delivery?** Say a clinic has 500 gloves, uses 10 a day, and its next delivery is 40 days after the count. By the ticket's words, `--keep 30` frees two cartons of 100, and the clinic then has none for 10 days. That breaks rule 2, which the ticket doesn't name, so the rule stands and the clinic gives one. The hospital is treated the same. So `--keep` makes a difference only where no delivery to the giver is listed after the trip.
 
 ## Rules that must always hold
 1. Only whole cartons move, and no unit of any batch is created or lost.
@@ -16,12 +16,13 @@
 10. The order never costs more than the budget.
 11. Every carton in the order lessens a shortage.
 12. A budget never changes a transfer.
+13. With or without `--keep`, what a facility gives never leaves it shorter on any day of the period, even after its next delivery.
+14. `--keep` only frees stock: a carton that may be given without it may be given with it.
 
 ## Other rules that a user would notice
 - A carton is transferred only where all of it will be used, even if it otherwise expires at the giver. One is bought even if just one of its units is needed in the period.
 - A good plan is enough. A carton isn't reconsidered, so it may take the only trip or giver that could have served another clinic, whose shortage is then a purchase.
 - Stock that expires after the period isn't rescued, or listed as waste. It's moved only to relieve a shortage.
-- A giver is never left shorter within the period, even after its next delivery.
 - Every carton takes one place on a vehicle, whatever its item.
 - Fridges are taken to have room, at the hospital and wherever a chilled item is used.
 - The hospital gives and receives under the same rules as a clinic. It doesn't use cartons that it's holding for another facility.
@@ -31,7 +32,8 @@
 - A batch's units are taken to be in full cartons as far as they go. The rest stay where they are.
 - Ordinary goods don't take cold space, even if it's empty.
 - A trip lasts one day, and a change of vehicles takes until a later day. Rows with the same trip name and another date are another trip.
-- Each carton answers to the delivery that follows its own trip. A facility may give fresh stock before its last delivery, and still give what would expire after it. With no later delivery, it gives only what it would never use.
+- Each carton answers to the delivery that follows its own trip. A facility may give fresh stock before its last delivery, and still give what would expire after it. With no later delivery, it gives only what it would never use, or with `--keep N`, what it can do without for the first N days.
+- A shortage that `--keep` leaves a giver with comes after the period, so it isn't listed or ordered for.
 - A facility doesn't give on the strength of cartons that it's due to receive.
 - A delivery with no expiry is taken not to expire, so blank and `never` are the same when deliveries are compared for repeats.
 - Part of a unit of need is rounded up, so a facility that uses 1 unit in 30 days needs one on the day of the count, and the next 30 days later. A need that's missed isn't made up later.
@@ -40,6 +42,7 @@
 - Waste is what expires unused by the end of the period, including stock that has already expired.
 - A purchase is rounded up to whole cartons for each facility.
 - Items of equal priority take turns by their days of shortage, whatever they cost.
+- A trip that takes bought cartons of an item to one clinic twice has a row at each stop of its note, and one row under "Where the order goes".
 - The "fewest legs" of a tie are those that the bought carton rides, and not those of the whole trip.
 - `Why` is judged by the space that's left after the whole order. So a shortage that was passed over for its price says `no way in time` if cheaper cartons then filled the vehicle.
 - A sheet's cells are separated by commas, semicolons, tabs or bars. A column that's read has to be there just once.
