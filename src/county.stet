@@ -51,6 +51,7 @@ pub data Trip { name: Text, driver: Text, day: Day, stops: List<FacilityId>, spa
 pub data County {
   counted: time.Date,
   period_end: Day,
+  keep: Day?,  // how many days of stock are enough, if the officer has said
   facilities: List<Facility>,
   hospital: FacilityId,
   items: List<Item> = [],

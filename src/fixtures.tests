@@ -33,6 +33,6 @@ pub fn with_prices(entered: Sheets, rows: [Str]) -> Sheets {
   Sheets { ..entered, prices: sheet_of("item,price,lead_days,priority", rows) }
 }
 
-pub fn county_of(entered: Sheets, days: Day = 30) -> County {
-  load.load(entered, counted, days).county
+pub fn county_of(entered: Sheets, days: Day = 30, keep: Day? = none) -> County {
+  load.load(entered, counted, days, keep).county
 }

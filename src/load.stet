@@ -34,10 +34,10 @@ type Loader {
 
 // Stops after the first sheet that has mistakes, since they'd cause false ones in those that
 // follow.
-pub fn load(sheets: Sheets, counted: time.Date, period_end: Day) -> Loaded {
+pub fn load(sheets: Sheets, counted: time.Date, period_end: Day, keep: Day? = none) -> Loaded {
   claim if succeeds { are_linked(result.county.shelves, result.county.batches) }
 
-  var loader = read_facilities(sheets.facilities, counted, period_end)
+  var loader = read_facilities(sheets.facilities, counted, period_end, keep)
   loader.read_items(sheets.items)
   loader.read_usage(sheets.usage)
   loader.read_stock(sheets.stock)
@@ -47,7 +47,7 @@ pub fn load(sheets: Sheets, counted: time.Date, period_end: Day) -> Loaded {
   Loaded { county: loader.county, prices, warnings: loader.warnings }
 }
 
-fn read_facilities(text: Str, counted: time.Date, period_end: Day) -> Loader {
+fn read_facilities(text: Str, counted: time.Date, period_end: Day, keep: Day?) -> Loader {
   var facilities = List<Facility>(), facility_ids = Map<Text, FacilityId>()
   var hospitals = List<FacilityId>()
   sheet.each_row("facilities.csv", text, ["facility", "kind"], row => {
@@ -65,7 +65,7 @@ fn read_facilities(text: Str, counted: time.Date, period_end: Day) -> Loader {
     problems: ["facilities.csv: exactly one facility has to be of the kind hospital"],
   }
 
-  Loader { county: County { counted, period_end, facilities, hospital }, facility_ids }
+  Loader { county: County { counted, period_end, keep, facilities, hospital }, facility_ids }
 }
 
 fn add_name<Id>(edit ids: Map<Text, Id>, row: Row, column: Str, take id: Id) {

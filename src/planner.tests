@@ -1,8 +1,14 @@
 import ./fixtures { county_of, sheets }
 import ./load
 
-fn planned(usage: [Str], held: [Str], trips: [Str], deliveries: [Str] = []) -> List<Text> {
-  entered = county_of(sheets(usage, held, deliveries, trips))
+fn planned(
+  usage: [Str],
+  held: [Str],
+  trips: [Str],
+  deliveries: [Str] = [],
+  keep: Day? = none,
+) -> List<Text> {
+  entered = county_of(sheets(usage, held, deliveries, trips), keep: keep)
   make_plan(entered).transfers.map(transfer => describe(entered, transfer))
 }
 
@@ -129,4 +135,20 @@ test "an early carton can't leave a clinic needing one that goes after its last 
     ["Early,2027-01-02,Akinyi,Ahero,Bondo,1,0", "Late,2027-01-10,Otieno,Ahero,Chiga,1,0"],
     deliveries: ["Ahero,Gloves,2027-01-05,30,2027-03-01"],
   ).size == cartons
+}
+
+test "a carton that's coming doesn't count toward the days to keep" {
+  // Bondo has one carton more than it keeps, and only Bondo can reach Chiga.
+  expect planned(
+    ["Ahero,Gloves,0,1", "Bondo,Gloves,1,1", "Chiga,Gloves,1,1"],
+    ["Ahero,Gloves,Old,10,2027-01-20", "Bondo,Gloves,Own,50,never"],
+    ["In,2027-01-02,Akinyi,Ahero,Bondo,9,0", "On,2027-01-05,Otieno,Bondo,Chiga,9,0"],
+    keep: 40,
+  ).sorted() == ["1 of Old to Bondo on In", "1 of Own to Chiga on On"]
+}
+
+test "stock that outlasts the days to keep goes after what would be wasted, and only as needed" {
+  held = ["Ahero,Gloves,Fresh,500,never", "Ahero,Gloves,Old,50,2027-01-30"]
+  expect planned(["Ahero,Gloves,1,1", "Bondo,Gloves,1,1"], held, round, keep: 30)
+    == ["2 of Old to Bondo on T", "1 of Fresh to Bondo on T"]
 }

@@ -56,10 +56,21 @@ pub spec fn runs_short(county: County, transfers: [Transfer], id: ShelfId) -> Bo
   }
 }
 
-// The day is in the period, or no delivery has come since cartons left on the day `departure`.
+// By `day`, a delivery has come since cartons left on the day `departure`.
+pub spec fn is_restocked(shelf: Shelf, departure: Int, day: Int) -> Bool {
+  any delivery in shelf.deliveries { departure < delivery.ready <= day }
+}
+
+// The day is after those that --keep names, and the shelf was waiting for no delivery when they
+// ended.
+pub spec fn is_freed(county: County, shelf: Shelf, day: Int) -> Bool {
+  days = county.keep else return false
+  days <= day and every delivery in shelf.deliveries { delivery.ready <= days }
+}
+
 pub spec fn has_to_cover(county: County, shelf: Shelf, departure: Int, day: Int) -> Bool {
   day < county.period_end
-    or not any delivery in shelf.deliveries { departure < delivery.ready <= day }
+    or not (is_restocked(shelf, departure, day) or is_freed(county, shelf, day))
 }
 
 // A delivery to the giver follows these cartons by the end of the period, so they answer for no
@@ -67,7 +78,7 @@ pub spec fn has_to_cover(county: County, shelf: Shelf, departure: Int, day: Int)
 pub spec fn leaves_early(county: County, transfer: Transfer) -> Bool {
   batch = county.batches.get(Int(transfer.batch)) else return false
   giver = county.shelves.get(Int(batch.shelf)) else return false
-  not has_to_cover(county, giver, leaves_on(county, transfer), county.period_end)
+  is_restocked(giver, leaves_on(county, transfer), county.period_end)
 }
 
 pub spec fn early_ones(county: County, transfers: [Transfer]) -> [Transfer] {
@@ -92,10 +103,15 @@ pub spec fn gives_only_spare(county: County, transfers: [Transfer], id: ShelfId)
 }
 
 // The harm that the rule prevents, with no mention of early cartons. Until a delivery has followed
-// something that it gave, a facility does as well as if it had given nothing.
+// something that it gave, a facility does as well as if it had given nothing. With --keep, that's
+// so for the days to keep, and after them for as long as a delivery is still to come.
 pub proof fn lasts_until_delivery(county: County, transfers: [Transfer], id: ShelfId, day: Int) {
   require are_linked(county.shelves, county.batches), Int(id) < county.shelves.size
   require gives_only_spare(county, transfers, id), 0 <= day < end_of_time
+  require if county.keep is some(days) {
+    day < days or any delivery in county.shelves[id].deliveries { day < delivery.ready }
+  }
+
   require every transfer in transfers {
     not is_from(county, transfer, id) or every delivery in county.shelves[id].deliveries {
       not leaves_on(county, transfer) < delivery.ready <= day

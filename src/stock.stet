@@ -62,7 +62,7 @@ pub fn Stock.note_departure(edit self, day: Day) {
 }
 
 pub fn is_early(county: County, giver: Shelf, departure: Day) -> Bool {
-  claim result == not rules.has_to_cover(county, giver, departure, county.period_end)
+  claim result == rules.is_restocked(giver, departure, county.period_end)
 
   giver.deliveries.any(delivery => departure < delivery.ready <= county.period_end)
 }
@@ -160,6 +160,16 @@ fn covered_until(deliveries: [Lot], departure: Day, period_end: Day) -> Day {
   max(period_end, next?.ready else end_of_time)
 }
 
+// The day from which --keep lets a shelf do without its stock. A delivery that's later than the
+// days to keep outranks them, since no facility may give away what it needs before its next one.
+fn freed_from(county: County, deliveries: [Lot]) -> Day {
+  if county.keep is some(days) and deliveries.all(delivery => delivery.ready <= days) {
+    max(days, county.period_end)
+  } else {
+    end_of_time
+  }
+}
+
 pub spec fn is_never_shorter(held: Stock, county: County) -> Bool {
   departure = held.last_departure else return true
   shelf = county.shelves.get(Int(held.shelf)) else return false
@@ -191,7 +201,10 @@ pub fn Stock.keeps_what_it_needs(self, county: County) -> Bool {
   claim if is_within { result == is_never_shorter(self, county) }
 
   departure = @last_departure else return true
-  until = covered_until(@shelf.deliveries, departure, county.period_end)
+  until = min(
+    covered_until(@shelf.deliveries, departure, county.period_end),
+    freed_from(county, @shelf.deliveries),
+  )
   usage = county.shelves[@shelf].usage
   proof if is_within {
     daily.compare_missed(supplies_of(@kept), supplies_of(@kept_or_late), usage, county.period_end)
