@@ -42,8 +42,9 @@ pub fn for_driver(plan: Plan, name: Str, bought: Order? = none) -> Text {
 }
 
 fn plan_line(county: County, budget: Count?) -> Text {
+  keep = if county.keep is some(days) { ", keep {days}" } else { "" }
   ending = if budget is some(amount) { ", budget {amount}" } else { "" }
-  "Plan: {layout.period(county)}{ending}\n"
+  "Plan: {layout.period(county)}{keep}{ending}\n"
 }
 
 fn notes(plan: Plan, bought: Order?, is_wanted: fn(Str) -> Bool) -> Text {

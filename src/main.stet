@@ -17,19 +17,23 @@ import ./report
 import ./sheet { InvalidSheet }
 
 // Moves spare medical supplies among a county's clinics, on trips that are already planned.
-// To print a note again on a later day, give the same sheets, --counted, --days and --budget.
+// To print a note again later, give the same sheets, --counted, --days, --keep and --budget.
 data Options {
   folder: cli.File,    // the folder that holds the CSV sheets
   counted: time.Date,  // the date of the stock count, which is the plan's first day
   days: Days = 90,     // how many days to plan for
+  keep: DaysToKeep?,   // with no delivery to come, N days of stock are enough: --days or more
   budget: Count?,      // order what's still short, for at most this many shillings, by prices.csv
   driver: Text?,       // print only this driver's transfer notes
   forecast: Bool,      // print only the shortages and waste to expect if nothing is moved
 }
   where driver is none or not forecast, "give either --driver or --forecast",
-    budget is none or not forecast, "give either --budget or --forecast"
+    budget is none or not forecast, "give either --budget or --forecast",
+    keep is none or not forecast, "give either --keep or --forecast",
+    days <= (keep else days), "--keep can't be less than --days, which is 90 unless it's given"
 
 type Days = Int where it >= 1
+type DaysToKeep = Int where 1 <= it <= 3650
 
 Options is cli.Cli { folder as "FOLDER", driver as "--driver NAME" }
 
@@ -49,14 +53,14 @@ fn run(options: Options) {
   // What's printed comes from the county, the prices and the options alone, whatever the warnings
   // are.
   claim if succeeds {
-    any load.load(_, _, _) returned loaded {
+    any load.load(_, _, _, _) returned loaded {
       io.printed() == chosen_report(loaded.county, loaded.prices, options).bytes
     }
   }
 
   if options.counted.plus_days(options.days - 1) is none { fail PeriodTooLong {} }
   entered = read_sheets(options.folder.path(), options.budget is not none)
-  loaded = load.load(entered, options.counted, options.days)
+  loaded = load.load(entered, options.counted, options.days, options.keep)
   for warning in loaded.warnings { complain("warning: {warning}") }
   text = chosen_report(loaded.county, loaded.prices, options)
   io.with_stdout(add => add(text))

@@ -51,4 +51,4 @@ expect_text err 'no such file or folder'
 
 expect_exit 0 "$PROGRAM" --help
 expect_text out usage
-expect_text out 'the same sheets, --counted, --days and --budget'
+expect_text out 'the same sheets, --counted, --days, --keep and --budget'
