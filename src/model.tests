@@ -36,6 +36,7 @@ pub data World {
   journeys: List<Journey> = [],
   terms: Map<Int, Terms> = Map(),
   budget: Int = 0,
+  keep: Int? = none,
   needs: Map<(Int, Int), List<Int>> = Map(),
 }
 
@@ -90,6 +91,12 @@ pub fn draw(seed: u64) -> World {
   world.budget = rng.below(200)
   world.needs = Map.of(world.rates, rate => ((rate.facility, rate.item), world.days_of_need(rate)))
   world
+}
+
+// The days to keep end among the later deliveries, or after them and around the last expiry.
+pub fn draw_with_keep(seed: u64) -> World {
+  var rng = random.new(~seed)
+  World { ..draw(seed), keep: period + rng.below(if rng.chance(0.5) { 5 } else { 30 }) }
 }
 
 // The rows are in no order, and some facilities have none for an item.
@@ -261,7 +268,8 @@ pub fn World.broken_rule(self, moves: Moves) -> Str? {
     before = @fate(Moves { given: gone }, carton.facility, item).missed
     after = @fate(Moves { given: moves.given }, carton.facility, item).missed
     for day in after {
-      is_protected = day < period or coming.all(due => day < due.first_day)
+      is_enough = coming.is_empty() and @keep is some(days) and days <= day
+      is_protected = day < period or (coming.all(due => day < due.first_day) and not is_enough)
       if is_protected and after.count(other => other == day) > before.count(other => other == day) {
         return "a facility gave what it needs"
       }

@@ -37,8 +37,9 @@ const weekdays: List<Text> = [
   "Friday", "Saturday", "Sunday", "Monday", "Tuesday", "Wednesday", "Thursday",
 ]
 
-pub fn plan_line(budget: Int?) -> Text {
+pub fn plan_line(world: World, budget: Int?) -> Text {
   "Plan: {date(0)} to {date(model.period - 1)}"
+    + (world.keep.map(days => ", keep {days}") else "")
     + (budget.map(amount => ", budget {amount}") else "")
 }
 
@@ -54,7 +55,7 @@ fn instructions(world: World, printed: Str, budget: Int?) -> List<Instruction> {
         expect 0 <= world.journeys[journey].day < model.period
         expect weekday == weekdays[world.journeys[journey].day % 7]
         expect driver == "D{world.journeys[journey].driver}"
-        expect lines[at + 1] == plan_line(budget)
+        expect lines[at + 1] == plan_line(world, budget)
       }
       ["Stop", position, facility] => {
         stop = digits(position) - 1

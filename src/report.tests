@@ -4,6 +4,7 @@ import ./fixtures { county_of }
 import ./load { Sheets }
 import ./model { Fate, Moves, World, facility_count, no_expiry }
 import ./planner
+import ./projection { Day }
 import ./replay { cells_of, date, digits, expiry, follow_notes }
 
 fn as_sheets(world: World) -> Sheets {
@@ -154,7 +155,7 @@ fn check_own_notes(world: World, decided: Plan, printed: Str, bought: Order? = n
     own = notes.filter(note => note.starts_with(name)).map(note => "{title}{note}")
     expect driver_notes.for_driver(decided, name, bought)
       == if own.is_empty() {
-        "There's nothing to carry.\n{replay.plan_line(bought?.budget)}\n"
+        "There's nothing to carry.\n{replay.plan_line(world, bought?.budget)}\n"
       } else {
         own.join("\n")
       }
@@ -163,9 +164,10 @@ fn check_own_notes(world: World, decided: Plan, printed: Str, bought: Order? = n
 
 data Trial { world: World, moves: Moves, printed: Text }
 
-fn check_plan(seed: u64) -> Trial {
-  world = model.draw(seed)
-  entered = county_of(as_sheets(world), model.period)
+fn days_to_keep(world: World) -> Day? { world.keep.map(days => Day(days)) }
+
+fn check_plan(world: World) -> Trial {
+  entered = county_of(as_sheets(world), model.period, days_to_keep(world))
   decided = planner.make_plan(entered)
   printed = whole_plan(decided)
   check_own_notes(world, decided, printed)
@@ -187,7 +189,8 @@ fn check_plan(seed: u64) -> Trial {
 }
 
 test "a printed plan keeps every rule, and leaves no useful carton behind" (seed: u64) {
-  _ = check_plan(seed)
+  _ = check_plan(model.draw(seed))
+  _ = check_plan(model.draw_with_keep(seed))
 }
 
 // The awkward cases that a carton of this plan had a part in.
@@ -234,7 +237,7 @@ test "the model's counties often need cold space and the hospital, and have each
   set_time_limit(120s)
   var plans_with = Map<Text, Int>()
   for seed in 0..1000 {
-    for (case, is_met) in check_plan(u64(seed)).cases() {
+    for (case, is_met) in check_plan(model.draw(u64(seed))).cases() {
       plans_with.get_or_insert(case, 0) += if is_met { 1 } else { 0 }
     }
   }
@@ -284,14 +287,14 @@ fn expected_still_short(world: World, moves: Moves) -> List<List<Text>> {
   })
 }
 
-fn check_order(seed: u64) -> Trial {
-  world = model.draw(seed)
-  loaded = load.load(as_sheets(world), fixtures.counted, model.period)
+fn check_order(world: World) -> Trial {
+  loaded = load.load(as_sheets(world), fixtures.counted, model.period, days_to_keep(world))
   decided = planner.make_plan(loaded.county)
   bought = buyer.make_order(decided, loaded.prices, world.budget)
   printed = whole_plan(decided, bought)
 
-  unpriced = county_of(Sheets { ..as_sheets(world), prices: none }, model.period)
+  unpriced =
+    county_of(Sheets { ..as_sheets(world), prices: none }, model.period, days_to_keep(world))
   plain = whole_plan(planner.make_plan(unpriced))
   transfers = follow_notes(world, plain).moves
   check_tables(world, transfers, printed, forecast(loaded.county))
@@ -316,7 +319,10 @@ fn check_order(seed: u64) -> Trial {
   Trial { world, moves, printed }
 }
 
-test "a printed order is the model's, and keeps every rule" (seed: u64) { _ = check_order(seed) }
+test "a printed order is the model's, and keeps every rule" (seed: u64) {
+  _ = check_order(model.draw(seed))
+  _ = check_order(model.draw_with_keep(seed))
+}
 
 fn Trial.order_cases(self) -> List<(Text, Bool)> {
   riding = @moves.bought.filter(carton => carton.lift is not none)
@@ -343,10 +349,39 @@ test "the model's orders have each awkward case" {
   set_time_limit(120s)
   var orders_with = Map<Text, Int>()
   for seed in 0..1000 {
-    for (case, is_met) in check_order(u64(seed)).order_cases() {
+    for (case, is_met) in check_order(model.draw(u64(seed))).order_cases() {
       orders_with.get_or_insert(case, 0) += if is_met { 1 } else { 0 }
     }
   }
 
   expect orders_with.entry_list().filter(entry => entry.value <= 50) == []
+}
+
+fn Trial.keep_cases(self) -> List<(Text, Bool)> {
+  days = @world.keep else panic("this county has days to keep")
+  without = World { ..@world, keep: none }
+  moved = @moves.given.map(carton => @world.batches[carton.batch])
+  [
+    ("a carton that only --keep frees", without.broken_rule(@moves) is not none),
+    ("no day to keep after the period", days == model.period and not moved.is_empty()),
+    (
+      "a giver's delivery after the days to keep",
+      @world.deliveries.any(due => {
+        due.first_day > days
+          and moved.any(batch => batch.facility == due.facility and batch.item == due.item)
+      }),
+    ),
+  ]
+}
+
+test "the model's counties with days to keep have each awkward case" {
+  set_time_limit(120s)
+  var plans_with = Map<Text, Int>()
+  for seed in 0..1000 {
+    for (case, is_met) in check_plan(model.draw_with_keep(u64(seed))).keep_cases() {
+      plans_with.get_or_insert(case, 0) += if is_met { 1 } else { 0 }
+    }
+  }
+
+  expect plans_with.entry_list().filter(entry => entry.value <= 50) == []
 }
