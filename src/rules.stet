@@ -125,6 +125,16 @@ pub proof fn lasts_until_delivery(county: County, transfers: [Transfer], id: She
   keeps_all(county, early_ones(county, transfers), id)
 }
 
+// Whatever the days to keep and the deliveries are, giving leaves no day of the period shorter.
+pub proof fn lasts_the_period(county: County, transfers: [Transfer], id: ShelfId, day: Int) {
+  require are_linked(county.shelves, county.batches), Int(id) < county.shelves.size
+  require gives_only_spare(county, transfers, id), 0 <= day < county.period_end
+  claim daily.missed_on(kept_by(county, transfers, id), county.shelves[id].usage, day)
+    <= daily.missed_on(kept_by(county, [], id), county.shelves[id].usage, day)
+
+  keeps_all(county, transfers, id)
+}
+
 // **Cartons are used before they expire.** They add nothing to any day's waste, so nor does other
 // stock expire in their place. What never expires counts as waste if it's still there at the end of
 // time.

@@ -217,6 +217,17 @@ pub fn Stock.keeps_what_it_needs(self, county: County) -> Bool {
     and misses_no_more(@kept, @kept_or_late, usage, until)
 }
 
+// **--keep only frees stock.** `keeps_what_it_needs` accepts just what `is_never_shorter` does, and
+// what that accepts without the option, it accepts with any number of days.
+pub proof fn keep_only_frees(held: Stock, county: County, days: Day) {
+  require county.keep is none, is_never_shorter(held, county)
+
+  spec freed = County { ..county, keep: days }
+  claim is_never_shorter(held, freed)
+
+  prove rules.kept_by(freed, [], held.shelf) == rules.kept_by(county, [], held.shelf)
+}
+
 // Whether `fewer`, which is part of `more`, meets every need that `more` does before the day `end`.
 fn misses_no_more(fewer: [Lot], more: [Lot], usage: Usage, end: Day) -> Bool {
   claim if daily.is_part_of(supplies_of(fewer), supplies_of(more)) {
