@@ -126,6 +126,7 @@ pub fn shortages_after(bought: Order) -> List<Shortage> {
   county = bought.decided.county
   var shortages = List<Shortage>()
   for shelf: ShelfId, _ in county.shelves {
+    // Those found so far are exact, and are for earlier shelves, so none is listed twice.
     invariant every shortage in shortages {
       Int(shortage.shelf) < shelf and is_exact_after(shortage, bought)
     }

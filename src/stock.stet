@@ -224,8 +224,6 @@ pub proof fn keep_only_frees(held: Stock, county: County, days: Day) {
 
   spec freed = County { ..county, keep: days }
   claim is_never_shorter(held, freed)
-
-  prove rules.kept_by(freed, [], held.shelf) == rules.kept_by(county, [], held.shelf)
 }
 
 // Whether `fewer`, which is part of `more`, meets every need that `more` does before the day `end`.
