@@ -61,6 +61,24 @@ transfers() { awk '/^(Load|Unload) / && $5 != "(order)" { $1 = $1; print }' "$1"
 transfers plan > without
 transfers priced | cmp - without
 
+# With --keep, no facility ends up shorter of an item than if nothing had moved.
+"$PROGRAM" . --counted 2027-01-01 --forecast > forecast 2> err || { tail err; exit 1; }
+"$PROGRAM" . --counted 2027-01-01 --keep 90 > freed 2> err || { tail err; exit 1; }
+awk '
+/^Shortages/ { is_shortage = 1 }
+/^$/ { is_shortage = 0 }
+is_shortage && /^I[0-9]/ {
+  if (FILENAME == "forecast") before[$1 " " $2] = $3
+  else after[$1 " " $2] = $3
+}
+END {
+  for (shelf in after) {
+    shelves++
+    if (after[shelf] > before[shelf] + 0) { print shelf " is left shorter"; exit 1 }
+  }
+  if (shelves < 1000) { print "only " shelves " shortages were compared"; exit 1 }
+}' forecast freed
+
 # Those transfers fill the vehicles. With no stock to share, there's room to spend nearly all of the
 # budget, and the order's rows add up to its heading.
 echo facility,item,batch,units,expires > stock.csv

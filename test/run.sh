@@ -33,6 +33,10 @@ expect_exit 0 "$PROGRAM" "$example" --counted 2027-01-08 --budget 20000
 expect_text out 'Order: 6000 of a budget of 20000'
 expect_text out 'for Ahero, due at the hospital on 2027-01-15'
 
+expect_exit 0 "$PROGRAM" "$example" --counted 2027-01-08 --days 30 --keep 60
+expect_text out 'Plan: 2027-01-08 to 2027-02-06, keep 60'
+expect_text out 'County Hospital        3  Malaria test  MT-0931  Ahero'
+
 expect_exit 0 "$PROGRAM" "$example" --counted 2027-01-08 --forecast
 expect_text out 'if nothing is moved'
 
