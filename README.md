@@ -6,14 +6,15 @@ Moves spare medical supplies among a county's clinics on trips that are already 
 
     stet build -o tmp/clinic-share
 
-    tmp/clinic-share example --counted 2027-01-08                  # the whole plan
-    tmp/clinic-share example --counted 2027-01-08 --budget 20000   # the same, with an order
-    tmp/clinic-share example --counted 2027-01-08 --driver Akinyi  # one driver's notes
-    tmp/clinic-share example --counted 2027-01-08 --forecast       # what happens if nothing is moved
+    tmp/clinic-share example --counted 2027-01-08                      # the whole plan
+    tmp/clinic-share example --counted 2027-01-08 --budget 20000       # the same, with an order
+    tmp/clinic-share example --counted 2027-01-08 --days 30 --keep 60  # 60 days of stock are enough
+    tmp/clinic-share example --counted 2027-01-08 --driver Akinyi      # one driver's notes
+    tmp/clinic-share example --counted 2027-01-08 --forecast           # what happens if nothing is moved
 
-[example/plan.txt](example/plan.txt) is what the first prints. Every run needs `--counted`, the date of the stock count. The planning period starts that morning, and lasts 90 days unless you give `--days`. `--budget` is whole shillings, from 0 to 1,000,000,000. It works with `--driver`, but not with `--forecast`.
+[example/plan.txt](example/plan.txt) is what the first prints. Every run needs `--counted`, the date of the stock count. The planning period starts that morning, and lasts 90 days unless you give `--days`. `--budget` is whole shillings, from 0 to 1,000,000,000. `--keep` is how many days of stock are enough, from the value of `--days` to 3650, so a number under 90 needs `--days` too. Both work with each other and with `--driver`, but not with `--forecast`.
 
-**To print a note again on a later day, use the same sheets, `--counted`, `--days` and `--budget`.** Changing any of them can make another plan, which knows nothing of the cartons that are on their way. Each note's `Plan:` line has its plan's first and last days, to compare with the plan's title, and its budget if it had one. A note that's printed without the budget leaves out the bought cartons. It doesn't show whether a sheet was edited, so keep a copy of the folder until the last trip is done.
+**To print a note again on a later day, use the same sheets, `--counted`, `--days`, `--keep` and `--budget`.** Changing any of them can make another plan, which knows nothing of the cartons that are on their way. Each note's `Plan:` line has its plan's first and last days, to compare with the plan's title, and its `--keep` and budget if it had them. A note that's printed without the budget leaves out the bought cartons. It doesn't show whether a sheet was edited, so keep a copy of the folder until the last trip is done.
 
 The command changes no files. It exits with 1 for mistakes in a sheet, which it lists by line, and with 2 for a wrong option or a file that can't be read.
 
@@ -44,7 +45,9 @@ Likely slips get a warning on standard error, by sheet and then by line. A warni
 
 Staff are assumed to use what expires first. The next carton always goes to the earliest shortage that one can reach, and comes from stock that would be wasted where there's a choice. Space that's left goes to cartons that would expire where they are, and that another facility will use in time.
 
-A facility gives a carton only if that adds no shortage of its own, in the planning period or before its next delivery after the trip. **With no such delivery listed, it gives only what it would never use,** such as stock that would expire. It receives a carton only if it will use all of it in time, without any of its own stock expiring in its place.
+A facility gives a carton only if that adds no shortage of its own, in the planning period or before its next delivery after the trip. **With no such delivery listed, it gives only what it would never use,** such as stock that would expire, unless you give `--keep`. It receives a carton only if it will use all of it in time, without any of its own stock expiring in its place.
+
+With `--keep N`, a facility with no such delivery keeps what it will use in the first N days, starting with the day of the count, and the rest is spare. So a clinic that has 500 gloves and uses 10 a day can give two cartons of 100 with `--keep 30`, and one with `--keep 31`. Stock counts only until it expires, and cartons that it's due to receive don't count. **A facility with a delivery listed after the trip keeps enough to reach it, as above,** whether that's sooner or later than N days.
 
 The plan is made a carton at a time, so where space or spare stock is scarce, another arrangement may save more.
 
@@ -69,8 +72,10 @@ The proofs start from the county as it was read from the sheets, and stop before
 **Proved of the projection** (src/projection.stet). It gives the same shortages and the same total of waste as a short day-by-day model, in src/daily.stet. So nothing is used before it arrives or after it expires, what expires first is used first, and a need is missed only when nothing usable is left.
 
 **Proved of the choice of transfers** (src/planner.stet). src/rules.stet states these by that model, without any of the code that chooses, and they hold for every plan whose notes are printed:
-- No facility gives away stock that it needs. What it gives adds no shortage on any day of the period, even if nothing that it's due to receive comes. If no delivery follows a carton by the end of the period, that carton also adds none up to the next delivery, or ever if none is listed.
+- No facility gives away stock that it needs. What it gives adds no shortage on any day of the period, with or without `--keep`, even if nothing that it's due to receive comes. If no delivery follows a carton by the end of the period, that carton also adds none up to the next delivery. If none is listed, it adds none ever, or with `--keep N`, none in the first N days.
 - Cartons go only where they can be used before expiry. What a facility receives adds nothing to any day's waste, so none of its own stock expires in their place either.
+
+**Proved of `--keep`** (src/stock.stet). Whatever the giver's rule lets a facility give without the option, it lets it give with it. The plan may still choose other cartons, since it has more to choose from. That the option reaches the plan, and that the stock it frees is then shared, is only tested.
 
 **Proved of the purchases** (src/outlook.stet, src/report.stet). There's one row for each item and facility that the transfers leave short in the period, and no other. The shortage behind each row has exactly the units that are missed, and its dates lie in the period and cover every day on which some are, and no day whose need is met. Its cartons are the fewest that hold those units. Writing these into the row is only tested.
 
@@ -92,6 +97,6 @@ The proofs start from the county as it was read from the sheets, and stop before
 
 **Only tested:** reading the sheets, the warnings, which of the allowed cartons are moved or bought, and on which trips, that buying goes on while a carton could help, the lists of waste, the summary, the set-aside list, the drivers' notes and all other printing.
 
-One test follows the printed notes for a thousand random counties, carton by carton, through a separate unit-by-unit model. It checks the rules above, every cell of every table and note, and that no single further carton could have helped. Those counties have items that compete for space, stock that never expires, deliveries that are overdue, repeated or have no expiry, one batch number at several facilities, missing usage rows, shelves with stock to spare both before and after their last delivery, and rates over 1 to 30 days. Another gives those counties prices and a budget, and compares the order and the notes with a model that buys one carton at a time.
+One test follows the printed notes for a thousand random counties, carton by carton, through a separate unit-by-unit model. It checks the rules above, every cell of every table and note, and that no single further carton could have helped. Those counties have items that compete for space, stock that never expires, deliveries that are overdue, repeated or have no expiry, one batch number at several facilities, missing usage rows, shelves with stock to spare both before and after their last delivery, and rates over 1 to 30 days. Another gives those counties prices and a budget, and compares the order and the notes with a model that buys one carton at a time. Both are also run with `--keep`, the first for another thousand plans.
 
-A county of 200 facilities, 100 items and 600 trips takes a few seconds. One of 300 facilities, 200 items and 1,500 trips took 17 to 30 seconds and 80 MB. The largest budget added under 2 seconds to that, and took up to 170 MB. Time grows steeply with the batches of one item at one facility: 25 took a hundredth of a second, 100 took 2 seconds and 200 took 26.
+A county of 200 facilities, 100 items and 600 trips takes a few seconds. One of 300 facilities, 200 items and 1,500 trips took 17 to 30 seconds and 80 MB. The largest budget added under 2 seconds to that, and took up to 170 MB. With no deliveries listed, `--keep 90` added a fifth to the time. Time grows steeply with the batches of one item at one facility: 25 took a hundredth of a second, 100 took 2 seconds and 200 took 26.
