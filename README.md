@@ -69,18 +69,23 @@ The drivers' notes show these cartons with the batch `(order)`. The title, the s
 
 The proofs start from the county as it was read from the sheets, and stop before the wording and layout of what's printed. They're about any plan that's made. That the command finishes, and that it moves anything at all, is only tested.
 
+**The proofs take the sheets at their word:** stock is used at the listed rates, and every delivery that's counted comes in full on its date. So a facility that has given stock away can run short if its supplier is late.
+
 **Proved of the projection** (src/projection.stet). It gives the same shortages and the same total of waste as a short day-by-day model, in src/daily.stet. So nothing is used before it arrives or after it expires, what expires first is used first, and a need is missed only when nothing usable is left.
 
-**Proved of the choice of transfers** (src/planner.stet). src/rules.stet states these by that model, without any of the code that chooses, and they hold for every plan whose notes are printed:
-- No facility gives away stock that it needs. What it gives adds no shortage on any day of the period, with or without `--keep`, even if nothing that it's due to receive comes. If no delivery follows a carton by the end of the period, that carton also adds none up to the next delivery. If none is listed, it adds none ever, or with `--keep N`, none in the first N days.
-- Cartons go only where they can be used before expiry. What a facility receives adds nothing to any day's waste, so none of its own stock expires in their place either.
+**Proved of the choice of transfers** (src/planner.stet, src/rules.stet). These hold for every plan whose notes are printed:
+- No facility gives away stock that it needs in the period. Giving leaves it no shorter on any of those days, with or without `--keep`, even if no carton from another facility reaches it.
+- Nor does a carton leave its giver shorter before the next delivery after its trip. If none is listed, the carton never leaves it shorter, or with `--keep N`, not in the first N days.
+- Cartons are transferred only where they can be used before expiry. They add nothing to the receiver's waste on any day, so none of its own stock expires in their place either.
 
-**Proved of `--keep`** (src/stock.stet). Whatever the giver's rule lets a facility give without the option, it lets it give with it. The plan may still choose other cartons, since it has more to choose from. That the option reaches the plan, and that the stock it frees is then shared, is only tested.
+Once the period is over and that next delivery has come, however small it is, the giver may run short, even within the N days of `--keep`.
 
-**Proved of the purchases** (src/outlook.stet, src/report.stet). There's one row for each item and facility that the transfers leave short in the period, and no other. The shortage behind each row has exactly the units that are missed, and its dates lie in the period and cover every day on which some are, and no day whose need is met. Its cartons are the fewest that hold those units. Writing these into the row is only tested.
+**Proved of `--keep`** (src/stock.stet). A carton that a facility may give without the option, it may also give with it. The plan may still choose other cartons, since it has more to choose from. That the option reaches the plan, and that the stock it frees is then shared, is only tested.
+
+**Proved of the purchases** (src/outlook.stet, src/report.stet). There's one row for each item and facility that the transfers leave short in the period, and no other. Each shortage has exactly the units that are missed, and the fewest cartons that hold them. Its dates cover every day of the period on which a unit is missed, and no day whose need is met. Writing these figures into the row is only tested.
 
 **Proved of the order** (src/order.stet, src/outlook.stet, src/main.stet).
-- Its cartons, at the prices that were read, never cost more than the budget.
+- The order never costs more than the budget.
 - Every carton lessens a shortage. With any one of them left out of the finished order, its facility would miss more units in the period.
 - A budget never changes a transfer. The transfers that are printed are worked out without the budget or the prices.
 - Every shortage that the order leaves is found, once, with exactly its units and days, as for the purchases. Making the table from them, and its column `Why`, are only tested.
