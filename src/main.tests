@@ -966,3 +966,89 @@ test "--keep is whole days from --days to 3650, and isn't for a forecast" with s
     }
   })
 }
+
+const example_files: [(Str, Str)] = embed "../example/"
+
+fn example_sheet(file: Str) -> Text {
+  found = example_files.first_where(((name, _)) => name == file) else panic("the example has it")
+  found.1
+}
+
+fn example() -> Sheets {
+  Sheets {
+    facilities: example_sheet("facilities.csv"),
+    items: example_sheet("items.csv"),
+    usage: example_sheet("usage.csv"),
+    stock: example_sheet("stock.csv"),
+    deliveries: example_sheet("deliveries.csv"),
+    trips: example_sheet("trips.csv"),
+  }
+}
+
+const example_command = "county --counted 2027-01-08"
+
+test "a no-break space in a driver's name doesn't lose a note" with scenarios {
+  var entered = example()
+  entered.trips =
+    entered.trips.replace("11,Otieno", "11,John Otieno").replace("18,Otieno", "18,John\u{a0}Otieno")
+  with_sheets(entered, () => {
+    plan = run_command(example_command).stdout
+    (_, some(below)) = plan.cut_text("Transfer note for John Otieno\n") else panic("he has a note")
+    stdout = "Transfer note for John Otieno\n{below.cut_text("\nShortages that still").0}"
+    expect stdout.contains("Transfer note for John\u{a0}Otieno\n")
+    expect stdout.contains("for Ahero, left by Lab run on 2027-01-11")
+    expect run_command("{example_command} --driver 'John Otieno'") == CommandResult { stdout }
+  })
+}
+
+const example_vaccine_note = """
+  Transfer note for Akinyi
+  ========================
+  Trip: Vaccine run
+  Date: Wednesday 2027-01-13
+  Plan: 2027-01-08 to 2027-04-07
+
+  Stop 1: County Hospital
+  Action  Cartons  Units  Item      Batch    Expires     Space     Details
+  Load          1    500  Gloves    GL-2611  2029-10-31  ordinary  for Kombewa
+  Load          2   1000  Gloves    GL-2403  2027-02-28  ordinary  for Kombewa, left by Lab run on 2027-01-11
+  Load          2    100  Oxytocin  OX-114   2027-03-31  COLD      for Kombewa
+  Signed for the facility: ____________________  Driver: ____________________
+
+  Stop 2: Kombewa
+  Action  Cartons  Units  Item      Batch    Expires     Space     Details
+  Unload        1    500  Gloves    GL-2611  2029-10-31  ordinary  from County Hospital
+  Unload        2   1000  Gloves    GL-2403  2027-02-28  ordinary  from Ahero
+  Unload        2    100  Oxytocin  OX-114   2027-03-31  COLD      from County Hospital
+  Signed for the facility: ____________________  Driver: ____________________
+
+  Stop 3: County Hospital
+  Nothing to load or unload.
+
+  """
+
+test "odd spaces and invisible characters don't make another name" with scenarios {
+  var entered = example()
+  entered.stock = entered.stock
+    .replace("County Hospital,Oxytocin", "county\u{a0}Hospital,Oxy\u{ad}tocin")
+    .replace("Muhoroni,Malaria test", "Muhoroni,Malaria  test")
+  entered.trips = entered.trips.replace(
+    "Vaccine run,2027-01-13,Akinyi,Kombewa",
+    "Vaccine \u{200b} run,2027-01-13,Akin\u{2060}yi,Kombewa",
+  )
+  with_sheets(entered, () => {
+    expect run_command("{example_command} --driver '\u{200b} akinyi'")
+      == CommandResult { stdout: example_vaccine_note }
+  })
+}
+
+test "an invisible character doesn't get a batch counted twice" with scenarios {
+  var entered = example()
+  entered.stock += "Ahero,Gloves,GL-2403\u{200b},4200,2027-02-28\n"
+  with_sheets(entered, () => {
+    expect run_command("{example_command} --forecast") == refusal(
+      1,
+      "stock.csv line 12: batch \"GL-2403\u{200b}\" is listed twice for this facility and item",
+    )
+  })
+}
