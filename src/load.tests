@@ -1,4 +1,6 @@
-import ./fixtures { ahero, bondo, chiga, county_of, hospital, sheets, counted, with_prices }
+import ./fixtures {
+  Quirk, ahero, bondo, chiga, county_of, hospital, retyped, sheets, counted, with_prices,
+}
 
 fn problems(entered: Sheets) -> List<Text> {
   _ = county_of(entered) catch e { return e.problems }
@@ -339,4 +341,39 @@ test "prices are read last" {
   entered = sheets(trips: ["T,2027-01-05,Akinyi,Ahero,Bond,4,1"])
   expect problems(with_prices(entered, ["Tape,5,1,1"]))
     == [`trips.csv line 2: to "Bond" isn't in facilities.csv`]
+}
+
+// Every name that refers to an earlier one is as `typed` gives it.
+fn with_references(typed: fn(Str) -> Text) -> Sheets {
+  (store, clinic, item) = (typed("Main store"), typed("Ahero East"), typed("Test kit"))
+  Sheets {
+    facilities: "facility,kind\nMain store,{typed("hospital")}\nAhero East,{typed("clinic")}\n",
+    items: "item,units_per_carton,storage\nTest kit,10,{typed("chilled")}\n",
+    usage: "{typed("facility")},item,units,days\n{clinic},{item},1,1\n",
+    stock: "facility,item,batch,units,expires\n{clinic},{item},B1,5,never\n",
+    deliveries: "facility,item,date,units,expires\n{clinic},{item},2027-01-05,9,\n",
+    trips: """
+      trip,date,driver,from,to,{typed("ordinary space")},cold_space
+      Lab run,2027-01-05,John Otieno,{store},{clinic},4,1
+      {typed("Lab run")},2027-01-05,{typed("John Otieno")},{clinic},{store},4,1
+      """,
+    prices: "item,price,lead_days,priority\n{item},1,1,1\n",
+  }
+}
+
+test "a name means the same in every sheet, however it's typed" (quirks: List<Quirk>) {
+  expect load(with_references(name => retyped(name, quirks)), counted, 30)
+    == load(with_references(name => "{name}"), counted, 30)
+}
+
+test "no way of typing a name gets it listed twice" (quirks: List<Quirk>) {
+  var entered = every_shelf()
+  match each(0..3) {
+    0 => entered.facilities += "New one,clinic\n{retyped("New one", quirks)},clinic\n"
+    1 => entered.items += "New one,1,chilled\n{retyped("New one", quirks)},1,chilled\n"
+    else =>
+      entered.stock += "Ahero,Gloves,B 1,1,never\nAhero,Gloves,{retyped("B 1", quirks)},1,never"
+  }
+
+  expect problems(entered).map(problem => problem.contains("is listed twice")) == [true]
 }

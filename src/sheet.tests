@@ -1,3 +1,5 @@
+import ./fixtures { Quirk, retyped }
+
 fn read_packs(text: Str) -> List<Text> {
   var packs = List<Text>()
   each_row("packs.csv", text, ["item_name", "units", "expires"], row => {
@@ -71,4 +73,17 @@ test "no other column changes what's read" (others: List<OtherColumn>) {
   saved.write_row(columns.map(column => column.0))
   saved.write_row(columns.map(column => column.1))
   expect read_packs(saved.take_text()) == ["Gauze 7 -"]
+}
+
+test "a name with nothing to see is blank, and so is a row of them" (quirks: List<Quirk>) {
+  nothing = retyped("", quirks)
+  expect read_packs("item_name,units,expires\n{nothing},,{nothing}\n{nothing},7,never\n")
+    == ["packs.csv line 3: item_name is blank"]
+}
+
+test "a control character in a name is refused, even one that's a kind of space" {
+  control = each("\t", "\n", "\u{b}", "\u{85}", "\u{2028}", "\u{200e}")
+  name = each("a{control}b", "a {control}\u{200b} b", "a{control}\u{200b}")
+  expect read_packs("item_name,units,expires\n\"{name}\",7,never\n")
+    == ["packs.csv line 2: item_name \"{name}\" has a line break or another control character"]
 }
