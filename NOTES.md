@@ -18,6 +18,7 @@
 12. A budget never changes a transfer.
 13. With or without `--keep`, what a facility gives never leaves it shorter on any day of the period, even after its next delivery.
 14. `--keep` only frees stock: a carton that may be given without it may be given with it.
+15. `--driver` prints all of that driver's notes, however the name is spaced.
 
 ## Other rules that a user would notice
 - A carton is transferred only where all of it will be used, even if it otherwise expires at the giver. One is bought even if just one of its units is needed in the period.
@@ -46,5 +47,7 @@
 - The "fewest legs" of a tie are those that the bought carton rides, and not those of the whole trip.
 - `Why` is judged by the space that's left after the whole order. So a shortage that was passed over for its price says `no way in time` if cheaper cartons then filled the vehicle.
 - A sheet's cells are separated by commas, semicolons, tabs or bars. A column that's read has to be there just once.
+- Headings, kinds and storage are compared as names are. A row whose cells would all be blank names is skipped.
+- In `--driver` or a heading, a tab or a line break counts as a space.
 - Legs that don't join up are reported only once the rows above them in trips.csv can be read.
 - Every number in a sheet is whole and at most 1,000,000,000, which keeps the arithmetic exact.

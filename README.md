@@ -20,7 +20,7 @@ The command changes no files. It exits with 1 for mistakes in a sheet, which it 
 
 ## The sheets
 
-Copy [example/](example) and edit its seven sheets in a spreadsheet. prices.csv is needed, and read, only with a budget. Save them as CSV in UTF-8, with dates written as 2027-03-31. Other columns are ignored, and so are capitals in names.
+Copy [example/](example) and edit its seven sheets in a spreadsheet. prices.csv is needed, and read, only with a budget. Save them as CSV in UTF-8, with dates written as 2027-03-31. Other columns are ignored. When names are compared, in the sheets or with `--driver`, capitals and the invisible characters U+00AD, U+200B to U+200D, U+2060 and U+FEFF are ignored. A run of spaces of any kind counts as one, or as none at either end, and a name with nothing left is blank. Names are printed as they were typed, and one that has a control character is refused.
 
 | Sheet | Columns | Each row is |
 |-|-|-|
@@ -100,7 +100,7 @@ Once the period is over and that next delivery has come, however small it is, th
 - Each transfer rides planned trips from where its batch is to where it's going, and changes vehicles only at the hospital, to one that leaves on a later day.
 - Each carton that's bought for a clinic rides one planned trip from the hospital to that clinic, dated after it's due.
 
-**Only tested:** reading the sheets, the warnings, which of the allowed cartons are moved or bought, and on which trips, that buying goes on while a carton could help, the lists of waste, the summary, the set-aside list, the drivers' notes and all other printing.
+**Only tested:** reading the sheets, comparing names, the warnings, which of the allowed cartons are moved or bought, and on which trips, that buying goes on while a carton could help, the lists of waste, the summary, the set-aside list, the drivers' notes and all other printing.
 
 One test follows the printed notes for a thousand random counties, carton by carton, through a separate unit-by-unit model. It checks the rules above, every cell of every table and note, and that no single further carton could have helped. Those counties have items that compete for space, stock that never expires, deliveries that are overdue, repeated or have no expiry, one batch number at several facilities, missing usage rows, shelves with stock to spare both before and after their last delivery, and rates over 1 to 30 days. Another gives those counties prices and a budget, and compares the order and the notes with a model that buys one carton at a time. Both are also run with `--keep`, the first for another thousand plans.
 

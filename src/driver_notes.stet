@@ -1,5 +1,4 @@
 // The transfer notes: what each driver loads and unloads at each stop.
-import unicode
 import zone
 import ./county { County, ShelfId, TripId }
 import ./layout { grid, heading, number, words }
@@ -8,6 +7,7 @@ import ./plan { Plan, Transfer }
 import ./projection { Count, Day }
 import ./routes { Ride }
 import ./rules
+import ./spelling
 
 // The part of a transfer's way that one vehicle does.
 type Stage = whole_way | to_hospital(onward: Ride) | from_hospital
@@ -28,12 +28,12 @@ pub fn for_everyone(plan: Plan, bought: Order?) -> Text {
 pub fn for_driver(plan: Plan, name: Str, bought: Order? = none) -> Text {
   proved require rules.harms_nobody(plan.county, plan.transfers)
 
-  key = unicode.name_key(name)
-  if not plan.county.trips.any(trip => unicode.name_key(trip.driver) == key) {
+  key = spelling.key(name)
+  if not plan.county.trips.any(trip => spelling.key(trip.driver) == key) {
     fail UnknownDriver { name }
   }
 
-  text = notes(plan, bought, driver => unicode.name_key(driver) == key)
+  text = notes(plan, bought, driver => spelling.key(driver) == key)
   if text.is_empty() {
     "There's nothing to carry.\n{plan_line(plan.county, bought?.budget)}"
   } else {
@@ -53,8 +53,7 @@ fn notes(plan: Plan, bought: Order?, is_wanted: fn(Str) -> Bool) -> Text {
 
   cargo = cargo_by_trip(plan, bought)
   var text = ""
-  for trip in cargo.keys()
-      .sorted_by(each => (unicode.name_key(plan.county.trips[each].driver), each)) {
+  for trip in cargo.keys().sorted_by(each => (spelling.key(plan.county.trips[each].driver), each)) {
     if is_wanted(plan.county.trips[trip].driver) {
       text.add(note(plan.county, bought?.budget, trip, cargo[trip]))
     }

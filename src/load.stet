@@ -1,12 +1,12 @@
 // Builds a County from the text of the officer's sheets.
 import time
-import unicode
 import ./county {
   Batch, BatchId, County, Facility, FacilityId, Item, ItemId, Price, Shelf, ShelfId, Space, Storage,
   Trip, are_linked,
 }
 import ./projection { Day, Lot, Usage, end_of_time }
 import ./sheet { InvalidRow, InvalidSheet, Row }
+import ./spelling
 
 // The text of each file.
 pub data Sheets {
@@ -182,7 +182,7 @@ fn Loader.read_trips(edit self, text: Str) {
       fail row.invalid("from", "isn't {reached.name}, where this trip's previous leg ended")
     }
 
-    if row.key("driver") != unicode.name_key(trip.driver) {
+    if row.key("driver") != spelling.key(trip.driver) {
       fail row.invalid("driver", "isn't {trip.driver}, who drives this trip's first leg")
     }
 

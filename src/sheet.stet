@@ -3,6 +3,7 @@ import csv
 import time
 import unicode
 import ./projection { Count, PositiveCount, max_count }
+import ./spelling
 
 // Each problem is a whole message, such as `stock.csv line 3: units is blank`.
 pub data InvalidSheet { problems: List<Text> }
@@ -37,7 +38,7 @@ pub fn each_row(file: Str, text: Str, columns: [Str], handle: fn(Row) fails Inva
 
     var position = 0
     while reader.next() {
-      if reader.row.all(cell => cell.is_blank()) { continue }
+      if reader.row.all(cell => spelling.is_blank(cell)) { continue }
       row = Row { file, line: reader.line, position, names, cells: reader.row }
       {
         if reader.row.size != names.size {
@@ -71,7 +72,7 @@ fn separator_of(text: Str, columns: [Str]) -> csv.Separator {
 
 fn read_headings(edit reader: csv.Reader) -> List<Text> {
   if not reader.next() { return [] }
-  reader.row.map(name => name.trim().lower_ascii().replace(" ", "_"))
+  reader.row.map(name => spelling.key(name).replace(" ", "_"))
 }
 
 pub fn Row.cell(self, column: Str) -> Str {
@@ -85,14 +86,17 @@ pub fn Row.message(self, text: Str) -> Text { "{@file} line {@line}: {text}" }
 // The failure for a cell, as in `units "ten" isn't a whole number`.
 pub fn Row.invalid(self, column: Str, complaint: Str) -> InvalidRow {
   cell = @cell(column)
-  reason = if cell.is_empty() { "{column} is blank" } else { "{column} \"{cell}\" {complaint}" }
-  InvalidRow { reason }
+  if cell.is_empty() { return blank(column) }
+  InvalidRow { reason: "{column} \"{cell}\" {complaint}" }
 }
+
+fn blank(column: Str) -> InvalidRow { InvalidRow { reason: "{column} is blank" } }
 
 // A cell that isn't blank, and is safe to print on one line.
 pub fn Row.name(self, column: Str) -> Text {
   cell = @cell(column)
-  if cell.is_empty() or cell.chars.any(c => c.is_unsafe_to_print()) {
+  if spelling.is_blank(cell) { fail blank(column) }
+  if cell.chars.any(c => c.is_unsafe_to_print()) {
     fail @invalid(column, "has a line break or another control character")
   }
 
@@ -100,7 +104,7 @@ pub fn Row.name(self, column: Str) -> Text {
 }
 
 // A name in the form that's compared, so that "Ahero" and "AHERO" are one clinic.
-pub fn Row.key(self, column: Str) -> Text { unicode.name_key(@name(column)) }
+pub fn Row.key(self, column: Str) -> Text { spelling.key(@name(column)) }
 
 pub fn Row.count(self, column: Str) -> Count { @count_from(0, column) }
 
