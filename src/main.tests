@@ -1052,3 +1052,41 @@ test "an invisible character doesn't get a batch counted twice" with scenarios {
     )
   })
 }
+
+test "a row that ditto marks swallow is a warning, and is read as a remark" with scenarios {
+  var stock = ""
+  for at, line in example().stock.lines() {
+    remark = match at + 1 {
+      1 => "remarks"
+      3 => "checked"
+      4 | 5 => `"`
+      else => ""
+    }
+
+    stock += "{line},{remark}\n"
+  }
+
+  stdout = """
+    Forecast for 2027-01-08 to 2027-04-07, if nothing is moved
+
+    Shortages
+    =========
+    Item          Facility  Units  Cartons  Short on
+    Gloves        Ahero       400        1  2027-02-27 to 2027-04-07
+    Gloves        Kombewa    1560        4  2027-01-08 to 2027-02-28
+    Gloves        Muhoroni   1600        4  2027-01-18 to 2027-04-07
+    Malaria test  Ahero       820        9  2027-01-16 to 2027-04-07
+    Oxytocin      Kombewa     125        3  2027-01-14 to 2027-04-07
+
+    Expiring unused
+    ===============
+    Item          Facility         Batch    Units  Expires
+    Malaria test  Muhoroni         MT-0712    616  2027-03-15
+    Oxytocin      County Hospital  OX-114     285  2027-03-31
+
+    """
+  with_sheets(Sheets { ..example(), stock }, () => {
+    expect run_command("{example_command} --forecast")
+      == warned(stdout, "stock.csv line 4: this row runs on to line 5, inside quotation marks")
+  })
+}
