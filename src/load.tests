@@ -209,6 +209,7 @@ test "each row of a batch is compared with its first, and lines are numbered as 
     Hospital,Gloves,G1,5,2027-03-31,
     """
   expect warnings(Sheets { ..every_shelf(), stock }) == [
+    "stock.csv line 4: this row runs on to line 5, inside quotation marks",
     "stock.csv line 6: this batch has another expiry date on line 4",
     "stock.csv line 7: this batch has another expiry date on line 4",
   ]
@@ -376,4 +377,98 @@ test "no way of typing a name gets it listed twice" (quirks: List<Quirk>) {
   }
 
   expect problems(entered).map(problem => problem.contains("is listed twice")) == [true]
+}
+
+fn runs_on(file: Str, first: Int, last: Int) -> Text {
+  "{file} line {first}: this row runs on to line {last}, inside quotation marks"
+}
+
+// What's typed in a row's two columns of remarks, and the lines that have nothing else, below it.
+data Remarks { before: Text, after: Text, blank_lines: Few, blank_rows: List<Few> }
+
+type Few = Int where 0 <= it <= 3
+
+// Returns the sheet with those remarks, and a warning for each row that then takes several lines.
+fn remarked(file: Str, text: Str, drawn: [Remarks], ending: Str) -> (Text, List<Text>) {
+  lines = text.lines().filter(line => not line.is_empty())
+  var rows: List<Text> = []
+  for at, line in lines[1..] {
+    remarks = drawn.get(at) else Remarks { before: "", after: "", blank_lines: 0, blank_rows: [] }
+    rows.push("{quoted(remarks.before)},{line},{quoted(remarks.after)}")
+    rows.grow_by(remarks.blank_lines, "")
+    rows.append(remarks.blank_rows.map(breaks => "{quoted(ending.repeat(breaks))},,"))
+  }
+
+  var typed = "\"Checked{ending}by\",{lines[0]},remarks{ending}", expected = List<Text>()
+  for row in rows {
+    first = typed.count("\n") + 1
+    typed += "{row}{ending}"
+    if typed.count("\n") > first { expected.push(runs_on(file, first, typed.count("\n"))) }
+  }
+
+  (typed, expected)
+}
+
+fn quoted(cell: Str) -> Text { "\"{cell.replace(`"`, `""`)}\"" }
+
+fn rows_in_every_sheet() -> Sheets {
+  entered = sheets(
+    usage: ["Ahero,Gloves,1,1", "Bondo,Gloves,1,1", "Bondo,Vaccine,1,1"],
+    stock: ["Ahero,Gloves,A,1,never", "Ahero,Gloves,B,1,never", "Bondo,Gloves,A,1,never"],
+    deliveries: ["Ahero,Gloves,2027-01-05,9,", "Bondo,Gloves,2027-01-05,9,"],
+    trips: ["T,2027-01-05,Akinyi,Hospital,Ahero,4,1", "T,2027-01-05,Akinyi,Ahero,Bondo,4,1"],
+  )
+  with_prices(entered, ["Gloves,1,1,1", "Vaccine,1,1,1"])
+}
+
+test "in every sheet, just the rows that take several lines get a warning" (drawn: List<Remarks>) {
+  (plain, ending) = (rows_in_every_sheet(), each("\n", "\r\n"))
+  facilities = remarked("facilities.csv", plain.facilities, drawn, ending)
+  items = remarked("items.csv", plain.items, drawn, ending)
+  usage = remarked("usage.csv", plain.usage, drawn, ending)
+  stock = remarked("stock.csv", plain.stock, drawn, ending)
+  deliveries = remarked("deliveries.csv", plain.deliveries, drawn, ending)
+  trips = remarked("trips.csv", plain.trips, drawn, ending)
+  prices = remarked("prices.csv", plain.prices else panic("it has prices"), drawn, ending)
+  entered = Sheets {
+    facilities: facilities.0,
+    items: items.0,
+    usage: usage.0,
+    stock: stock.0,
+    deliveries: deliveries.0,
+    trips: trips.0,
+    prices: prices.0,
+  }
+
+  expect load(entered, counted, 30) == Loaded {
+    ..load(plain, counted, 30),
+    warnings: facilities.1 + items.1 + usage.1 + stock.1 + deliveries.1 + trips.1 + prices.1,
+  }
+}
+
+test "wherever two ditto marks are, no batch goes missing without a word" {
+  (first, last) = (each(1..=5), each(1..=5))
+  (first_column, last_column) = (each(0..=5), each(0..=5))
+  var rows = List.filled_by(5, at => "Ahero,Gloves,B{at},1,never,")
+  rows[0] = "facility,item,batch,units,expires,"
+  var cells = rows.map(row => row.split(',').map(cell => "{cell}"))
+  cells[first - 1][first_column] = `"`
+  cells[last - 1][last_column] = `"`
+
+  stock = cells.map(row => "{row.join(",")}\n").join("")
+  loaded = load(Sheets { ..every_shelf(), stock }, counted, 30) catch _ { return }
+  expect loaded.county.batches.size < 4
+  expect loaded.warnings == [runs_on("stock.csv", min(first, last), max(first, last))]
+}
+
+test "on one line, the warning that it runs on comes first" {
+  var entered = every_shelf()
+  entered.stock += "Ahero,Gloves,G1,5,never\nBondo,Gloves,G1,\"5\n\",2027-03\n"
+  entered.deliveries += "Ahero,Gloves,2026-12-31,\"9\n\",\n"
+  expect warnings(entered) == [
+    runs_on("stock.csv", 4, 5),
+    "stock.csv line 4: this batch has another expiry date on line 3",
+    runs_on("deliveries.csv", 3, 4),
+    "the delivery of Gloves to Ahero was due on 2026-12-31, and isn't counted",
+  ]
 }
