@@ -2,6 +2,7 @@
 
 ## Open questions for the owner
 - **Should `--keep N` free stock that a facility needs before a listed delivery?** Say a clinic has 500 gloves, uses 10 a day, and its next delivery is 40 days after the count. By the ticket's words, `--keep 30` frees two cartons of 100, and the clinic then has none for 10 days. That breaks rule 2, which the ticket doesn't name, so the rule stands and the clinic gives one. The hospital is treated the same. So `--keep` makes a difference only where no delivery to the giver is listed after the trip.
+- **Should a header that runs on be warned of?** The ticket asks for a warning only below the header, but also that no line joins another row without one, and ditto marks on lines 1 and 2 make the first row part of a heading. So a header that spans lines is warned of just if one of its headings holds as many separators as a whole row has. A heading that's only wrapped isn't.
 
 ## Rules that must always hold
 1. Only whole cartons move, and no unit of any batch is created or lost.
@@ -19,6 +20,7 @@
 13. With or without `--keep`, what a facility gives never leaves it shorter on any day of the period, even after its next delivery.
 14. `--keep` only frees stock: a carton that may be given without it may be given with it.
 15. `--driver` prints all of that driver's notes, however the name is spaced.
+16. No line becomes part of another row without a warning.
 
 ## Other rules that a user would notice
 - A carton is transferred only where all of it will be used, even if it otherwise expires at the giver. One is bought even if just one of its units is needed in the period.
@@ -49,5 +51,6 @@
 - A sheet's cells are separated by commas, semicolons, tabs or bars. A column that's read has to be there just once.
 - Headings, kinds and storage are compared as names are. A row whose cells would all be blank names is skipped.
 - In `--driver` or a heading, a tab or a line break counts as a space.
+- A row that spans lines is warned of even if it's blank, and so is skipped.
 - Legs that don't join up are reported only once the rows above them in trips.csv can be read.
 - Every number in a sheet is whole and at most 1,000,000,000, which keeps the arithmetic exact.

@@ -32,10 +32,11 @@ Copy [example/](example) and edit its seven sheets in a spreadsheet. prices.csv 
 | trips.csv | trip, date, driver, from, to, ordinary_space, cold_space | one leg of a trip, in the order that it's driven, with its spare space in cartons |
 | prices.csv | item, price, lead_days, priority | an item that can be bought: its price per carton, the days until it's due at the hospital, and its priority, where 1 comes first |
 
-Likely slips get a warning on standard error, by sheet and then by line. A warning changes neither the report nor the exit code, and a run with mistakes in a sheet lists only those.
+Likely slips get a warning on standard error, by sheet as read and then by line. On one line, "runs on" comes first. A warning changes neither the report nor the exit code, and a run with mistakes in a sheet lists only those.
 
 | Sheet | There's a warning for | The plan |
 |-|-|-|
+| any that's read | each row below the header that runs on to another line, inside quotation marks. It may have a real remark of several lines, or two ditto marks `"` may have swallowed the rows between them | reads those lines as one row |
 | stock.csv | each row whose expiry differs from that of the first row with its item and batch | believes each row |
 | deliveries.csv | each row dated before `--counted` | doesn't count it |
 | deliveries.csv | each other row that repeats an earlier one | counts both |

@@ -50,7 +50,7 @@ pub fn load(sheets: Sheets, counted: time.Date, period_end: Day, keep: Day? = no
 fn read_facilities(text: Str, counted: time.Date, period_end: Day, keep: Day?) -> Loader {
   var facilities = List<Facility>(), facility_ids = Map<Text, FacilityId>()
   var hospitals = List<FacilityId>()
-  sheet.each_row("facilities.csv", text, ["facility", "kind"], row => {
+  warnings = sheet.each_row("facilities.csv", text, ["facility", "kind"], (row, _) => {
     id = FacilityId(facilities.size)
     add_name(edit facility_ids, row, "facility", id)
     facilities.push(Facility { name: row.name("facility") })
@@ -65,7 +65,8 @@ fn read_facilities(text: Str, counted: time.Date, period_end: Day, keep: Day?) -
     problems: ["facilities.csv: exactly one facility has to be of the kind hospital"],
   }
 
-  Loader { county: County { counted, period_end, keep, facilities, hospital }, facility_ids }
+  county = County { counted, period_end, keep, facilities, hospital }
+  Loader { county, facility_ids, warnings }
 }
 
 fn add_name<Id>(edit ids: Map<Text, Id>, row: Row, column: Str, take id: Id) {
@@ -75,7 +76,8 @@ fn add_name<Id>(edit ids: Map<Text, Id>, row: Row, column: Str, take id: Id) {
 }
 
 fn Loader.read_items(edit self, text: Str) {
-  sheet.each_row("items.csv", text, ["item", "units_per_carton", "storage"], row => {
+  columns = ["item", "units_per_carton", "storage"]
+  @warnings += sheet.each_row("items.csv", text, columns, (row, _) => {
     units_per_carton = row.positive_count("units_per_carton")
     storage = Storage.from_name(row.key("storage"))
       else fail row.invalid("storage", "isn't ordinary or chilled")
@@ -85,7 +87,8 @@ fn Loader.read_items(edit self, text: Str) {
 }
 
 fn Loader.read_usage(edit self, text: Str) {
-  sheet.each_row("usage.csv", text, ["facility", "item", "units", "days"], row => {
+  columns = ["facility", "item", "units", "days"]
+  @warnings += sheet.each_row("usage.csv", text, columns, (row, _) => {
     (facility, item) = (@facility(row), @item(row))
     if @shelf_ids.has((facility, item)) {
       fail row.invalid("item", "is listed twice for this facility")
@@ -101,7 +104,8 @@ data ListedExpiry { line: Int, expired: Day }
 
 fn Loader.read_stock(edit self, text: Str) {
   var seen = Set<(ShelfId, Text)>(), first_expiries = Map<(ItemId, Text), ListedExpiry>()
-  sheet.each_row("stock.csv", text, ["facility", "item", "batch", "units", "expires"], row => {
+  columns = ["facility", "item", "batch", "units", "expires"]
+  @warnings += sheet.each_row("stock.csv", text, columns, (row, edit warnings) => {
     shelf = @shelf(row)
     if not seen.add((shelf, row.key("batch"))) {
       fail row.invalid("batch", "is listed twice for this facility and item")
@@ -117,7 +121,7 @@ fn Loader.read_stock(edit self, text: Str) {
     listed = ListedExpiry { line: row.line, expired: batch.expired }
     first = first_expiries.get_or_insert((shelf.item, row.key("batch")), listed)
     if listed.expired != first.expired {
-      @warnings.push(row.message("this batch has another expiry date on line {first.line}"))
+      warnings.push(row.message("this batch has another expiry date on line {first.line}"))
     }
 
     @county.shelves[shelf].batches.push(BatchId(@county.batches.size))
@@ -127,7 +131,8 @@ fn Loader.read_stock(edit self, text: Str) {
 
 fn Loader.read_deliveries(edit self, text: Str) {
   var first_lines = Map<(ShelfId, Lot), Int>()
-  sheet.each_row("deliveries.csv", text, ["facility", "item", "date", "units", "expires"], row => {
+  columns = ["facility", "item", "date", "units", "expires"]
+  @warnings += sheet.each_row("deliveries.csv", text, columns, (row, edit warnings) => {
     shelf = @shelf(row)
     date = row.date("date")
     lot = Lot {
@@ -140,13 +145,13 @@ fn Loader.read_deliveries(edit self, text: Str) {
 
     // It either came, and is in the stock count, or it's late, and nobody should rely on it.
     if lot.ready < 0 {
-      @warnings.push(
+      warnings.push(
         "the delivery of {shelf.item.name} to {shelf.facility.name} was due on {date}, and isn't counted"
       )
     } else {
       first = first_lines.get_or_insert((shelf, lot), row.line)
       if first != row.line {
-        @warnings.push(row.message("this repeats line {first}, and both are counted"))
+        warnings.push(row.message("this repeats line {first}, and both are counted"))
       }
 
       @county.shelves[shelf].deliveries.push(lot)
@@ -160,7 +165,7 @@ fn Loader.read_trips(edit self, text: Str) {
   var trips = Map<(Text, Day), Trip>(), legs_placed = 0
   var first_outside: Int? = none
   columns = ["trip", "date", "driver", "from", "to", "ordinary_space", "cold_space"]
-  sheet.each_row("trips.csv", text, columns, row => {
+  @warnings += sheet.each_row("trips.csv", text, columns, (row, _) => {
     day = @county.day_of(row.date("date"))
     if first_outside is none and not @county.is_in_period(day) { first_outside = row.line }
     (from, to) = (@facility(row, "from"), @facility(row, "to"))
@@ -200,9 +205,10 @@ fn Loader.read_trips(edit self, text: Str) {
   @county.trips = trips.values().sorted_by(trip => trip.day)
 }
 
-fn Loader.read_prices(self, text: Str) -> Map<ItemId, Price> {
+fn Loader.read_prices(edit self, text: Str) -> Map<ItemId, Price> {
   var seen = Set<ItemId>(), prices = Map<ItemId, Price>()
-  sheet.each_row("prices.csv", text, ["item", "price", "lead_days", "priority"], row => {
+  columns = ["item", "price", "lead_days", "priority"]
+  @warnings += sheet.each_row("prices.csv", text, columns, (row, _) => {
     item = @item(row)
     if not seen.add(item) { fail row.invalid("item", "is listed twice") }
     prices[item] = Price {

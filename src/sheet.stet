@@ -20,11 +20,18 @@ pub type Row {
 }
 
 // Passes each row to `handle`. A bad row doesn't stop the rest, so that one run shows them all.
-// Only broken CSV does, such as a stray quote.
-pub fn each_row(file: Str, text: Str, columns: [Str], handle: fn(Row) fails InvalidRow) {
-  var problems = List<Text>()
+// Only broken CSV does, such as a stray quote. Returns the warnings by line, with those that
+// `handle` adds.
+pub fn each_row(
+  file: Str,
+  text: Str,
+  columns: [Str],
+  handle: fn(Row, edit List<Text>) fails InvalidRow,
+) -> List<Text> {
+  var problems = List<Text>(), warnings = List<Text>()
   {
-    var reader = csv.reader(text, separator_of(text, columns))
+    separator = separator_of(text, columns)
+    var reader = csv.reader(text, separator)
     names = read_headings(edit reader)
     for column in columns {
       match names.count(name => name == column) {
@@ -36,8 +43,14 @@ pub fn each_row(file: Str, text: Str, columns: [Str], handle: fn(Row) fails Inva
 
     if not problems.is_empty() { fail InvalidSheet { problems } }
 
+    // A heading may be wrapped, but one that holds a whole row's separators may have swallowed one.
+    if reader.row.any(cell => cell.bytes.count(c => c == separator) >= names.size - 1) {
+      warn_if_runs_on(edit warnings, file, reader)
+    }
+
     var position = 0
     while reader.next() {
+      warn_if_runs_on(edit warnings, file, reader)
       if reader.row.all(cell => spelling.is_blank(cell)) { continue }
       row = Row { file, line: reader.line, position, names, cells: reader.row }
       {
@@ -45,7 +58,7 @@ pub fn each_row(file: Str, text: Str, columns: [Str], handle: fn(Row) fails Inva
           fail InvalidRow { reason: "a row has a different number of cells than the header" }
         }
 
-        handle(row)
+        handle(row, edit warnings)
       } catch e {
         problems.push(row.message(e.reason))
       }
@@ -53,11 +66,24 @@ pub fn each_row(file: Str, text: Str, columns: [Str], handle: fn(Row) fails Inva
       position += 1
     }
   } catch csv.ParseError(e) {
-    problems.push("{file} line {e.line}: {e.kind.message()}")
+    problems.push(at_line(file, e.line, "{e.kind.message()}"))
   }
 
   if not problems.is_empty() { fail InvalidSheet { problems } }
+  warnings
 }
+
+// A remark may have several lines, but two ditto marks also make one cell of all between them.
+fn warn_if_runs_on(edit warnings: List<Text>, file: Str, reader: csv.Reader) {
+  last = reader.line + reader.row.sum(cell => cell.count("\n"))
+  if last > reader.line {
+    warnings.push(
+      at_line(file, reader.line, "this row runs on to line {last}, inside quotation marks")
+    )
+  }
+}
+
+fn at_line(file: Str, line: Int, text: Str) -> Text { "{file} line {line}: {text}" }
 
 const separators: List<csv.Separator> = [',', ';', '\t', '|']
 
@@ -81,7 +107,7 @@ pub fn Row.cell(self, column: Str) -> Str {
 }
 
 // A mistake or a warning, with the place where the officer will find this row.
-pub fn Row.message(self, text: Str) -> Text { "{@file} line {@line}: {text}" }
+pub fn Row.message(self, text: Str) -> Text { at_line(@file, @line, text) }
 
 // The failure for a cell, as in `units "ten" isn't a whole number`.
 pub fn Row.invalid(self, column: Str, complaint: Str) -> InvalidRow {

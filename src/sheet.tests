@@ -2,7 +2,7 @@ import ./fixtures { Quirk, retyped }
 
 fn read_packs(text: Str) -> List<Text> {
   var packs = List<Text>()
-  each_row("packs.csv", text, ["item_name", "units", "expires"], row => {
+  _ = each_row("packs.csv", text, ["item_name", "units", "expires"], (row, _) => {
     expiry = if row.expiry("expires") is some(date) { "{date}" } else { "-" }
     packs.push("{row.name("item_name")} {row.positive_count("units")} {expiry}")
   }) catch e {
