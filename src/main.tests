@@ -1090,3 +1090,27 @@ test "a row that ditto marks swallow is a warning, and is read as a remark" with
       == warned(stdout, "stock.csv line 4: this row runs on to line 5, inside quotation marks")
   })
 }
+
+test "trips that are pasted twice are a warning, and both laps are driven" with scenarios {
+  var entered = example()
+  entered.trips += example().trips.cut('\n').1 else panic("there are rows below the header")
+  second_lap = """
+
+    Stop 4: Kombewa
+    Nothing to load or unload.
+
+    Stop 5: County Hospital
+    Nothing to load or unload.
+
+    """
+  warnings = List.filled_by(
+    7,
+    at => "trips.csv line {at + 9}: this repeats line {at + 2}, and both are driven",
+  )
+  with_sheets(entered, () => {
+    expect run_command("{example_command} --driver Akinyi") == CommandResult {
+      stdout: example_vaccine_note + second_lap,
+      stderr: warnings.map(warning => "clinic-share: warning: {warning}\n").join(""),
+    }
+  })
+}
