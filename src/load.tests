@@ -1,6 +1,7 @@
 import ./fixtures {
   Quirk, ahero, bondo, chiga, county_of, hospital, retyped, sheets, counted, with_prices,
 }
+import ./replay
 
 fn problems(entered: Sheets) -> List<Text> {
   _ = county_of(entered) catch e { return e.problems }
@@ -303,20 +304,92 @@ table TripDate | cell: Str    | is_outside: Bool {
 
 test "one warning counts the trips outside the period" (legs: List<(TypedName, TripDate)>) {
   var trips = "trip,date,driver,from,to,ordinary_space,cold_space\n"
-  var outside = List<(Int, TripDate)>()
-  for (name, date) in legs {
+  var outside = List<(Int, TripDate)>(), repeated = List<Text>()
+  for at, (name, date) in legs {
     trips += "{name.cell},{date.cell},Akinyi,Ahero,Ahero,4,1\n"
-    if date.is_outside { outside.push_unique((name.meaning, date)) }
+    if date.is_outside {
+      outside.push_unique((name.meaning, date))
+    } else if legs[..at].find_where(leg => leg.0.meaning == name.meaning and leg.1 == date)
+        is some(first) {
+      repeated.push(repeats(at + 2, first + 2))
+    }
   }
 
   given = warnings(Sheets { ..sheets(), trips })
   if legs.find_where(((_, date)) => date.is_outside) is some(first) {
-    expect given == [
-      "trips.csv: trips outside the period aren't used: {outside.size}, the first on line {first + 2}",
-    ]
+    expect given
+      == repeated + [
+        "trips.csv: trips outside the period aren't used: {outside.size}, the first on line {first + 2}",
+      ]
   } else {
-    expect given == []
+    expect given == repeated
   }
+}
+
+fn repeats(line: Int, first: Int) -> Text {
+  "trips.csv line {line}: this repeats line {first}, and both are driven"
+}
+
+// The period is days 0 to 2.
+type LegDay = Int where -1 <= it <= 3
+type Stop = hospital | ahero | bondo
+
+data Leg {
+  trip: TypedName,
+  day: LegDay,
+  from: Stop,
+  to: Stop,
+  space: Few,
+  is_below_blank_row: Bool,
+  has_long_remark: Bool,
+}
+
+fn Leg.is_with(self, other: Leg) -> Bool {
+  @trip.meaning == other.trip.meaning and @day == other.day
+}
+
+// The warnings about where a leg goes, given the rows above it and their lines.
+fn leg_warnings(leg: Leg, line: Int, above: [(Leg, Int)]) -> List<Text> {
+  var expected = List<Text>()
+  own = above.filter(row => row.0.is_with(leg))
+  if own.first_where(row => row.0.from == leg.from and row.0.to == leg.to) is some((_, first)) {
+    expected.push(repeats(line, first))
+  }
+
+  expected
+}
+
+fn check_trip_warnings(drawn: [Leg]) {
+  var trips = "trip,date,driver,from,to,ordinary_space,cold_space,remarks\n"
+  var rows = List<(Leg, Int)>(), expected = List<Text>()
+  for typed in drawn {
+    // Legs that don't join up are a mistake, and are refused.
+    leg = Leg { ..typed, from: rows.last_where(row => row.0.is_with(typed))?.0.to else typed.from }
+    if leg.is_below_blank_row { trips += ",,,,,,,\n" }
+    line = trips.count("\n") + 1
+    remark = if leg.has_long_remark { quoted("two\nlines") } else { "" }
+    trips += "{leg.trip.cell},{replay.date(leg.day)},Akinyi,{leg.from.name},{leg.to.name},{leg.space},1,{remark}\n"
+
+    if leg.has_long_remark { expected.push(runs_on("trips.csv", line, line + 1)) }
+    if 0 <= leg.day <= 2 { expected.append(leg_warnings(leg, line, rows)) }
+    rows.push((leg, line))
+  }
+
+  outside = rows.filter(row => not 0 <= row.0.day <= 2)
+  if outside.first() is some((_, line)) {
+    unused = Set.of(outside.map(row => (row.0.trip.meaning, row.0.day))).size
+    expected.push(
+      "trips.csv: trips outside the period aren't used: {unused}, the first on line {line}"
+    )
+  }
+
+  loaded = load(Sheets { ..sheets(), trips }, counted, 3)
+  expect loaded.warnings == expected
+  expect loaded.county.trips.sum(trip => trip.spare.size) == rows.size - outside.size
+}
+
+test "just the doubtful rows of trips.csv get a warning, and all are driven" (drawn: List<Leg>) {
+  check_trip_warnings(drawn)
 }
 
 test "prices are read by item, and leave the county as it is" {
