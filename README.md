@@ -40,7 +40,8 @@ Likely slips get a warning on standard error, by sheet as read and then by line.
 | stock.csv | each row whose expiry differs from that of the first row with its item and batch | believes each row |
 | deliveries.csv | each row dated before `--counted` | doesn't count it |
 | deliveries.csv | each other row that repeats an earlier one | counts both |
-| trips.csv | trips outside the period, once for all of them | doesn't use them |
+| trips.csv | each row in the period with the same trip, date, `from` and `to` as an earlier one, whatever its space. A true second lap is warned of too | drives both |
+| trips.csv | trips outside the period, once for all of them, after the sheet's other warnings | doesn't use them |
 
 ## How it decides
 

@@ -159,17 +159,21 @@ fn Loader.read_deliveries(edit self, text: Str) {
   })
 }
 
+data ListedLeg { trip: Text, day: Day, from: FacilityId, to: FacilityId }
+
 // Each row is one leg. A trip is the rows with one name and one date, so a weekly run can keep its
 // name without cartons being left on board from one week to the next.
 fn Loader.read_trips(edit self, text: Str) {
   var trips = Map<(Text, Day), Trip>(), legs_placed = 0
+  var first_lines = Map<ListedLeg, Int>()
   var first_outside: Int? = none
   columns = ["trip", "date", "driver", "from", "to", "ordinary_space", "cold_space"]
-  @warnings += sheet.each_row("trips.csv", text, columns, (row, _) => {
+  @warnings += sheet.each_row("trips.csv", text, columns, (row, edit warnings) => {
     day = @county.day_of(row.date("date"))
     if first_outside is none and not @county.is_in_period(day) { first_outside = row.line }
     (from, to) = (@facility(row, "from"), @facility(row, "to"))
-    edit trip = trips.get_or_insert((row.key("trip"), day), Trip {
+    leg = ListedLeg { trip: row.key("trip"), day, from, to }
+    edit trip = trips.get_or_insert((leg.trip, day), Trip {
       name: row.name("trip"),
       driver: row.name("driver"),
       day,
@@ -192,6 +196,13 @@ fn Loader.read_trips(edit self, text: Str) {
     }
 
     trip.spare.push(Space { ordinary: row.count("ordinary_space"), cold: row.count("cold_space") })
+
+    if @county.is_in_period(day) {
+      first = first_lines.get_or_insert(leg, row.line)
+      if first != row.line {
+        warnings.push(row.message("this repeats line {first}, and both are driven"))
+      }
+    }
   })
 
   if first_outside is some(line) {
