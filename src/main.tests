@@ -1114,3 +1114,41 @@ test "trips that are pasted twice are a warning, and both laps are driven" with 
     }
   })
 }
+
+test "dates that count up are a warning, and make three trips" with scenarios {
+  var entered = example()
+  entered.trips = entered.trips
+    .replace("11,Otieno,Ahero", "12,Otieno,Ahero")
+    .replace("11,Otieno,Muhoroni", "13,Otieno,Muhoroni")
+  stdout = """
+    Transfer note for Akinyi
+    ========================
+    Trip: Vaccine run
+    Date: Wednesday 2027-01-13
+    Plan: 2027-01-08 to 2027-04-07
+
+    Stop 1: County Hospital
+    Action  Cartons  Units  Item      Batch    Expires     Space     Details
+    Load          2   1000  Gloves    GL-2611  2029-10-31  ordinary  for Kombewa
+    Load          2    100  Oxytocin  OX-114   2027-03-31  COLD      for Kombewa
+    Signed for the facility: ____________________  Driver: ____________________
+
+    Stop 2: Kombewa
+    Action  Cartons  Units  Item      Batch    Expires     Space     Details
+    Unload        2   1000  Gloves    GL-2611  2029-10-31  ordinary  from County Hospital
+    Unload        2    100  Oxytocin  OX-114   2027-03-31  COLD      from County Hospital
+    Signed for the facility: ____________________  Driver: ____________________
+
+    Stop 3: County Hospital
+    Nothing to load or unload.
+
+    """
+  stderr = """
+    clinic-share: warning: trips.csv line 3: this follows on from line 2, but its date makes it another trip
+    clinic-share: warning: trips.csv line 4: this follows on from line 3, but its date makes it another trip
+
+    """
+  with_sheets(entered, () => {
+    expect run_command("{example_command} --driver Akinyi") == CommandResult { stdout, stderr }
+  })
+}
