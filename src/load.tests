@@ -356,6 +356,18 @@ fn leg_warnings(leg: Leg, line: Int, above: [(Leg, Int)]) -> List<Text> {
     expected.push(repeats(line, first))
   }
 
+  (previous, previous_line) = above.last() else return expected
+  began = above.first_where(row => row.0.is_with(previous))?.0.from
+  if own.is_empty()
+      and previous.is_with(Leg { ..leg, day: previous.day })
+      and previous.day == leg.day - 1
+      and previous.to == leg.from
+      and previous.to != began {
+    expected.push(
+      "trips.csv line {line}: this follows on from line {previous_line}, but its date makes it another trip"
+    )
+  }
+
   expected
 }
 
@@ -390,6 +402,23 @@ fn check_trip_warnings(drawn: [Leg]) {
 
 test "just the doubtful rows of trips.csv get a warning, and all are driven" (drawn: List<Leg>) {
   check_trip_warnings(drawn)
+}
+
+// Chance alone seldom puts a row just below the leg that it follows on from.
+test "a round gets those warnings wherever its dates count up" (
+  start: Leg,
+  steps: List<(Stop, Bool)>,
+  others: List<Leg>,
+) {
+  var round: List<Leg> = [start]
+  for (to, is_next_day) in steps {
+    last = round[round.size - 1]
+    day = LegDay.of(last.day + if is_next_day { 1 } else { 0 }) else break
+    round.push(Leg { ..last, day, from: last.to, to })
+  }
+
+  check_trip_warnings(round + others)
+  check_trip_warnings(others + round)
 }
 
 test "prices are read by item, and leave the county as it is" {
