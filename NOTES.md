@@ -52,5 +52,6 @@
 - Headings, kinds and storage are compared as names are. A row whose cells would all be blank names is skipped.
 - In `--driver` or a heading, a tab or a line break counts as a space.
 - A row that spans lines is warned of even if it's blank, and so is skipped.
+- The "row just above" a leg is the nearest that isn't blank, even if it's dated before the period.
 - Legs that don't join up are reported only once the rows above them in trips.csv can be read.
 - Every number in a sheet is whole and at most 1,000,000,000, which keeps the arithmetic exact.

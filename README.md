@@ -41,6 +41,7 @@ Likely slips get a warning on standard error, by sheet as read and then by line.
 | deliveries.csv | each row dated before `--counted` | doesn't count it |
 | deliveries.csv | each other row that repeats an earlier one | counts both |
 | trips.csv | each row in the period with the same trip, date, `from` and `to` as an earlier one, whatever its space. A true second lap is warned of too | drives both |
+| trips.csv | each row in the period that starts a trip where the row just above ended, with the same trip name and the next day's date, unless that row brought its trip back to where it began. A true overnight trip is warned of too | takes it as another trip |
 | trips.csv | trips outside the period, once for all of them, after the sheet's other warnings | doesn't use them |
 
 ## How it decides

@@ -161,11 +161,18 @@ fn Loader.read_deliveries(edit self, text: Str) {
 
 data ListedLeg { trip: Text, day: Day, from: FacilityId, to: FacilityId }
 
+fn ListedLeg.follows_overnight(self, above: ListedLeg) -> Bool {
+  @trip == above.trip and @day == above.day + 1 and @from == above.to
+}
+
 // Each row is one leg. A trip is the rows with one name and one date, so a weekly run can keep its
 // name without cartons being left on board from one week to the next.
 fn Loader.read_trips(edit self, text: Str) {
   var trips = Map<(Text, Day), Trip>(), legs_placed = 0
   var first_lines = Map<ListedLeg, Int>()
+
+  // the row above and its line, unless it ends a round trip
+  var still_out: (ListedLeg, Int)? = none
   var first_outside: Int? = none
   columns = ["trip", "date", "driver", "from", "to", "ordinary_space", "cold_space"]
   @warnings += sheet.each_row("trips.csv", text, columns, (row, edit warnings) => {
@@ -181,6 +188,7 @@ fn Loader.read_trips(edit self, text: Str) {
       spare: [],
     })
 
+    starts_trip = trip.stops.size == 1
     reached = trip.stops[trip.stops.size - 1]
     is_a_leg_missing = legs_placed < row.position
     trip.stops.push(to)  // Even after a mistake below, the next row carries on from here.
@@ -202,7 +210,15 @@ fn Loader.read_trips(edit self, text: Str) {
       if first != row.line {
         warnings.push(row.message("this repeats line {first}, and both are driven"))
       }
+
+      if starts_trip and still_out is some((above, line)) and leg.follows_overnight(above) {
+        warnings.push(
+          row.message("this follows on from line {line}, but its date makes it another trip")
+        )
+      }
     }
+
+    still_out = if to == trip.stops[0] { none } else { (leg, row.line) }
   })
 
   if first_outside is some(line) {
