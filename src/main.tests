@@ -1152,3 +1152,57 @@ test "dates that count up are a warning, and make three trips" with scenarios {
     expect run_command("{example_command} --driver Akinyi") == CommandResult { stdout, stderr }
   })
 }
+
+// Ahero is short of test kits and gloves, and its one trip has one place.
+fn county_with_one_place(gloves_priority: Int, stock: [Str] = []) -> Sheets {
+  entered = sheets(["Ahero,Test kits,1,1", "Ahero,Gloves,1,1"], stock, trips: [
+    "Lab run,2027-01-11,Otieno,Hospital,Ahero,1,0",
+  ])
+  Sheets {
+    ..with_prices(entered, ["Test kits,6000,1,1", "Gloves,1000,1,{gloves_priority}"]),
+    items: "item,units_per_carton,storage\nGloves,100,ordinary\nTest kits,100,ordinary\n",
+  }
+}
+
+const order_of_gloves = """
+  Order: 1000 of a budget of 5999
+  ===============================
+  Item    Cartons  Units  Price  Cost  Due
+  Gloves        1    100   1000  1000  2027-01-09
+
+  Where the order goes
+  ====================
+  Item    Facility  Cartons  Leaves with
+  Gloves  Ahero           1  Lab run on 2027-01-11
+
+  """
+
+test "a carton that cost too much says budget, though a cheaper one took its place" with scenarios {
+  sections = """
+    {order_of_gloves}
+    Still short after the order
+    ===========================
+    Item       Facility  Units  Cartons  Why             Short on
+    Gloves     Ahero         4        1  no way in time  2027-01-08 to 2027-01-11
+    Test kits  Ahero        20        1  budget          2027-01-08 to 2027-01-27
+
+    """
+  with_sheets(county_with_one_place(gloves_priority: 2), () => {
+    expect printed_order(6000).contains("Test kits  Ahero           1  Lab run on 2027-01-11")
+    expect printed_order(5999) == sections
+  })
+}
+
+test "a carton whose place went before its turn has no way, whatever it cost" with scenarios {
+  sections = """
+    {order_of_gloves}
+    Still short after the order
+    ===========================
+    Item       Facility  Units  Cartons  Why             Short on
+    Gloves     Ahero         4        1  no way in time  2027-01-08 to 2027-01-11
+    Test kits  Ahero        10        1  no way in time  2027-01-18 to 2027-01-27
+
+    """
+  entered = county_with_one_place(gloves_priority: 1, stock: ["Ahero,Test kits,TK-1,10,never"])
+  with_sheets(entered, () => { expect printed_order(5999) == sections })
+}
