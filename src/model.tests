@@ -49,11 +49,13 @@ pub data Lift { journey: Int, start: Int, end: Int }
 // One carton that's bought. It has no lift if it stays at the hospital.
 pub data Purchase { item: Int, facility: Int, lift: Lift? }
 
-// `aboard` has the item of each carton, by journey, leg and kind of space.
+// `aboard` has the item of each carton, by journey, leg and kind of space. `too_dear` has each
+// carton that would have been bought next, but cost more than was left.
 pub data Moves {
   given: List<Handover> = [],
   received: List<Handover> = [],
   bought: List<Purchase> = [],
+  too_dear: List<Purchase> = [],
   aboard: Map<(Int, Int, Storage), List<Int>> = Map(),
 }
 
@@ -97,6 +99,26 @@ pub fn draw(seed: u64) -> World {
 pub fn draw_with_keep(seed: u64) -> World {
   var rng = random.new(~seed)
   World { ..draw(seed), keep: period + rng.below(if rng.chance(0.5) { 5 } else { 30 }) }
+}
+
+// There's little stock or money, and one trip with a place or two, which cheap and dear cartons
+// compete for.
+pub fn draw_scarce(seed: u64) -> World {
+  var rng = random.new(~seed)
+  var world = World { ..draw(seed), budget: rng.below(20) }
+  world.batches.truncate(rng.below(3))
+  stops = List.filled_by(3, at => (world.hospital + at) % facility_count)
+  space = List.filled_by(2, _ => [rng.between(1, 2), 1])
+  world.journeys = [Journey { name: 0, driver: 0, day: rng.between(3, 10), stops, space }]
+  for edit item in world.items {
+    if rng.chance(0.7) { item.storage = :ordinary }
+  }
+
+  for _, edit terms in world.terms {
+    terms.price = if rng.chance(0.5) { 1 } else { rng.between(2, 30) }
+  }
+
+  world
 }
 
 // The rows are in no order, and some facilities have none for an item.
@@ -428,13 +450,14 @@ pub fn World.with_order(self, take moves: Moves) -> Moves {
     var choices = List<((Int, Int, Int), Purchase)>()
     for row, rate in @rates {
       (day, carton) = @next_purchase(moves, rate.facility, rate.item) else continue
-      terms = @terms[rate.item]
-      if @cost(moves) + terms.price <= @budget {
-        choices.push(((terms.priority, day, row), carton))
-      }
+      choices.push(((@terms[rate.item].priority, day, row), carton))
     }
 
-    (_, chosen) = choices.min_by(choice => choice.0) else return moves
+    in_turn = choices.sorted_by(choice => choice.0).map(choice => choice.1)
+    left = @budget - @cost(moves)
+    passed = in_turn.find_where(carton => @terms[carton.item].price <= left) else in_turn.size
+    moves.too_dear.extend(in_turn[..passed])
+    chosen = in_turn.get(passed) else return moves
     moves.bought.push(chosen)
     lift = chosen.lift else continue
     for leg in lift.start..lift.end {

@@ -277,7 +277,7 @@ fn expected_still_short(world: World, moves: Moves) -> List<List<Text>> {
     (item, facility) = (digits(row[0]), digits(row[1]))
     why: Text = if not world.terms.has(item) {
       "no price"
-    } else if world.next_purchase(moves, facility, item) is not none {
+    } else if moves.too_dear.any(carton => carton.facility == facility and carton.item == item) {
       "budget"
     } else {
       "no way in time"
@@ -322,6 +322,27 @@ fn check_order(world: World) -> Trial {
 test "a printed order is the model's, and keeps every rule" (seed: u64) {
   _ = check_order(model.draw(seed))
   _ = check_order(model.draw_with_keep(seed))
+  _ = check_order(model.draw_scarce(seed))
+}
+
+test "a shortage that one more shilling would buy for says budget" (seed: u64) {
+  world = model.draw_scarce(seed)
+  loaded = load.load(as_sheets(world), fixtures.counted, model.period)
+  county = loaded.county
+  decided = planner.make_plan(county)
+  for budget in 0..30 {
+    bought = buyer.make_order(decided, loaded.prices, budget)
+    richer = buyer.make_order(decided, loaded.prices, budget + 1)
+    rows = still_short_table(bought).lines().map(line => cells_of(line))
+    for at, shelf in county.shelves {
+      if richer.lines[at].sum(line => line.cartons) <= bought.lines[at].sum(line => line.cartons) {
+        continue
+      }
+
+      names = [county.items[shelf.item].name, county.facilities[shelf.facility].name]
+      expect rows.filter(row => row.first_items(2) == names).map(row => row[4]) == ["budget"]
+    }
+  }
 }
 
 fn Trial.order_cases(self) -> List<(Text, Bool)> {
@@ -355,6 +376,19 @@ test "the model's orders have each awkward case" {
   }
 
   expect orders_with.entry_list().filter(entry => entry.value <= 50) == []
+}
+
+test "in the model's scarce counties, a cheaper carton often takes a dear one's place" {
+  set_time_limit(120s)
+  var displaced = 0
+  for seed in 0..1000 {
+    Trial { world, moves, .. } = check_order(model.draw_scarce(u64(seed)))
+    if moves.too_dear.any(dear => world.next_purchase(moves, dear.facility, dear.item) is none) {
+      displaced += 1
+    }
+  }
+
+  expect displaced > 50
 }
 
 fn Trial.keep_cases(self) -> List<(Text, Bool)> {
