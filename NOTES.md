@@ -47,7 +47,7 @@
 - Items of equal priority take turns by their days of shortage, whatever they cost.
 - A trip that takes bought cartons of an item to one clinic twice has a row at each stop of its note, and one row under "Where the order goes".
 - The "fewest legs" of a tie are those that the bought carton rides, and not those of the whole trip.
-- `Why` is judged by the space that's left after the whole order. So a shortage that was passed over for its price says `no way in time` if cheaper cartons then filled the vehicle.
+- A carton that's passed over for its price holds no place, so several shortages may say `budget` where there was room for just one.
 - A sheet's cells are separated by commas, semicolons, tabs or bars. A column that's read has to be there just once.
 - Headings, kinds and storage are compared as names are. A row whose cells would all be blank names is skipped.
 - In `--driver` or a heading, a tab or a line break counts as a space.

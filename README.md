@@ -65,8 +65,8 @@ The drivers' notes show these cartons with the batch `(order)`. The title, the s
 | Why | It means |
 |-|-|
 | `no price` | the item has no row in prices.csv |
-| `budget` | one more carton could still reach a day of this shortage |
-| `no way in time` | none could, because of the lead time, the trips or their space |
+| `budget` | a carton for this shortage would have been bought next, but cost more than was left, even if cheaper cartons then took the space |
+| `no way in time` | no further carton could reach it when its turn came, because of the lead time, the trips or their space |
 
 ## What's proved, checked and tested
 

@@ -29,12 +29,19 @@ pub fn make_order(decided: Plan, prices: Map<ItemId, Price>, budget: Count) -> O
   }
 
   while waiting.pop(is_sooner) is some(turn) {
-    // Money and room only get less, so a shelf that's passed over needs no other turn.
-    if prices[county.shelves[turn.shelf].item].per_carton > bought.unspent { continue }
+    // Money and room only get less, so a shelf that lacks either needs no other turn.
     relief = next_relief(bought, timetable, turn.shelf) else continue
+    if relief.day <= turn.day {
+      // The price counts only now that this carton is next, and still has room.
+      if prices[county.shelves[turn.shelf].item].per_carton > bought.unspent {
+        bought.pass_over(turn.shelf)
+        continue
+      }
 
-    // The shelf stays first in line until that day is covered, so its cartons are bought together.
-    if relief.day <= turn.day { bought.buy(turn.shelf, relief.day, relief.ride) }
+      // The shelf stays first in line until that day is covered, so its cartons go together.
+      bought.buy(turn.shelf, relief.day, relief.ride)
+    }
+
     waiting.push(Turn { ..turn, day: relief.day }, is_sooner)
   }
 
@@ -50,9 +57,9 @@ pub table Obstacle | words: Str {
 }
 
 // Why the finished order leaves this shelf short.
-pub fn obstacle(bought: Order, timetable: Timetable, shelf: ShelfId) -> Obstacle {
+pub fn obstacle(bought: Order, shelf: ShelfId) -> Obstacle {
   if not bought.prices.has(bought.decided.county.shelves[shelf].item) { return :no_price }
-  if next_relief(bought, timetable, shelf) is none { :no_way } else { :budget }
+  if bought.passed_over.has(shelf) { :budget } else { :no_way }
 }
 
 // This takes no account of the money.

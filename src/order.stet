@@ -25,6 +25,9 @@ pub type Order {
   // For each shelf, the bought units that it has as the last day that was bought for begins. From
   // that day on, this one lot can stand for all its lines, which keeps buying quick.
   reserves: List<Lot>,
+
+  // The shelves whose carton would have been bought next, but cost more than was left.
+  pub readonly passed_over: Set<ShelfId> = Set(),
 }
   claim @lines.size == @decided.county.shelves.size
 
@@ -279,6 +282,8 @@ pub fn Order.buy(edit self, to: ShelfId, day: Day, ride: Ride?) {
     @reserves[Int(to)],
   )
 }
+
+pub fn Order.pass_over(edit self, shelf: ShelfId) { _ = @passed_over.add(shelf) }
 
 fn add_line(edit lines: List<Line>, added: Line) {
   claim adds_line(old lines, lines, added)

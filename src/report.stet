@@ -6,7 +6,6 @@ import ./layout { grid, heading, number, words }
 import ./order { Line, Order }
 import ./outlook { Outlook, Shortage, Waste }
 import ./plan { Plan, Transfer }
-import ./routes { Timetable }
 import ./rules
 
 pub fn forecast(county: County) -> Text {
@@ -184,7 +183,6 @@ fn destination_table(county: County, lines: [Line]) -> Text {
 
 fn still_short_table(bought: Order) -> Text {
   county = bought.decided.county
-  timetable = Timetable(county)
   shortages = outlook.shortages_after(bought)
   grid(
     [
@@ -197,7 +195,7 @@ fn still_short_table(bought: Order) -> Text {
     ],
     shortages.sorted_by(shortage => listing_order(county, shortage.shelf)).map(shortage => {
       var row = shortage_row(county, shortage)
-      row.insert(row.size - 1, buyer.obstacle(bought, timetable, shortage.shelf).words)
+      row.insert(row.size - 1, buyer.obstacle(bought, shortage.shelf).words)
       row
     }),
   )
