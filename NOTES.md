@@ -1,12 +1,11 @@
 # Notes
 
 ## Open questions for the owner
-- **Should `--keep N` free stock that a facility needs before a listed delivery?** Say a clinic has 500 gloves, uses 10 a day, and its next delivery is 40 days after the count. By the ticket's words, `--keep 30` frees two cartons of 100, and the clinic then has none for 10 days. That breaks rule 2, which the ticket doesn't name, so the rule stands and the clinic gives one. The hospital is treated the same. So `--keep` makes a difference only where no delivery to the giver is listed after the trip.
 - **Should a header that runs on be warned of?** The ticket asks for a warning only below the header, but also that no line joins another row without one, and ditto marks on lines 1 and 2 make the first row part of a heading. So a header that spans lines is warned of just if one of its headings holds as many separators as a whole row has. A heading that's only wrapped isn't.
 
 ## Rules that must always hold
 1. Only whole cartons move, and no unit of any batch is created or lost.
-2. No clinic gives away stock that it needs before its next delivery.
+2. No clinic gives away stock that it needs before its next delivery. That goes for the hospital too, and for a listed delivery that's later than `--keep`.
 3. Cartons go only where they can be used before they expire.
 4. Chilled goods travel only in cold space.
 5. No vehicle is given more cartons than it has spare space for, on any leg, counting transfers and bought cartons together.
@@ -31,7 +30,6 @@
 - The hospital gives and receives under the same rules as a clinic. It doesn't use cartons that it's holding for another facility.
 - Stock can be used on its expiry date. A delivery can be used on its date, and a transferred carton from the day after the vehicle calls.
 - Cartons that will leave are set aside on the day of the count, and their giver doesn't use them meanwhile.
-- Only stock in the count is moved. A delivery can be shared once it has come and has been entered by batch.
 - A batch's units are taken to be in full cartons as far as they go. The rest stay where they are.
 - Ordinary goods don't take cold space, even if it's empty.
 - A trip lasts one day, and a change of vehicles takes until a later day. Rows with the same trip name and another date are another trip.

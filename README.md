@@ -37,6 +37,7 @@ Likely slips get a warning on standard error, by sheet as read and then by line.
 | Sheet | There's a warning for | The plan |
 |-|-|-|
 | any that's read | each row below the header that runs on to another line, inside quotation marks. It may have a real remark of several lines, or two ditto marks `"` may have swallowed the rows between them | reads those lines as one row |
+| any that's read | a header that runs on, if one heading holds as many separators as a whole row | reads those lines as the header |
 | stock.csv | each row whose expiry differs from that of the first row with its item and batch | believes each row |
 | deliveries.csv | each row dated before `--counted` | doesn't count it |
 | deliveries.csv | each other row that repeats an earlier one | counts both |
@@ -51,6 +52,8 @@ Staff are assumed to use what expires first. The next carton always goes to the 
 A facility gives a carton only if that adds no shortage of its own, in the planning period or before its next delivery after the trip. **With no such delivery listed, it gives only what it would never use,** such as stock that would expire, unless you give `--keep`. It receives a carton only if it will use all of it in time, without any of its own stock expiring in its place.
 
 With `--keep N`, a facility with no such delivery keeps what it will use in the first N days, starting with the day of the count, and the rest is spare. So a clinic that has 500 gloves and uses 10 a day can give two cartons of 100 with `--keep 30`, and one with `--keep 31`. Stock counts only until it expires, and cartons that it's due to receive don't count. **A facility with a delivery listed after the trip keeps enough to reach it, as above,** whether that's sooner or later than N days.
+
+**A delivery isn't shared until it's counted as stock.** Until it has come and is in stock.csv, only its own facility uses it, even if some of it will expire there while the order buys the same item.
 
 The plan is made a carton at a time, so where space or spare stock is scarce, another arrangement may save more.
 
@@ -105,6 +108,8 @@ Once the period is over and that next delivery has come, however small it is, th
 
 **Only tested:** reading the sheets, comparing names, the warnings, which of the allowed cartons are moved or bought, and on which trips, that buying goes on while a carton could help, the lists of waste, the summary, the set-aside list, the drivers' notes and all other printing.
 
-One test follows the printed notes for a thousand random counties, carton by carton, through a separate unit-by-unit model. It checks the rules above, every cell of every table and note, and that no single further carton could have helped. Those counties have items that compete for space, stock that never expires, deliveries that are overdue, repeated or have no expiry, one batch number at several facilities, missing usage rows, shelves with stock to spare both before and after their last delivery, and rates over 1 to 30 days. Another gives those counties prices and a budget, and compares the order and the notes with a model that buys one carton at a time. Both are also run with `--keep`, the first for another thousand plans.
+One test follows the printed notes for a thousand random counties, carton by carton, through a separate unit-by-unit model. It checks the rules above, every cell of every table and note, and that no single further carton could have helped. Those counties have items that compete for space, stock that never expires, deliveries that are overdue, repeated or have no expiry, one batch number at several facilities, missing usage rows, shelves with stock to spare both before and after their last delivery, and rates over 1 to 30 days. Another gives those counties prices and a budget, and compares the order and the notes with a model that buys one carton at a time. Both are also run with `--keep`, the first for another thousand plans. The second is also run on a thousand counties where cheap and dear cartons compete for one trip.
+
+Other tests retype names with drawn capitals, spaces and invisible characters, put remarks of several lines in every sheet, and compare the warnings for drawn trips with a plain search.
 
 A county of 200 facilities, 100 items and 600 trips takes a few seconds. One of 300 facilities, 200 items and 1,500 trips took 17 to 30 seconds and 80 MB. The largest budget added under 2 seconds to that, and took up to 170 MB. With no deliveries listed, `--keep 90` added a fifth to the time. Time grows steeply with the batches of one item at one facility: 25 took a hundredth of a second, 100 took 2 seconds and 200 took 26.
