@@ -170,10 +170,10 @@ fn ListedLeg.follows_overnight(self, above: ListedLeg) -> Bool {
 fn Loader.read_trips(edit self, text: Str) {
   var trips = Map<(Text, Day), Trip>(), legs_placed = 0
   var first_lines = Map<ListedLeg, Int>()
-
-  // the row above and its line, unless it ends a round trip
-  var still_out: (ListedLeg, Int)? = none
   var first_outside: Int? = none
+
+  // The row just above and its line, unless it brought its trip back to where it began.
+  var still_out: (ListedLeg, Int)? = none
   columns = ["trip", "date", "driver", "from", "to", "ordinary_space", "cold_space"]
   @warnings += sheet.each_row("trips.csv", text, columns, (row, edit warnings) => {
     day = @county.day_of(row.date("date"))
