@@ -19,10 +19,12 @@ pub fn sheets(
   stock: [Str] = [],
   deliveries: [Str] = [],
   trips: [Str] = [],
+  facilities: [Str] = ["Hospital,hospital", "Ahero,clinic", "Bondo,clinic", "Chiga,clinic"],
+  items: [Str] = ["Gloves,10,ordinary", "Vaccine,10,chilled"],
 ) -> Sheets {
   Sheets {
-    facilities: "facility,kind\nHospital,hospital\nAhero,clinic\nBondo,clinic\nChiga,clinic\n",
-    items: "item,units_per_carton,storage\nGloves,10,ordinary\nVaccine,10,chilled\n",
+    facilities: sheet_of("facility,kind", facilities),
+    items: sheet_of("item,units_per_carton,storage", items),
     usage: sheet_of("facility,item,units,days", usage),
     stock: sheet_of("facility,item,batch,units,expires", stock),
     deliveries: sheet_of("facility,item,date,units,expires", deliveries),

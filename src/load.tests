@@ -31,20 +31,17 @@ test "stock and deliveries become lots, however their names are typed" {
 }
 
 test "a county has one hospital" {
-  facilities = "facility,kind\n" + each("A,clinic", "A,hospital\nB,hospital")
-  expect problems(Sheets { ..sheets(), facilities })
+  expect problems(sheets(facilities: [each("A,clinic", "A,hospital\nB,hospital")]))
     == ["facilities.csv: exactly one facility has to be of the kind hospital"]
 }
 
 test "repeated names and unknown kinds are refused" {
-  expect problems(Sheets { ..sheets(), facilities: "facility,kind\nA,hospital\na,clinic\nB,depot" })
-    == [
-      `facilities.csv line 3: facility "a" is listed twice`,
-      `facilities.csv line 4: kind "depot" isn't hospital or clinic`,
-    ]
+  expect problems(sheets(facilities: ["A,hospital", "a,clinic", "B,depot"])) == [
+    `facilities.csv line 3: facility "a" is listed twice`,
+    `facilities.csv line 4: kind "depot" isn't hospital or clinic`,
+  ]
 
-  items = "item,units_per_carton,storage\nA,1,Chilled\nA,2,chilled\nB,1,frozen\nC,1,"
-  expect problems(Sheets { ..sheets(), items }) == [
+  expect problems(sheets(items: ["A,1,Chilled", "A,2,chilled", "B,1,frozen", "C,1,"])) == [
     `items.csv line 3: item "A" is listed twice`,
     `items.csv line 4: storage "frozen" isn't ordinary or chilled`,
     "items.csv line 5: storage is blank",
@@ -171,8 +168,8 @@ test "the rows that are reported are just those with a mistake" (drawn: List<(Ro
       "U,2027-01-05,Otieno,Chiga,Ahero,4,1",
       "T,2027-01-05,Akinyi,Bondo,Hospital,4,1",
     ],
+    items: ["Gloves,10,ordinary", "Vaccine,10,chilled", "Masks,10,ordinary", "Gauze,10,ordinary"],
   )
-  entered.items += "Masks,10,ordinary\nGauze,10,ordinary\n"
 
   edit text = match each(0..6) {
     0 => entered.facilities

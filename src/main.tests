@@ -188,18 +188,17 @@ test "the day of printing can't be given as --today" with scenarios {
 }
 
 // Two cartons go from Ahero to Kombewa, and wait at the hospital from January 11 to 13.
-fn relay_county() -> Sheets {
-  Sheets {
-    ..sheets(
-      usage: ["Ahero,Gloves,1,1", "Kombewa,Gloves,2,1"],
-      stock: ["Ahero,Gloves,GL-1,40,2027-01-27"],
-      trips: [
-        "Lab run,2027-01-11,Otieno,Ahero,Hospital,4,0",
-        "Vaccine run,2027-01-13,Akinyi,Hospital,Kombewa,3,2",
-      ],
-    ),
-    facilities: "facility,kind\nHospital,hospital\nAhero,clinic\nKombewa,clinic\n",
-  }
+fn relay_county(deliveries: [Str] = []) -> Sheets {
+  sheets(
+    usage: ["Ahero,Gloves,1,1", "Kombewa,Gloves,2,1"],
+    stock: ["Ahero,Gloves,GL-1,40,2027-01-27"],
+    deliveries: deliveries,
+    trips: [
+      "Lab run,2027-01-11,Otieno,Ahero,Hospital,4,0",
+      "Vaccine run,2027-01-13,Akinyi,Hospital,Kombewa,3,2",
+    ],
+    facilities: ["Hospital,hospital", "Ahero,clinic", "Kombewa,clinic"],
+  )
 }
 
 const relay_command = "county --counted 2027-01-08 --days 20"
@@ -258,9 +257,7 @@ test "a batch with two expiry dates is a warning, and both are believed" with sc
 }
 
 test "a repeated delivery is a warning, and both are counted" with scenarios {
-  deliveries = sheets(deliveries: [
-    "Kombewa,Gloves,2027-01-18,10,2027-03", "kombewa,gloves,2027-01-18,10,2027-03-31",
-  ]).deliveries
+  deliveries = ["Kombewa,Gloves,2027-01-18,10,2027-03", "kombewa,gloves,2027-01-18,10,2027-03-31"]
   stdout = """
     Forecast for 2027-01-08 to 2027-01-27, if nothing is moved
 
@@ -275,7 +272,7 @@ test "a repeated delivery is a warning, and both are counted" with scenarios {
     Gloves  Ahero     GL-1      20  2027-01-27
 
     """
-  with_sheets(Sheets { ..relay_county(), deliveries }, () => {
+  with_sheets(relay_county(deliveries), () => {
     expect run_command("{relay_command} --forecast")
       == warned(stdout, "deliveries.csv line 3: this repeats line 2, and both are counted")
   })
@@ -444,11 +441,9 @@ test "a damaged sheet is planned for, or refused with a reason" (position: u16, 
 }
 
 fn priced_county(usage: [Str], stock: [Str], trips: [Str], prices: [Str]) -> Sheets {
-  Sheets {
-    ..with_prices(sheets(usage, stock, trips: trips), prices),
-    facilities: relay_county().facilities,
-    items: "item,units_per_carton,storage\nGloves,10,ordinary\nOxytocin,5,chilled\nGauze,10,ordinary\n",
-  }
+  facilities = ["Hospital,hospital", "Ahero,clinic", "Kombewa,clinic"]
+  items = ["Gloves,10,ordinary", "Oxytocin,5,chilled", "Gauze,10,ordinary"]
+  with_prices(sheets(usage, stock, trips: trips, facilities: facilities, items: items), prices)
 }
 
 // Nobody has gloves to spare, and there's a choice of trips for those that are bought.
@@ -724,15 +719,17 @@ fn well_stocked_county(
   stock: [Str] = ["Ahero,Gloves,GL-1,500,2029-10-31"],
   deliveries: [Str] = [],
 ) -> Sheets {
-  trips = [
-    "Lab run,2027-01-11,Akinyi,County Hospital,Ahero,6,0",
-    "Lab run,2027-01-11,Akinyi,Ahero,Kombewa,6,0",
-  ]
-  Sheets {
-    ..sheets(["Ahero,Gloves,10,1", "Kombewa,Gloves,20,1"], stock, deliveries, trips),
-    facilities: "facility,kind\nCounty Hospital,hospital\nAhero,clinic\nKombewa,clinic\n",
-    items: "item,units_per_carton,storage\nGloves,100,ordinary\n",
-  }
+  sheets(
+    usage: ["Ahero,Gloves,10,1", "Kombewa,Gloves,20,1"],
+    stock: stock,
+    deliveries: deliveries,
+    trips: [
+      "Lab run,2027-01-11,Akinyi,County Hospital,Ahero,6,0",
+      "Lab run,2027-01-11,Akinyi,Ahero,Kombewa,6,0",
+    ],
+    facilities: ["County Hospital,hospital", "Ahero,clinic", "Kombewa,clinic"],
+    items: ["Gloves,100,ordinary"],
+  )
 }
 
 // Akinyi's note, if she takes only these cartons of Ahero's gloves to Kombewa.
@@ -871,16 +868,13 @@ test "what --keep frees stays where it is if nobody is short" with scenarios {
 }
 
 test "--keep frees the hospital's stock too, and the order is for what's left" with scenarios {
-  entered = Sheets {
-    ..sheets(
-      usage: ["County Hospital,Oxytocin,5,1", "Kombewa,Oxytocin,10,1"],
-      stock: ["County Hospital,Oxytocin,OX-1,300,2029-10-31"],
-      trips: ["Vaccine run,2027-01-11,Akinyi,County Hospital,Kombewa,6,3"],
-    ),
-    facilities: well_stocked_county().facilities,
-    items: "item,units_per_carton,storage\nOxytocin,50,chilled\n",
-  }
-
+  entered = sheets(
+    usage: ["County Hospital,Oxytocin,5,1", "Kombewa,Oxytocin,10,1"],
+    stock: ["County Hospital,Oxytocin,OX-1,300,2029-10-31"],
+    trips: ["Vaccine run,2027-01-11,Akinyi,County Hospital,Kombewa,6,3"],
+    facilities: ["County Hospital,hospital", "Ahero,clinic", "Kombewa,clinic"],
+    items: ["Oxytocin,50,chilled"],
+  )
   stdout = """
     Sharing plan for 2027-01-08 to 2027-01-27: 2 cartons to move
 
@@ -1155,13 +1149,13 @@ test "dates that count up are a warning, and make three trips" with scenarios {
 
 // Ahero is short of test kits and gloves, and its one trip has one place.
 fn county_with_one_place(gloves_priority: Int, stock: [Str] = []) -> Sheets {
-  entered = sheets(["Ahero,Test kits,1,1", "Ahero,Gloves,1,1"], stock, trips: [
-    "Lab run,2027-01-11,Otieno,Hospital,Ahero,1,0",
-  ])
-  Sheets {
-    ..with_prices(entered, ["Test kits,6000,1,1", "Gloves,1000,1,{gloves_priority}"]),
-    items: "item,units_per_carton,storage\nGloves,100,ordinary\nTest kits,100,ordinary\n",
-  }
+  entered = sheets(
+    usage: ["Ahero,Test kits,1,1", "Ahero,Gloves,1,1"],
+    stock: stock,
+    trips: ["Lab run,2027-01-11,Otieno,Hospital,Ahero,1,0"],
+    items: ["Gloves,100,ordinary", "Test kits,100,ordinary"],
+  )
+  with_prices(entered, ["Test kits,6000,1,1", "Gloves,1000,1,{gloves_priority}"])
 }
 
 const order_of_gloves = """

@@ -1,5 +1,4 @@
 import ./fixtures { county_of, sheets }
-import ./load
 
 fn planned(
   usage: [Str],
@@ -86,14 +85,14 @@ test "a shortage gets space before a carton that would only be saved from waste"
 
 test "two items that are short on one day take the last place in the order of usage.csv" {
   (first, second) = each(("Gloves", "Masks"), ("Masks", "Gloves"))
-  entered = county_of(load.Sheets {
-    ..sheets(
+  entered = county_of(
+    sheets(
       usage: ["Ahero,Gloves,0,1", "Ahero,Masks,0,1", "Bondo,{first},1,1", "Bondo,{second},1,1"],
       stock: ["Ahero,Gloves,B1,500,never", "Ahero,Masks,B1,500,never"],
       trips: ["T,2027-01-02,Akinyi,Ahero,Bondo,1,9"],
-    ),
-    items: "item,units_per_carton,storage\nGloves,10,ordinary\nMasks,50,ordinary\n",
-  })
+      items: ["Gloves,10,ordinary", "Masks,50,ordinary"],
+    )
+  )
 
   sent = make_plan(entered).transfers
   expect sent.size == 1 and sent[0].cartons == 1

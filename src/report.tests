@@ -8,12 +8,7 @@ import ./projection { Day }
 import ./replay { cells_of, date, digits, expiry, follow_notes }
 
 fn as_sheets(world: World) -> Sheets {
-  var entered = Sheets {
-    ..fixtures.sheets(),
-    facilities: "facility,kind\n",
-    items: "item,units_per_carton,storage\n",
-  }
-
+  var entered = fixtures.sheets(facilities: [], items: [])
   for at in 0..facility_count {
     entered.facilities += "F{at},{if at == world.hospital { "hospital" } else { "clinic" }}\n"
   }
