@@ -1,40 +1,10 @@
 // These tests run the real main on a simulated machine.
-import server/scenarios { CommandResult, run_command, write_file }
+import server/scenarios { CommandResult, run_command }
 import ./fixtures { sheets, with_prices }
-
-fn with_sheets(entered: Sheets, scene: fn()) {
-  scenarios.run(main, autostart: false, () => {
-    write_file("county/facilities.csv", entered.facilities)
-    write_file("county/items.csv", entered.items)
-    write_file("county/usage.csv", entered.usage)
-    write_file("county/stock.csv", entered.stock)
-    write_file("county/deliveries.csv", entered.deliveries)
-    write_file("county/trips.csv", entered.trips)
-    if entered.prices is some(text) { write_file("county/prices.csv", text) }
-    scene()
-  })
+import ./scenes/counties {
+  example, example_command, example_vaccine_note, onward_note, relay_county, uneven_county,
 }
-
-// Ahero has gloves and vaccine about to expire, while Bondo and Chiga have none.
-fn uneven_county() -> Sheets {
-  sheets(
-    usage: ["Ahero,Gloves,1,1", "Ahero,Vaccine,0,1", "Chiga,Vaccine,7,7", "Bondo,Gloves,2,1"],
-    stock: [
-      "Ahero,Gloves,G1,67,2027-01-20",
-      "Ahero,Gloves,G2,10,never",
-      "Ahero,Vaccine,V0,10,2026-12",
-      "Ahero,Vaccine,V1,30,2027-01-30",
-    ],
-    deliveries: ["Bondo,Gloves,2027-01-21,10,"],
-    trips: [
-      "Lab run,2027-01-04,Otieno,Hospital,Ahero,9,9",
-      "Lab run,2027-01-04,Otieno,Ahero,Bondo,9,9",
-      "Lab run,2027-01-04,Otieno,Bondo,Hospital,9,9",
-      "Outreach,2027-01-06,Akinyi,Hospital,Chiga,0,9",
-      "Ambulance,2027-01-07,Wafula,Chiga,Hospital,1,0",
-    ],
-  )
-}
+import ./scenes/machine { refusal, twenty_day_command, warned, with_sheets }
 
 test "the forecast shows shortages and waste" with scenarios {
   stdout = """
@@ -187,50 +157,12 @@ test "the day of printing can't be given as --today" with scenarios {
   })
 }
 
-// Two cartons go from Ahero to Kombewa, and wait at the hospital from January 11 to 13.
-fn relay_county(deliveries: [Str] = []) -> Sheets {
-  sheets(
-    usage: ["Ahero,Gloves,1,1", "Kombewa,Gloves,2,1"],
-    stock: ["Ahero,Gloves,GL-1,40,2027-01-27"],
-    deliveries: deliveries,
-    trips: [
-      "Lab run,2027-01-11,Otieno,Ahero,Hospital,4,0",
-      "Vaccine run,2027-01-13,Akinyi,Hospital,Kombewa,3,2",
-    ],
-    facilities: ["Hospital,hospital", "Ahero,clinic", "Kombewa,clinic"],
-  )
-}
-
-const relay_command = "county --counted 2027-01-08 --days 20"
-
-const onward_note = """
-  Transfer note for Akinyi
-  ========================
-  Trip: Vaccine run
-  Date: Wednesday 2027-01-13
-  Plan: 2027-01-08 to 2027-01-27
-
-  Stop 1: Hospital
-  Action  Cartons  Units  Item    Batch  Expires     Space     Details
-  Load          2     20  Gloves  GL-1   2027-01-27  ordinary  for Kombewa, left by Lab run on 2027-01-11
-  Signed for the facility: ____________________  Driver: ____________________
-
-  Stop 2: Kombewa
-  Action  Cartons  Units  Item    Batch  Expires     Space     Details
-  Unload        2     20  Gloves  GL-1   2027-01-27  ordinary  from Ahero
-  Signed for the facility: ____________________  Driver: ____________________
-
-  """
-
 test "a driver's note has the cartons that wait at the hospital, and names its plan"
     with scenarios {
   with_sheets(relay_county(), () => {
-    expect run_command("{relay_command} --driver Akinyi") == CommandResult { stdout: onward_note }
+    expect run_command("{twenty_day_command} --driver Akinyi")
+      == CommandResult { stdout: onward_note }
   })
-}
-
-fn warned(stdout: Str, warning: Str) -> CommandResult {
-  CommandResult { stdout, stderr: "clinic-share: warning: {warning}\n" }
 }
 
 test "a batch with two expiry dates is a warning, and both are believed" with scenarios {
@@ -251,7 +183,7 @@ test "a batch with two expiry dates is a warning, and both are believed" with sc
 
     """
   with_sheets(entered, () => {
-    expect run_command("{relay_command} --forecast")
+    expect run_command("{twenty_day_command} --forecast")
       == warned(stdout, "stock.csv line 3: this batch has another expiry date on line 2")
   })
 }
@@ -273,7 +205,7 @@ test "a repeated delivery is a warning, and both are counted" with scenarios {
 
     """
   with_sheets(relay_county(deliveries), () => {
-    expect run_command("{relay_command} --forecast")
+    expect run_command("{twenty_day_command} --forecast")
       == warned(stdout, "deliveries.csv line 3: this repeats line 2, and both are counted")
   })
 }
@@ -326,7 +258,7 @@ test "trips outside the period are a warning, and carry nothing" with scenarios 
 
     """
   with_sheets(entered, () => {
-    expect run_command(relay_command)
+    expect run_command(twenty_day_command)
       == warned(stdout, "trips.csv: trips outside the period aren't used: 2, the first on line 4")
   })
 }
@@ -370,10 +302,6 @@ test "an overdue delivery is a warning" with scenarios {
       == "clinic-share: warning: the delivery of Gloves to Bondo was due on 2027-01-21, and isn't counted\n"
         + "clinic-share: warning: trips.csv: trips outside the period aren't used: 3, the first on line 2\n"
   })
-}
-
-fn refusal(exit_code: u8, message: Str) -> CommandResult {
-  CommandResult { exit_code, stderr: "clinic-share: {message}\n" }
 }
 
 test "a mistake prints no report" with scenarios {
@@ -482,8 +410,9 @@ test "a trip that carries only bought cartons gets a note, which names the budge
 
     """
   with_sheets(county_short_of_gloves(), () => {
-    expect run_command("{relay_command} --budget 50000 --driver Akinyi") == CommandResult { stdout }
-    expect run_command("{relay_command} --budget 0 --driver Akinyi") == CommandResult {
+    expect run_command("{twenty_day_command} --budget 50000 --driver Akinyi")
+      == CommandResult { stdout }
+    expect run_command("{twenty_day_command} --budget 0 --driver Akinyi") == CommandResult {
       stdout: "There's nothing to carry.\nPlan: 2027-01-08 to 2027-01-27, budget 0\n",
     }
   })
@@ -491,14 +420,14 @@ test "a trip that carries only bought cartons gets a note, which names the budge
 
 test "prices.csv isn't read without a budget" with scenarios {
   with_sheets(Sheets { ..county_short_of_gloves(), prices: "item,price\nTape,free\n" }, () => {
-    expect run_command("{relay_command} --driver Akinyi")
+    expect run_command("{twenty_day_command} --driver Akinyi")
       == CommandResult { stdout: "There's nothing to carry.\nPlan: 2027-01-08 to 2027-01-27\n" }
   })
 }
 
 test "a budget needs prices.csv" with scenarios {
   with_sheets(relay_county(), () => {
-    expect run_command("{relay_command} --budget 0")
+    expect run_command("{twenty_day_command} --budget 0")
       == refusal(2, "county/prices.csv: no such file or folder")
   })
 }
@@ -507,16 +436,16 @@ test "a mistake in prices.csv is listed without any warning" with scenarios {
   var entered = county_short_of_gloves(["Gloves,1500,4,1", "gloves,1200,9,1"])
   entered.trips += each("", "Outreach,2026-01-09,Otieno,Ahero,Kombewa,4,0")
   with_sheets(entered, () => {
-    expect run_command("{relay_command} --budget 5000")
+    expect run_command("{twenty_day_command} --budget 5000")
       == refusal(1, `prices.csv line 3: item "gloves" is listed twice`)
   })
 }
 
 test "a budget is whole shillings up to a billion, and isn't for a forecast" with scenarios {
   with_sheets(county_short_of_gloves(), () => {
-    expect run_command("{relay_command} --budget 1000000000").exit_code == 0
+    expect run_command("{twenty_day_command} --budget 1000000000").exit_code == 0
     for wrong in ["-1", "1000000001", "2.5", "1,000", "lots", "5000 --forecast"] {
-      ran = run_command("{relay_command} --budget {wrong}")
+      ran = run_command("{twenty_day_command} --budget {wrong}")
       expect ran.exit_code == 2 and ran.stdout.is_empty() and ran.stderr.contains("--budget")
     }
   })
@@ -620,13 +549,13 @@ test "a budget adds an order to the plan, in the space that the transfers leave"
 
     """
   with_sheets(entered, () => {
-    expect run_command("{relay_command} --budget 20000") == CommandResult { stdout }
+    expect run_command("{twenty_day_command} --budget 20000") == CommandResult { stdout }
   })
 }
 
 // The three sections that this budget adds to the plan.
 fn printed_order(budget: Int) -> Text {
-  ran = run_command("{relay_command} --budget {budget}")
+  ran = run_command("{twenty_day_command} --budget {budget}")
   expect ran.exit_code == 0 and ran.stderr.is_empty()
   below = ran.stdout.cut_text("\n\nOrder: ").1 else panic("there's an order")
   "Order: {below.cut_text("\nStill expiring unused").0}"
@@ -783,9 +712,9 @@ test "--keep frees what a clinic would use only after that many days" with scena
 
     """
   with_sheets(well_stocked_county(), () => {
-    expect run_command(relay_command).stdout.contains(": 0 cartons to move")
-    expect run_command("{relay_command} --keep 30") == CommandResult { stdout }
-    expect run_command("{relay_command} --keep 31 --driver Akinyi")
+    expect run_command(twenty_day_command).stdout.contains(": 0 cartons to move")
+    expect run_command("{twenty_day_command} --keep 30") == CommandResult { stdout }
+    expect run_command("{twenty_day_command} --keep 31 --driver Akinyi")
       == CommandResult { stdout: note_keeping(31, cartons: 1) }
   })
 }
@@ -839,20 +768,20 @@ test "--keep shares a fresh batch beside one that's about to expire" with scenar
 
     """
   with_sheets(well_stocked_county(stock), () => {
-    expect run_command("{relay_command} --keep 30") == CommandResult { stdout }
+    expect run_command("{twenty_day_command} --keep 30") == CommandResult { stdout }
   })
 }
 
 test "--keep doesn't hold back what a delivery makes spare" with scenarios {
   with_sheets(well_stocked_county(deliveries: ["Ahero,Gloves,2027-02-02,100,"]), () => {
-    expect run_command("{relay_command} --keep 60 --driver Akinyi")
+    expect run_command("{twenty_day_command} --keep 60 --driver Akinyi")
       == CommandResult { stdout: note_keeping(60, cartons: 2) }
   })
 }
 
 test "--keep doesn't free what a clinic needs in the 40 days to its next delivery" with scenarios {
   with_sheets(well_stocked_county(deliveries: ["Ahero,Gloves,2027-02-17,100,"]), () => {
-    expect run_command("{relay_command} --keep 30 --driver Akinyi")
+    expect run_command("{twenty_day_command} --keep 30 --driver Akinyi")
       == CommandResult { stdout: note_keeping(30, cartons: 1) }
   })
 }
@@ -861,7 +790,7 @@ test "what --keep frees stays where it is if nobody is short" with scenarios {
   var entered = well_stocked_county()
   entered.stock += "Kombewa,Gloves,GL-1,400,2029-10-31\n"
   with_sheets(entered, () => {
-    expect run_command("{relay_command} --keep 20 --driver Akinyi") == CommandResult {
+    expect run_command("{twenty_day_command} --keep 20 --driver Akinyi") == CommandResult {
       stdout: "There's nothing to carry.\nPlan: 2027-01-08 to 2027-01-27, keep 20\n",
     }
   })
@@ -932,7 +861,7 @@ test "--keep frees the hospital's stock too, and the order is for what's left" w
 
     """
   with_sheets(with_prices(entered, ["Oxytocin,3500,2,1"]), () => {
-    expect run_command("{relay_command} --keep 40 --budget 20000") == CommandResult { stdout }
+    expect run_command("{twenty_day_command} --keep 40 --budget 20000") == CommandResult { stdout }
   })
 }
 
@@ -961,26 +890,6 @@ test "--keep is whole days from --days to 3650, and isn't for a forecast" with s
   })
 }
 
-const example_files: [(Str, Str)] = embed "../example/"
-
-fn example_sheet(file: Str) -> Text {
-  found = example_files.first_where(((name, _)) => name == file) else panic("the example has it")
-  found.1
-}
-
-fn example() -> Sheets {
-  Sheets {
-    facilities: example_sheet("facilities.csv"),
-    items: example_sheet("items.csv"),
-    usage: example_sheet("usage.csv"),
-    stock: example_sheet("stock.csv"),
-    deliveries: example_sheet("deliveries.csv"),
-    trips: example_sheet("trips.csv"),
-  }
-}
-
-const example_command = "county --counted 2027-01-08"
-
 test "a no-break space in a driver's name doesn't lose a note" with scenarios {
   var entered = example()
   entered.trips =
@@ -994,32 +903,6 @@ test "a no-break space in a driver's name doesn't lose a note" with scenarios {
     expect run_command("{example_command} --driver 'John Otieno'") == CommandResult { stdout }
   })
 }
-
-const example_vaccine_note = """
-  Transfer note for Akinyi
-  ========================
-  Trip: Vaccine run
-  Date: Wednesday 2027-01-13
-  Plan: 2027-01-08 to 2027-04-07
-
-  Stop 1: County Hospital
-  Action  Cartons  Units  Item      Batch    Expires     Space     Details
-  Load          1    500  Gloves    GL-2611  2029-10-31  ordinary  for Kombewa
-  Load          2   1000  Gloves    GL-2403  2027-02-28  ordinary  for Kombewa, left by Lab run on 2027-01-11
-  Load          2    100  Oxytocin  OX-114   2027-03-31  COLD      for Kombewa
-  Signed for the facility: ____________________  Driver: ____________________
-
-  Stop 2: Kombewa
-  Action  Cartons  Units  Item      Batch    Expires     Space     Details
-  Unload        1    500  Gloves    GL-2611  2029-10-31  ordinary  from County Hospital
-  Unload        2   1000  Gloves    GL-2403  2027-02-28  ordinary  from Ahero
-  Unload        2    100  Oxytocin  OX-114   2027-03-31  COLD      from County Hospital
-  Signed for the facility: ____________________  Driver: ____________________
-
-  Stop 3: County Hospital
-  Nothing to load or unload.
-
-  """
 
 test "odd spaces and invisible characters don't make another name" with scenarios {
   var entered = example()
