@@ -2,7 +2,7 @@
 // file for each of its other subjects.
 import server/scenarios { CommandResult, run_command }
 import ./fixtures { sheets }
-import ./scenes/counties { onward_note, relay_county, uneven_county }
+import ./scenes/counties { chilled_relay_county, onward_note, relay_county, uneven_county }
 import ./scenes/machine { refusal, twenty_day_command, with_sheets }
 
 test "the forecast shows shortages and waste" with scenarios {
@@ -145,6 +145,120 @@ test "a driver's note has the cartons that wait at the hospital, and names its p
   with_sheets(relay_county(), () => {
     expect run_command("{twenty_day_command} --driver Akinyi")
       == CommandResult { stdout: onward_note }
+  })
+}
+
+// Some spreadsheets save CSV with a byte-order mark, semicolons and CR LF.
+fn resaved(text: Str) -> Text { "\u{feff}{text.replace(",", ";").replace("\n", "\r\n")}" }
+
+test "chilled cartons wait in the fridge, in sheets that are saved with semicolons" with scenarios {
+  typed = chilled_relay_county()
+  entered = Sheets {
+    facilities: resaved(typed.facilities),
+    items: resaved(typed.items),
+    usage: resaved(typed.usage),
+    stock: resaved(typed.stock),
+    deliveries: resaved(typed.deliveries),
+    trips: resaved(typed.trips),
+  }
+
+  stdout = """
+    Transfer note for Otieno
+    ========================
+    Trip: Lab run
+    Date: Monday 2027-01-11
+    Plan: 2027-01-08 to 2027-01-27
+
+    Stop 1: Ahero
+    Action  Cartons  Units  Item      Batch  Expires     Space  Details
+    Load          2     10  Oxytocin  OX-1   2027-01-27  COLD   for Kombewa, through the hospital
+    Signed for the facility: ____________________  Driver: ____________________
+
+    Stop 2: County Hospital
+    Action  Cartons  Units  Item      Batch  Expires     Space  Details
+    Unload        2     10  Oxytocin  OX-1   2027-01-27  COLD   hold in the fridge for Kombewa, until Vaccine run on 2027-01-13
+    Signed for the facility: ____________________  Driver: ____________________
+
+    """
+  with_sheets(entered, () => {
+    expect run_command("{twenty_day_command} --driver Otieno") == CommandResult { stdout }
+  })
+}
+
+test "fresh stock leaves before the last delivery, and what would expire after it" with scenarios {
+  entered = sheets(
+    usage: ["Ahero,Gloves,1,1", "Kombewa,Gloves,1,1", "Muhoroni,Gloves,50,1"],
+    stock: [
+      "Ahero,Gloves,GL-1,61,2027-01-18", "Ahero,Gloves,GL-2,10,never",
+      "Kombewa,Gloves,GL-3,5,never",
+    ],
+    deliveries: ["Ahero,Gloves,2027-01-12,100,"],
+    trips: [
+      "Lab run,2027-01-09,Otieno,Ahero,Kombewa,9,0",
+      "Outreach,2027-01-17,Akinyi,Ahero,Muhoroni,9,0",
+    ],
+    facilities: ["County Hospital,hospital", "Ahero,clinic", "Kombewa,clinic", "Muhoroni,clinic"],
+    items: ["Gloves,10,ordinary"],
+  )
+  stdout = """
+    Sharing plan for 2027-01-08 to 2027-01-27: 6 cartons to move
+
+    Units short and wasted, before and after the transfers
+    ======================================================
+    Item    Short before  Short after  Wasted before  Wasted after
+    Gloves          1015          955             50             0
+
+    Set aside today, and keep sealed
+    ================================
+    Facility  Cartons  Item    Batch  For       Leaves with
+    Ahero           1  Gloves  GL-2   Kombewa   Lab run on 2027-01-09
+    Ahero           5  Gloves  GL-1   Muhoroni  Outreach on 2027-01-17
+
+    Transfer note for Akinyi
+    ========================
+    Trip: Outreach
+    Date: Sunday 2027-01-17
+    Plan: 2027-01-08 to 2027-01-27
+
+    Stop 1: Ahero
+    Action  Cartons  Units  Item    Batch  Expires     Space     Details
+    Load          5     50  Gloves  GL-1   2027-01-18  ordinary  for Muhoroni
+    Signed for the facility: ____________________  Driver: ____________________
+
+    Stop 2: Muhoroni
+    Action  Cartons  Units  Item    Batch  Expires     Space     Details
+    Unload        5     50  Gloves  GL-1   2027-01-18  ordinary  from Ahero
+    Signed for the facility: ____________________  Driver: ____________________
+
+    Transfer note for Otieno
+    ========================
+    Trip: Lab run
+    Date: Saturday 2027-01-09
+    Plan: 2027-01-08 to 2027-01-27
+
+    Stop 1: Ahero
+    Action  Cartons  Units  Item    Batch  Expires  Space     Details
+    Load          1     10  Gloves  GL-2   never    ordinary  for Kombewa
+    Signed for the facility: ____________________  Driver: ____________________
+
+    Stop 2: Kombewa
+    Action  Cartons  Units  Item    Batch  Expires  Space     Details
+    Unload        1     10  Gloves  GL-2   never    ordinary  from Ahero
+    Signed for the facility: ____________________  Driver: ____________________
+
+    Shortages that still require a purchase
+    =======================================
+    Item    Facility  Units  Cartons  Short on
+    Gloves  Kombewa       5        1  2027-01-23 to 2027-01-27
+    Gloves  Muhoroni    950       95  2027-01-08 to 2027-01-17, 2027-01-19 to 2027-01-27
+
+    Still expiring unused
+    =====================
+    None.
+
+    """
+  with_sheets(entered, () => {
+    expect run_command(twenty_day_command) == CommandResult { stdout }
   })
 }
 

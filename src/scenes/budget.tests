@@ -3,7 +3,7 @@ import server/scenarios { CommandResult, run_command }
 import /src/fixtures { sheets, with_prices }
 import /src/load { Sheets }
 import ./counties { relay_county }
-import ./machine { refusal, twenty_day_command, with_sheets }
+import ./machine { refusal, twenty_day_command, warned, with_sheets }
 
 fn priced_county(usage: [Str], stock: [Str], trips: [Str], prices: [Str]) -> Sheets {
   facilities = ["Hospital,hospital", "Ahero,clinic", "Kombewa,clinic"]
@@ -206,6 +206,86 @@ test "a trip that carries only bought cartons gets a note, which names the budge
     expect run_command("{twenty_day_command} --budget 0 --driver Akinyi") == CommandResult {
       stdout: "There's nothing to carry.\nPlan: 2027-01-08 to 2027-01-27, budget 0\n",
     }
+  })
+}
+
+test "two calls at a clinic have a row each in the note, and one in the order" with scenarios {
+  entered = sheets(
+    usage: ["Ahero,Gloves,1,1"],
+    trips: [
+      "Shuttle,2027-01-11,Otieno,County Hospital,Ahero,1,0",
+      "Shuttle,2027-01-11,Otieno,Ahero,County Hospital,1,0",
+      "Shuttle,2027-01-11,Otieno,County Hospital,Ahero,1,0",
+    ],
+    facilities: ["County Hospital,hospital", "Ahero,clinic", "Kombewa,clinic"],
+    items: ["Gloves,10,ordinary"],
+  )
+  stdout = """
+    Sharing plan for 2027-01-08 to 2027-01-27: 0 cartons to move
+
+    Units short and wasted, before and after the transfers
+    ======================================================
+    Item    Short before  Short after  Wasted before  Wasted after
+    Gloves            20           20              0             0
+
+    Set aside today, and keep sealed
+    ================================
+    None.
+
+    Transfer note for Otieno
+    ========================
+    Trip: Shuttle
+    Date: Monday 2027-01-11
+    Plan: 2027-01-08 to 2027-01-27, budget 9000
+
+    Stop 1: County Hospital
+    Action  Cartons  Units  Item    Batch    Expires  Space     Details
+    Load          1     10  Gloves  (order)  unknown  ordinary  for Ahero, due at the hospital on 2027-01-10
+    Signed for the facility: ____________________  Driver: ____________________
+
+    Stop 2: Ahero
+    Action  Cartons  Units  Item    Batch    Expires  Space     Details
+    Unload        1     10  Gloves  (order)  unknown  ordinary  from County Hospital
+    Signed for the facility: ____________________  Driver: ____________________
+
+    Stop 3: County Hospital
+    Action  Cartons  Units  Item    Batch    Expires  Space     Details
+    Load          1     10  Gloves  (order)  unknown  ordinary  for Ahero, due at the hospital on 2027-01-10
+    Signed for the facility: ____________________  Driver: ____________________
+
+    Stop 4: Ahero
+    Action  Cartons  Units  Item    Batch    Expires  Space     Details
+    Unload        1     10  Gloves  (order)  unknown  ordinary  from County Hospital
+    Signed for the facility: ____________________  Driver: ____________________
+
+    Shortages that still require a purchase
+    =======================================
+    Item    Facility  Units  Cartons  Short on
+    Gloves  Ahero        20        2  2027-01-08 to 2027-01-27
+
+    Order: 3000 of a budget of 9000
+    ===============================
+    Item    Cartons  Units  Price  Cost  Due
+    Gloves        2     20   1500  3000  2027-01-10
+
+    Where the order goes
+    ====================
+    Item    Facility  Cartons  Leaves with
+    Gloves  Ahero           2  Shuttle on 2027-01-11
+
+    Still short after the order
+    ===========================
+    Item    Facility  Units  Cartons  Why             Short on
+    Gloves  Ahero         4        1  no way in time  2027-01-08 to 2027-01-11
+
+    Still expiring unused
+    =====================
+    None.
+
+    """
+  with_sheets(with_prices(entered, ["Gloves,1500,2,1"]), () => {
+    expect run_command("{twenty_day_command} --budget 9000")
+      == warned(stdout, "trips.csv line 4: this repeats line 2, and both are driven")
   })
 }
 

@@ -37,6 +37,20 @@ pub fn relay_county(deliveries: [Str] = []) -> Sheets {
   )
 }
 
+// Oxytocin goes from Ahero to Kombewa, and waits in the hospital's fridge.
+pub fn chilled_relay_county() -> Sheets {
+  sheets(
+    usage: ["Ahero,Oxytocin,0,1", "Kombewa,Oxytocin,1,1"],
+    stock: ["Ahero,Oxytocin,OX-1,20,2027-01-27"],
+    trips: [
+      "Lab run,2027-01-11,Otieno,Ahero,County Hospital,4,4",
+      "Vaccine run,2027-01-13,Akinyi,County Hospital,Kombewa,3,3",
+    ],
+    facilities: ["County Hospital,hospital", "Ahero,clinic", "Kombewa,clinic"],
+    items: ["Oxytocin,5,chilled"],
+  )
+}
+
 pub const onward_note = """
   Transfer note for Akinyi
   ========================

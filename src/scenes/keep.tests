@@ -172,6 +172,38 @@ test "--keep doesn't free what a clinic needs in the 40 days to its next deliver
   })
 }
 
+test "a later delivery outranks --keep on a trip that starts at the giver, too" with scenarios {
+  entered = sheets(
+    usage: ["Ahero,Gloves,10,1", "Kombewa,Gloves,20,1"],
+    stock: ["Ahero,Gloves,GL-1,500,never"],
+    deliveries: ["Ahero,Gloves,2027-02-17,100,"],
+    trips: ["Lab run,2027-01-11,Akinyi,Ahero,Kombewa,6,0"],
+    facilities: ["County Hospital,hospital", "Ahero,clinic", "Kombewa,clinic"],
+    items: ["Gloves,100,ordinary"],
+  )
+  stdout = """
+    Transfer note for Akinyi
+    ========================
+    Trip: Lab run
+    Date: Monday 2027-01-11
+    Plan: 2027-01-08 to 2027-01-27, keep 30
+
+    Stop 1: Ahero
+    Action  Cartons  Units  Item    Batch  Expires  Space     Details
+    Load          1    100  Gloves  GL-1   never    ordinary  for Kombewa
+    Signed for the facility: ____________________  Driver: ____________________
+
+    Stop 2: Kombewa
+    Action  Cartons  Units  Item    Batch  Expires  Space     Details
+    Unload        1    100  Gloves  GL-1   never    ordinary  from Ahero
+    Signed for the facility: ____________________  Driver: ____________________
+
+    """
+  with_sheets(entered, () => {
+    expect run_command("{twenty_day_command} --keep 30 --driver Akinyi") == CommandResult { stdout }
+  })
+}
+
 test "what --keep frees stays where it is if nobody is short" with scenarios {
   var entered = well_stocked_county()
   entered.stock += "Kombewa,Gloves,GL-1,400,2029-10-31\n"

@@ -4,8 +4,8 @@ import /src/fixtures { sheets }
 import /src/load { Sheets }
 import /src/planner
 import /src/report
-import ./counties { uneven_county }
-import ./machine { refusal, with_sheets }
+import ./counties { chilled_relay_county, uneven_county }
+import ./machine { refusal, twenty_day_command, with_sheets }
 
 // A plan that began on the day of Akinyi's trip wouldn't know of the cartons that wait for her.
 test "nothing is printed without the date of the stock count" with scenarios {
@@ -33,6 +33,33 @@ test "a mistake prints no report" with scenarios {
       == refusal(2, "--days goes past the end of the calendar")
     expect run_command("county --counted 2027-01-01 --forecast --driver Otieno").exit_code == 2
     expect run_command("county --counted 2027-01-01 --days 0").exit_code == 2
+  })
+}
+
+test "a driver who has no trip is refused" with scenarios {
+  with_sheets(chilled_relay_county(), () => {
+    expect run_command("{twenty_day_command} --driver Wafula")
+      == refusal(2, `"Wafula" drives no trip in this period`)
+  })
+}
+
+test "a blank row doesn't excuse legs that don't join up" with scenarios {
+  entered = sheets(
+    usage: ["Ahero,Oxytocin,0,1", "Kombewa,Oxytocin,1,1"],
+    stock: ["Ahero,Oxytocin,OX-1,20,2027-01-27"],
+    trips: [
+      "Lab run,2027-01-11,Otieno,County Hospital,Ahero,4,0",
+      ",,,,,,",
+      "Lab run,2027-01-11,Otieno,Kombewa,County Hospital,4,0",
+    ],
+    facilities: ["County Hospital,hospital", "Ahero,clinic", "Kombewa,clinic"],
+    items: ["Oxytocin,5,chilled"],
+  )
+  with_sheets(entered, () => {
+    expect run_command(twenty_day_command) == refusal(
+      1,
+      `trips.csv line 4: from "Kombewa" isn't Ahero, where this trip's previous leg ended`,
+    )
   })
 }
 

@@ -1,5 +1,6 @@
 // Likely slips in the sheets, which get a warning and leave the report as it is.
 import server/scenarios { CommandResult, run_command }
+import /src/fixtures { sheets }
 import /src/load { Sheets }
 import ./counties {
   example, example_command, example_vaccine_note, onward_note, relay_county, uneven_county,
@@ -75,6 +76,37 @@ test "a row that ditto marks swallow is a warning, and is read as a remark" with
   })
 }
 
+test "a header that swallows a row is a warning" with scenarios {
+  var entered = sheets(
+    usage: ["Ahero,Gloves,1,1"],
+    facilities: ["County Hospital,hospital", "Ahero,clinic", "Kombewa,clinic"],
+    items: ["Gloves,10,ordinary"],
+  )
+  entered.stock = """
+    facility,item,batch,units,expires,"
+    Ahero,Gloves,GL-1,40,never,"
+    Ahero,Gloves,GL-2,5,never,
+
+    """
+  stdout = """
+    Forecast for 2027-01-08 to 2027-01-27, if nothing is moved
+
+    Shortages
+    =========
+    Item    Facility  Units  Cartons  Short on
+    Gloves  Ahero        15        2  2027-01-13 to 2027-01-27
+
+    Expiring unused
+    ===============
+    None.
+
+    """
+  with_sheets(entered, () => {
+    expect run_command("{twenty_day_command} --forecast")
+      == warned(stdout, "stock.csv line 1: this row runs on to line 2, inside quotation marks")
+  })
+}
+
 test "a batch with two expiry dates is a warning, and both are believed" with scenarios {
   var entered = relay_county()
   entered.stock += "Kombewa,Gloves,gl-1,6,2028-01-27\n"
@@ -105,6 +137,35 @@ test "an overdue delivery is a warning" with scenarios {
     expect ran.stderr
       == "clinic-share: warning: the delivery of Gloves to Bondo was due on 2027-01-21, and isn't counted\n"
         + "clinic-share: warning: trips.csv: trips outside the period aren't used: 3, the first on line 2\n"
+  })
+}
+
+test "the forecast leaves out an overdue delivery, and lists one that expires" with scenarios {
+  entered = sheets(
+    usage: ["Ahero,Gloves,1,1"],
+    stock: ["Ahero,Gloves,GL-0,7,2026-12-31"],
+    deliveries: ["Ahero,Gloves,2027-01-07,50,", "Ahero,Gloves,2027-01-18,30,2027-01-22"],
+    facilities: ["County Hospital,hospital", "Ahero,clinic", "Kombewa,clinic"],
+    items: ["Gloves,10,ordinary"],
+  )
+  stdout = """
+    Forecast for 2027-01-08 to 2027-01-27, if nothing is moved
+
+    Shortages
+    =========
+    Item    Facility  Units  Cartons  Short on
+    Gloves  Ahero        15        2  2027-01-08 to 2027-01-17, 2027-01-23 to 2027-01-27
+
+    Expiring unused
+    ===============
+    Item    Facility  Batch       Units  Expires
+    Gloves  Ahero     GL-0            7  2026-12-31 (already expired)
+    Gloves  Ahero     (delivery)     25  2027-01-22
+
+    """
+  with_sheets(entered, () => {
+    expect run_command("{twenty_day_command} --forecast")
+      == warned(stdout, "the delivery of Gloves to Ahero was due on 2027-01-07, and isn't counted")
   })
 }
 
