@@ -32,21 +32,8 @@ pub fn each_row(
   {
     separator = separator_of(text, columns)
     var reader = csv.reader(text, separator)
-    names = read_headings(edit reader)
-    for column in columns {
-      match names.count(name => name == column) {
-        0 => problems.push("{file}: there's no {column} column")
-        1 => {}
-        else => problems.push("{file}: there's more than one {column} column")
-      }
-    }
-
-    if not problems.is_empty() { fail InvalidSheet { problems } }
-
-    // A heading may be wrapped, but one that holds a whole row's separators may have swallowed one.
-    if reader.row.any(cell => cell.bytes.count(c => c == separator) >= names.size - 1) {
-      warn_if_runs_on(edit warnings, file, reader)
-    }
+    names = read_header(edit reader, file, columns)
+    if may_hold_a_row(reader.row, separator) { warn_if_runs_on(edit warnings, file, reader) }
 
     var position = 0
     while reader.next() {
@@ -71,6 +58,27 @@ pub fn each_row(
 
   if not problems.is_empty() { fail InvalidSheet { problems } }
   warnings
+}
+
+// Returns the headings, once it has found each of these columns among them just once.
+fn read_header(edit reader: csv.Reader, file: Str, columns: [Str]) -> List<Text> {
+  names = read_headings(edit reader)
+  var problems = List<Text>()
+  for column in columns {
+    match names.count(name => name == column) {
+      0 => problems.push("{file}: there's no {column} column")
+      1 => {}
+      else => problems.push("{file}: there's more than one {column} column")
+    }
+  }
+
+  if not problems.is_empty() { fail InvalidSheet { problems } }
+  names
+}
+
+// A heading may be wrapped, but one that holds a whole row's separators may have swallowed a row.
+fn may_hold_a_row(headings: [Text], separator: csv.Separator) -> Bool {
+  headings.any(heading => heading.bytes.count(c => c == separator) >= headings.size - 1)
 }
 
 // A remark may have several lines, but two ditto marks also make one cell of all between them.
