@@ -1,12 +1,12 @@
 // Builds a County from the text of the officer's sheets.
 import time
 import ./county {
-  Batch, BatchId, County, Facility, FacilityId, Item, ItemId, Price, Shelf, ShelfId, Space, Storage,
-  Trip, are_linked,
+  Batch, BatchId, County, Facility, FacilityId, Item, ItemId, Price, Shelf, ShelfId, Storage,
+  are_linked,
 }
 import ./projection { Day, Lot, Usage, end_of_time }
 import ./sheet { InvalidRow, InvalidSheet, Row }
-import ./spelling
+import ./trip_sheet { Leg, TripKey, TripSheet }
 
 // The text of each file.
 pub data Sheets {
@@ -159,77 +159,21 @@ fn Loader.read_deliveries(edit self, text: Str) {
   })
 }
 
-data ListedLeg { trip: Text, day: Day, from: FacilityId, to: FacilityId }
-
-fn ListedLeg.follows_overnight(self, above: ListedLeg) -> Bool {
-  @trip == above.trip and @day == above.day + 1 and @from == above.to
-}
-
-// Each row is one leg. A trip is the rows with one name and one date, so a weekly run can keep its
-// name without cartons being left on board from one week to the next.
 fn Loader.read_trips(edit self, text: Str) {
-  var trips = Map<(Text, Day), Trip>(), legs_placed = 0
-  var first_lines = Map<ListedLeg, Int>()
-  var first_outside: Int? = none
-
-  // The row just above and its line, unless it brought its trip back to where it began.
-  var still_out: (ListedLeg, Int)? = none
+  var listed = TripSheet()
   columns = ["trip", "date", "driver", "from", "to", "ordinary_space", "cold_space"]
   @warnings += sheet.each_row("trips.csv", text, columns, (row, edit warnings) => {
-    day = @county.day_of(row.date("date"))
-    if first_outside is none and not @county.is_in_period(day) { first_outside = row.line }
-    (from, to) = (@facility(row, "from"), @facility(row, "to"))
-    leg = ListedLeg { trip: row.key("trip"), day, from, to }
-    edit trip = trips.get_or_insert((leg.trip, day), Trip {
-      name: row.name("trip"),
-      driver: row.name("driver"),
-      day,
-      stops: [from],
-      spare: [],
-    })
-
-    starts_trip = trip.stops.size == 1
-    reached = trip.stops[trip.stops.size - 1]
-    is_a_leg_missing = legs_placed < row.position
-    trip.stops.push(to)  // Even after a mistake below, the next row carries on from here.
-    legs_placed += 1
-
-    // A row that was refused above may be the leg that leads here.
-    if from != reached and not is_a_leg_missing {
-      fail row.invalid("from", "isn't {reached.name}, where this trip's previous leg ended")
+    leg = @leg(row) catch e {
+      listed.note_unread_row()
+      fail e
     }
 
-    if row.key("driver") != spelling.key(trip.driver) {
-      fail row.invalid("driver", "isn't {trip.driver}, who drives this trip's first leg")
-    }
-
-    trip.spare.push(Space { ordinary: row.count("ordinary_space"), cold: row.count("cold_space") })
-
-    if @county.is_in_period(day) {
-      first = first_lines.get_or_insert(leg, row.line)
-      if first != row.line {
-        warnings.push(row.message("this repeats line {first}, and both are driven"))
-      }
-
-      if starts_trip and still_out is some((above, line)) and leg.follows_overnight(above) {
-        warnings.push(
-          row.message("this follows on from line {line}, but its date makes it another trip")
-        )
-      }
-    }
-
-    still_out = if to == trip.stops[0] { none } else { (leg, row.line) }
+    listed.warn_of(@county, leg, row, edit warnings)
+    listed.add(@county, leg, row)
   })
 
-  if first_outside is some(line) {
-    unused = trips.count((_, trip) => not @county.is_in_period(trip.day))
-    @warnings.push(
-      "trips.csv: trips outside the period aren't used: {unused}, the first on line {line}"
-    )
-  }
-
-  trips.retain((_, trip) => @county.is_in_period(trip.day))
-  @county.trips = trips.values().sorted_by(trip => trip.day)
+  if listed.unused_trips_warning(@county) is some(warning) { @warnings.push(warning) }
+  @county.trips = listed.period_trips(@county)
 }
 
 fn Loader.read_prices(edit self, text: Str) -> Map<ItemId, Price> {
@@ -262,6 +206,13 @@ fn Loader.shelf(self, row: Row) -> ShelfId {
   @shelf_ids.get((facility, item)) else fail InvalidRow {
     reason: "usage.csv has no row for {item.name} at {facility.name} (enter 0 units if it uses none)",
   }
+}
+
+fn Loader.leg(self, row: Row) -> Leg {
+  day = @county.day_of(row.date("date"))
+  (from, to) = (@facility(row, "from"), @facility(row, "to"))
+  trip = TripKey { name: row.key("trip"), day }
+  Leg { line: row.line, trip, from, to, driver: row.name("driver") }
 }
 
 fn Loader.expired(self, row: Row) -> Day {

@@ -1,3 +1,4 @@
+import ./county { Space }
 import ./fixtures {
   Quirk, ahero, bondo, chiga, county_of, hospital, retyped, sheets, counted, with_prices,
 }
@@ -114,6 +115,17 @@ test "the leg after a mistyped one isn't blamed" {
     "T,2027-01-05,Akinyi,Bondo,Hospital,4,1",
   ]
   expect problems(sheets(trips: trips)) == [`trips.csv line 3: to "Bond" isn't in facilities.csv`]
+}
+
+test "legs that don't join are refused below a wrong space, but not below an unread row" {
+  (above, lines) = each(
+    ("U,2027-01-05,Otieno,Hospital,Ahero,four,1", "3: 4:"),
+    ("U,2027-01-05,,Hospital,Ahero,4,1", "3:"),
+    ("U,2027-01-05,Otieno,Hospital,Ahero,4", "3:"),
+  )
+  trips = ["T,2027-01-05,Akinyi,Hospital,Ahero,4,1", above, "T,2027-01-05,Akinyi,Bondo,Chiga,4,1"]
+  expect problems(sheets(trips: trips)).map(problem => "{problem.words().list()[2]}").join(" ")
+    == lines
 }
 
 test "legs that don't join are still refused after a blank row" {
@@ -331,7 +343,7 @@ fn repeats(line: Int, first: Int) -> Text {
 type LegDay = Int where -1 <= it <= 3
 type Stop = hospital | ahero | bondo
 
-data Leg {
+data DrawnLeg {
   trip: TypedName,
   day: LegDay,
   from: Stop,
@@ -341,12 +353,12 @@ data Leg {
   has_long_remark: Bool,
 }
 
-fn Leg.is_with(self, other: Leg) -> Bool {
+fn DrawnLeg.is_with(self, other: DrawnLeg) -> Bool {
   @trip.meaning == other.trip.meaning and @day == other.day
 }
 
 // The warnings about where a leg goes, given the rows above it and their lines.
-fn leg_warnings(leg: Leg, line: Int, above: [(Leg, Int)]) -> List<Text> {
+fn leg_warnings(leg: DrawnLeg, line: Int, above: [(DrawnLeg, Int)]) -> List<Text> {
   var expected = List<Text>()
   own = above.filter(row => row.0.is_with(leg))
   if own.first_where(row => row.0.from == leg.from and row.0.to == leg.to) is some((_, first)) {
@@ -356,7 +368,7 @@ fn leg_warnings(leg: Leg, line: Int, above: [(Leg, Int)]) -> List<Text> {
   (previous, previous_line) = above.last() else return expected
   began = above.first_where(row => row.0.is_with(previous))?.0.from
   if own.is_empty()
-      and previous.is_with(Leg { ..leg, day: previous.day })
+      and previous.is_with(DrawnLeg { ..leg, day: previous.day })
       and previous.day == leg.day - 1
       and previous.to == leg.from
       and previous.to != began {
@@ -368,12 +380,16 @@ fn leg_warnings(leg: Leg, line: Int, above: [(Leg, Int)]) -> List<Text> {
   expected
 }
 
-fn check_trip_warnings(drawn: [Leg]) {
+fn check_trip_warnings(drawn: [DrawnLeg]) {
   var trips = "trip,date,driver,from,to,ordinary_space,cold_space,remarks\n"
-  var rows = List<(Leg, Int)>(), expected = List<Text>()
+  var rows = List<(DrawnLeg, Int)>(), expected = List<Text>()
   for typed in drawn {
     // Legs that don't join up are a mistake, and are refused.
-    leg = Leg { ..typed, from: rows.last_where(row => row.0.is_with(typed))?.0.to else typed.from }
+    leg = DrawnLeg {
+      ..typed,
+      from: rows.last_where(row => row.0.is_with(typed))?.0.to else typed.from,
+    }
+
     if leg.is_below_blank_row { trips += ",,,,,,,\n" }
     line = trips.count("\n") + 1
     remark = if leg.has_long_remark { quoted("two\nlines") } else { "" }
@@ -397,21 +413,23 @@ fn check_trip_warnings(drawn: [Leg]) {
   expect loaded.county.trips.sum(trip => trip.spare.size) == rows.size - outside.size
 }
 
-test "just the doubtful rows of trips.csv get a warning, and all are driven" (drawn: List<Leg>) {
+test "just the doubtful rows of trips.csv get a warning, and all are driven" (
+  drawn: List<DrawnLeg>,
+) {
   check_trip_warnings(drawn)
 }
 
 // Chance alone seldom puts a row just below the leg that it follows on from.
 test "a round gets those warnings wherever its dates count up" (
-  start: Leg,
+  start: DrawnLeg,
   steps: List<(Stop, Bool)>,
-  others: List<Leg>,
+  others: List<DrawnLeg>,
 ) {
-  var round: List<Leg> = [start]
+  var round: List<DrawnLeg> = [start]
   for (to, is_next_day) in steps {
     last = round[round.size - 1]
     day = LegDay.of(last.day + if is_next_day { 1 } else { 0 }) else break
-    round.push(Leg { ..last, day, from: last.to, to })
+    round.push(DrawnLeg { ..last, day, from: last.to, to })
   }
 
   check_trip_warnings(round + others)

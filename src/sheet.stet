@@ -10,14 +10,7 @@ pub data InvalidSheet { problems: List<Text> }
 
 pub data InvalidRow { reason: Text }
 
-// `position` counts the rows above this one, good or bad, apart from the header and blank ones.
-pub type Row {
-  file: Str,
-  pub readonly line: Int,
-  pub readonly position: Int,
-  names: [Text],
-  cells: [Text],
-}
+pub type Row { file: Str, pub readonly line: Int, names: [Text], cells: [Text] }
 
 // Passes each row to `handle`. A bad row doesn't stop the rest, so that one run shows them all.
 // Only broken CSV does, such as a stray quote. Returns the warnings by line, with those that
@@ -35,22 +28,11 @@ pub fn each_row(
     names = read_header(edit reader, file, columns)
     if may_hold_a_row(reader.row, separator) { warn_if_runs_on(edit warnings, file, reader) }
 
-    var position = 0
     while reader.next() {
       warn_if_runs_on(edit warnings, file, reader)
       if reader.row.all(cell => spelling.is_blank(cell)) { continue }
-      row = Row { file, line: reader.line, position, names, cells: reader.row }
-      {
-        if reader.row.size != names.size {
-          fail InvalidRow { reason: "a row has a different number of cells than the header" }
-        }
-
-        handle(row, edit warnings)
-      } catch e {
-        problems.push(row.message(e.reason))
-      }
-
-      position += 1
+      row = Row { file, line: reader.line, names, cells: reader.row }
+      handle(row, edit warnings) catch e { problems.push(row.message(e.reason)) }
     }
   } catch csv.ParseError(e) {
     problems.push(at_line(file, e.line, "{e.kind.message()}"))
@@ -109,7 +91,12 @@ fn read_headings(edit reader: csv.Reader) -> List<Text> {
   reader.row.map(name => spelling.key(name).replace(" ", "_"))
 }
 
+// With too few cells or too many, any of them may be under the wrong heading, so none can be read.
 pub fn Row.cell(self, column: Str) -> Str {
+  if @cells.size != @names.size {
+    fail InvalidRow { reason: "a row has a different number of cells than the header" }
+  }
+
   at = @names.find(column) else panic("each_row was told of every column that's read")
   unicode.trim(@cells[at])
 }
