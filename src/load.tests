@@ -303,126 +303,136 @@ test "a delivery is a repeat only if all five cells agree, even after the period
     == if second == first { 1 } else { 0 }
 }
 
-table TripDate | cell: Str    | is_outside: Bool {
-  wrong_year   | "2026-01-05" | true
-  day_before   | "2026-12-31" | true
-  first_day    | "2027-01-01" | false
-  last_day     | "2027-01-30" | false
-  day_after    | "2027-01-31" | true
+// A row of trips.csv, as its warnings see it. `trip` is the meaning of its trip's name.
+data ListedLeg {
+  line: Int,
+  last_line: Int,
+  trip: Int,
+  day: Int,
+  from: TypedFacility,
+  to: TypedFacility,
 }
 
-test "one warning counts the trips outside the period" (legs: List<(TypedName, TripDate)>) {
-  var trips = "trip,date,driver,from,to,ordinary_space,cold_space\n"
-  var outside = List<(Int, TripDate)>(), repeated = List<Text>()
-  for at, (name, date) in legs {
-    trips += "{name.cell},{date.cell},Akinyi,Ahero,Ahero,4,1\n"
-    if date.is_outside {
-      outside.push_unique((name.meaning, date))
-    } else if legs[..at].find_where(leg => leg.0.meaning == name.meaning and leg.1 == date)
-        is some(first) {
-      repeated.push(repeats(at + 2, first + 2))
-    }
-  }
+fn ListedLeg.is_with(self, other: ListedLeg) -> Bool { @trip == other.trip and @day == other.day }
 
-  given = warnings(Sheets { ..sheets(), trips })
-  if legs.find_where(((_, date)) => date.is_outside) is some(first) {
-    expect given
-      == repeated + [
-        "trips.csv: trips outside the period aren't used: {outside.size}, the first on line {first + 2}",
-      ]
-  } else {
-    expect given == repeated
-  }
-}
-
-fn repeats(line: Int, first: Int) -> Text {
-  "trips.csv line {line}: this repeats line {first}, and both are driven"
-}
-
-// The period is days 0 to 2.
-type LegDay = Int where -1 <= it <= 3
-type Stop = hospital | ahero | bondo
-
-data DrawnLeg {
-  trip: TypedName,
-  day: LegDay,
-  from: Stop,
-  to: Stop,
-  space: Few,
-  is_below_blank_row: Bool,
-  has_long_remark: Bool,
-}
-
-fn DrawnLeg.is_with(self, other: DrawnLeg) -> Bool {
-  @trip.meaning == other.trip.meaning and @day == other.day
-}
-
-// The warnings about where a leg goes, given the rows above it and their lines.
-fn leg_warnings(leg: DrawnLeg, line: Int, above: [(DrawnLeg, Int)]) -> List<Text> {
+// The warnings about where a leg goes, given the rows above it.
+fn leg_warnings(leg: ListedLeg, above: [ListedLeg]) -> List<Text> {
   var expected = List<Text>()
-  own = above.filter(row => row.0.is_with(leg))
-  if own.first_where(row => row.0.from == leg.from and row.0.to == leg.to) is some((_, first)) {
-    expected.push(repeats(line, first))
+  own = above.filter(row => row.is_with(leg))
+  if own.first_where(row => row.from == leg.from and row.to == leg.to) is some(first) {
+    expected.push("trips.csv line {leg.line}: this repeats line {first.line}, and both are driven")
   }
 
-  (previous, previous_line) = above.last() else return expected
-  began = above.first_where(row => row.0.is_with(previous))?.0.from
+  previous = above.last() else return expected
+  began = above.first_where(row => row.is_with(previous))?.from
   if own.is_empty()
-      and previous.is_with(DrawnLeg { ..leg, day: previous.day })
+      and previous.trip == leg.trip
       and previous.day == leg.day - 1
       and previous.to == leg.from
       and previous.to != began {
     expected.push(
-      "trips.csv line {line}: this follows on from line {previous_line}, but its date makes it another trip"
+      "trips.csv line {leg.line}: this follows on from line {previous.line}, but its date makes it another trip"
     )
   }
 
   expected
 }
 
-fn check_trip_warnings(drawn: [DrawnLeg]) {
-  var trips = "trip,date,driver,from,to,ordinary_space,cold_space,remarks\n"
-  var rows = List<(DrawnLeg, Int)>(), expected = List<Text>()
-  for typed in drawn {
-    // Legs that don't join up are a mistake, and are refused.
-    leg = DrawnLeg {
-      ..typed,
-      from: rows.last_where(row => row.0.is_with(typed))?.0.to else typed.from,
-    }
-
-    if leg.is_below_blank_row { trips += ",,,,,,,\n" }
-    line = trips.count("\n") + 1
-    remark = if leg.has_long_remark { quoted("two\nlines") } else { "" }
-    trips += "{leg.trip.cell},{replay.date(leg.day)},Akinyi,{leg.from.name},{leg.to.name},{leg.space},1,{remark}\n"
-
-    if leg.has_long_remark { expected.push(runs_on("trips.csv", line, line + 1)) }
-    if 0 <= leg.day <= 2 { expected.append(leg_warnings(leg, line, rows)) }
-    rows.push((leg, line))
+// `trips` is the sheet that has these rows, and the period lasts this many days.
+fn check_trip_warnings(trips: Str, rows: [ListedLeg], days: Day) {
+  var expected = List<Text>()
+  for at, leg in rows {
+    if leg.last_line > leg.line { expected.push(runs_on("trips.csv", leg.line, leg.last_line)) }
+    if 0 <= leg.day < days { expected.append(leg_warnings(leg, rows[..at])) }
   }
 
-  outside = rows.filter(row => not 0 <= row.0.day <= 2)
-  if outside.first() is some((_, line)) {
-    unused = Set.of(outside.map(row => (row.0.trip.meaning, row.0.day))).size
+  outside = rows.filter(row => not 0 <= row.day < days)
+  if outside.first() is some(first) {
+    unused = Set.of(outside.map(row => (row.trip, row.day))).size
     expected.push(
-      "trips.csv: trips outside the period aren't used: {unused}, the first on line {line}"
+      "trips.csv: trips outside the period aren't used: {unused}, the first on line {first.line}"
     )
   }
 
-  loaded = load(Sheets { ..sheets(), trips }, counted, 3)
+  loaded = load(Sheets { ..sheets(), trips }, counted, days)
   expect loaded.warnings == expected
   expect loaded.county.trips.sum(trip => trip.spare.size) == rows.size - outside.size
+}
+
+// The period is days 0 to 29.
+table TripDate | cell: Str    | day: Int {
+  wrong_year   | "2026-01-05" | -361
+  day_before   | "2026-12-31" | -1
+  first_day    | "2027-01-01" | 0
+  last_day     | "2027-01-30" | 29
+  day_after    | "2027-01-31" | 30
+}
+
+test "one warning counts the trips outside the period" (legs: List<(TypedName, TripDate)>) {
+  var trips = "trip,date,driver,from,to,ordinary_space,cold_space\n", rows = List<ListedLeg>()
+  for at, (name, date) in legs {
+    trips += "{name.cell},{date.cell},Akinyi,Ahero,Ahero,4,1\n"
+    line = at + 2
+    rows.push(ListedLeg {
+      line,
+      last_line: line,
+      trip: name.meaning,
+      day: date.day,
+      from: :ahero,
+      to: :ahero,
+    })
+  }
+
+  check_trip_warnings(trips, rows, days: 30)
+}
+
+// The period is days 0 to 2.
+type LegDay = Int where -1 <= it <= 3
+
+data DrawnLeg {
+  trip: TypedName,
+  day: LegDay,
+  from: TypedFacility,
+  to: TypedFacility,
+  space: Few,
+  is_below_blank_row: Bool,
+  has_long_remark: Bool,
+}
+
+fn check_drawn_legs(drawn: [DrawnLeg]) {
+  var trips = "trip,date,driver,from,to,ordinary_space,cold_space,remarks\n"
+  var rows = List<ListedLeg>()
+  for leg in drawn {
+    // Legs that don't join up are a mistake, and are refused.
+    trip = leg.trip.meaning
+    from = rows.last_where(row => row.trip == trip and row.day == leg.day)?.to else leg.from
+    if leg.is_below_blank_row { trips += ",,,,,,,\n" }
+    line = trips.count("\n") + 1
+    remark = if leg.has_long_remark { quoted("two\nlines") } else { "" }
+    trips += "{leg.trip.cell},{replay.date(leg.day)},Akinyi,{from.name},{leg.to.name},{leg.space},1,{remark}\n"
+    rows.push(ListedLeg {
+      line,
+      last_line: trips.count("\n"),
+      trip,
+      day: leg.day,
+      from,
+      to: leg.to,
+    })
+  }
+
+  check_trip_warnings(trips, rows, days: 3)
 }
 
 test "just the doubtful rows of trips.csv get a warning, and all are driven" (
   drawn: List<DrawnLeg>,
 ) {
-  check_trip_warnings(drawn)
+  check_drawn_legs(drawn)
 }
 
 // Chance alone seldom puts a row just below the leg that it follows on from.
 test "a round gets those warnings wherever its dates count up" (
   start: DrawnLeg,
-  steps: List<(Stop, Bool)>,
+  steps: List<(TypedFacility, Bool)>,
   others: List<DrawnLeg>,
 ) {
   var round: List<DrawnLeg> = [start]
@@ -432,8 +442,8 @@ test "a round gets those warnings wherever its dates count up" (
     round.push(DrawnLeg { ..last, day, from: last.to, to })
   }
 
-  check_trip_warnings(round + others)
-  check_trip_warnings(others + round)
+  check_drawn_legs(round + others)
+  check_drawn_legs(others + round)
 }
 
 test "prices are read by item, and leave the county as it is" {
