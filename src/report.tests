@@ -188,6 +188,19 @@ test "a printed plan keeps every rule, and leaves no useful carton behind" (seed
   _ = check_plan(model.draw_with_keep(seed))
 }
 
+// Expects each case in more than 50 of a thousand counties, and returns the count for each.
+fn check_cases_are_common(cases_in: fn(u64) -> List<(Text, Bool)>) -> Map<Text, Int> {
+  var counties_with = Map<Text, Int>()
+  for seed in 0..1000 {
+    for (case, is_met) in cases_in(u64(seed)) {
+      counties_with.get_or_insert(case, 0) += if is_met { 1 } else { 0 }
+    }
+  }
+
+  expect counties_with.entry_list().filter(entry => entry.value <= 50) == []
+  counties_with
+}
+
 // The awkward cases that a carton of this plan had a part in.
 fn Trial.cases(self) -> List<(Text, Bool)> {
   moved = @moves.given.map(carton => @world.batches[carton.batch])
@@ -230,15 +243,8 @@ fn Trial.has_shared_full_space(self) -> Bool {
 
 test "the model's counties often need cold space and the hospital, and have each awkward case" {
   set_time_limit(120s)
-  var plans_with = Map<Text, Int>()
-  for seed in 0..1000 {
-    for (case, is_met) in check_plan(model.draw(u64(seed))).cases() {
-      plans_with.get_or_insert(case, 0) += if is_met { 1 } else { 0 }
-    }
-  }
-
+  plans_with = check_cases_are_common(seed => check_plan(model.draw(seed)).cases())
   expect plans_with["cold space"] > 200
-  expect plans_with.entry_list().filter(entry => entry.value <= 50) == []
 }
 
 fn expected_order(world: World, moves: Moves) -> List<List<Text>> {
@@ -363,27 +369,17 @@ fn Trial.order_cases(self) -> List<(Text, Bool)> {
 
 test "the model's orders have each awkward case" {
   set_time_limit(120s)
-  var orders_with = Map<Text, Int>()
-  for seed in 0..1000 {
-    for (case, is_met) in check_order(model.draw(u64(seed))).order_cases() {
-      orders_with.get_or_insert(case, 0) += if is_met { 1 } else { 0 }
-    }
-  }
-
-  expect orders_with.entry_list().filter(entry => entry.value <= 50) == []
+  _ = check_cases_are_common(seed => check_order(model.draw(seed)).order_cases())
 }
 
 test "in the model's scarce counties, a cheaper carton often takes a dear one's place" {
   set_time_limit(120s)
-  var displaced = 0
-  for seed in 0..1000 {
-    Trial { world, moves, .. } = check_order(model.draw_scarce(u64(seed)))
-    if moves.too_dear.any(dear => world.next_purchase(moves, dear.facility, dear.item) is none) {
-      displaced += 1
-    }
-  }
-
-  expect displaced > 50
+  _ = check_cases_are_common(seed => {
+    Trial { world, moves, .. } = check_order(model.draw_scarce(seed))
+    is_displaced =
+      moves.too_dear.any(dear => world.next_purchase(moves, dear.facility, dear.item) is none)
+    [("a dear carton loses its place", is_displaced)]
+  })
 }
 
 fn Trial.keep_cases(self) -> List<(Text, Bool)> {
@@ -405,12 +401,5 @@ fn Trial.keep_cases(self) -> List<(Text, Bool)> {
 
 test "the model's counties with days to keep have each awkward case" {
   set_time_limit(120s)
-  var plans_with = Map<Text, Int>()
-  for seed in 0..1000 {
-    for (case, is_met) in check_plan(model.draw_with_keep(u64(seed))).keep_cases() {
-      plans_with.get_or_insert(case, 0) += if is_met { 1 } else { 0 }
-    }
-  }
-
-  expect plans_with.entry_list().filter(entry => entry.value <= 50) == []
+  _ = check_cases_are_common(seed => check_plan(model.draw_with_keep(seed)).keep_cases())
 }
