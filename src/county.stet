@@ -89,7 +89,7 @@ pub fn Batch.lot(self, units: Count, ready: Day = 0) -> Lot {
 
 // What a shelf has if nothing moves: its batches, and then its deliveries.
 pub fn County.own_lots(self, shelf: ShelfId) -> List<Lot> {
-  claim daily.supplies_of(result) == rules.kept_by(self, [], shelf)
+  claim daily.supplies_of(result) == rules.staying_at(self, [], shelf)
 
   shelf.batches.map(batch => @batches[batch].lot(batch.units)) + shelf.deliveries
 }

@@ -208,7 +208,7 @@ pub fn Order.projected(self, shelf: ShelfId, end: Day) -> Projection {
   lots = @stocks[shelf].lots() + bought
   usage = county.shelves[shelf].usage
   prove supplies_of(lots)
-    == supplies_of(@stocks[shelf].kept) + supplies_of(@stocks[shelf].received) + brought
+    == supplies_of(@stocks[shelf].staying) + supplies_of(@stocks[shelf].received) + brought
   proof daily.alike_fare_alike(supplies_of(lots), held_with(self, shelf), usage)
   project(lots, usage, end)
 }

@@ -8,15 +8,15 @@ pub data Transfer { batch: BatchId, to: ShelfId, route: Route, cartons: Size }
 pub type Plan {
   pub readonly county: read County,
   pub readonly transfers: List<Transfer>,
-  kept: List<Count>,                     // for each batch, the units that stay where they are
+  staying: List<Count>,                  // for each batch, the units that stay where they are
   pub readonly free: List<List<Space>>,  // for each leg of each trip, the space that's still unused
 }
-  claim @kept.size == @county.batches.size and @free.size == @county.trips.size
+  claim @staying.size == @county.batches.size and @free.size == @county.trips.size
   claim every at, trip in @county.trips { @free[at].size == trip.spare.size }
 
   // **No unit is created or lost.** Each batch is what stays, plus the whole cartons that leave.
   claim every at, batch in @county.batches {
-    @kept[at] + units_sent(@county, @transfers, at) == batch.units
+    @staying[at] + units_sent(@county, @transfers, at) == batch.units
   }
 
   // **Space.** On every leg, chilled cartons fit the cold space, and the rest fit the ordinary.
@@ -105,14 +105,14 @@ pub fn Plan.new(county: County) -> Plan {
   Plan {
     county,
     transfers: [],
-    kept: county.batches.map(batch => batch.units),
+    staying: county.batches.map(batch => batch.units),
     free: county.trips.map(trip => trip.spare),
   }
 }
 
 pub fn Plan.carton_count(self) -> Int { @transfers.sum(transfer => transfer.cartons) }
 
-pub fn Plan.units_kept(self, batch: BatchId) -> Count { @kept[Int(batch)] }
+pub fn Plan.units_staying(self, batch: BatchId) -> Count { @staying[Int(batch)] }
 
 pub fn Plan.has_room(self, ride: Ride, storage: Storage) -> Bool {
   @free[Int(ride.trip)][ride.board..ride.alight].all(space => space.holding(storage) > 0)
@@ -138,7 +138,7 @@ pub fn Plan.send_carton(edit self, batch: BatchId, to: ShelfId, route: Route) {
   if not is_a_way(@county, batch, to, route) { panic("a route comes from the timetable") }
 
   item = @county.items[batch.shelf.item]
-  @kept[Int(batch)] -= item.units_per_carton
+  @staying[Int(batch)] -= item.units_per_carton
   take_places(edit @free[Int(route.first.trip)], route.first, item.storage, 1)
   if route.onward is some(ride) {
     take_places(edit @free[Int(ride.trip)], ride, item.storage, 1)

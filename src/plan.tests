@@ -31,7 +31,7 @@ test "cartons come out of their batch, and take their own kind of space on each 
   for _ in 0..2 { decided.send_carton(gloves, bondo_gloves, route) }
 
   expect decided.transfers == [Transfer { batch: gloves, to: bondo_gloves, route, cartons: 2 }]
-  expect decided.units_kept(gloves) == 5 and decided.transfers[0].units(entered) == 20
+  expect decided.units_staying(gloves) == 5 and decided.transfers[0].units(entered) == 20
   expect not decided.has_room(route.first, :ordinary) and decided.has_room(ride(0, 1, 2), :ordinary)
   expect decided.has_room(route.first, :chilled)
 

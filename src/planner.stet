@@ -295,7 +295,7 @@ fn Spare.order(self) -> (Int, BatchId) { (-@waste_saved, @batch) }
 fn spares_of(county: County, held: Stock) -> List<Spare> {
   var spares = List<Spare>()
   for at, batch in held.shelf.batches {
-    if held.kept[at].units < held.shelf.item.units_per_carton { continue }
+    if held.staying[at].units < held.shelf.item.units_per_carton { continue }
 
     // What can't be spared on day 0 can't be spared on a later day either.
     giver = without_carton(county, copy held, batch, 0)
@@ -310,9 +310,9 @@ fn spares_of(county: County, held: Stock) -> List<Spare> {
 
 fn without_carton(county: County, take held: Stock, batch: BatchId, departure: Day) -> Stock {
   at = held.shelf.batches.find(batch) else panic("a batch is on its own shelf")
-  held.kept[at].units -= held.shelf.item.units_per_carton
+  held.staying[at].units -= held.shelf.item.units_per_carton
   if stock.is_early(county, county.shelves[held.shelf], departure) {
-    held.kept_or_late[at].units -= held.shelf.item.units_per_carton
+    held.staying_or_late[at].units -= held.shelf.item.units_per_carton
   }
 
   held.note_departure(departure)

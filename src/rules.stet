@@ -36,7 +36,7 @@ pub spec fn cartons_of(county: County, transfer: Transfer) -> Supply {
 }
 
 // A shelf's own batches, less all that will leave, and then its deliveries.
-pub spec fn kept_by(county: County, transfers: [Transfer], id: ShelfId) -> [Supply] {
+pub spec fn staying_at(county: County, transfers: [Transfer], id: ShelfId) -> [Supply] {
   shelf = county.shelves.get(Int(id)) else return []
   shelf.batches.map(batch => rest_of(county, transfers, batch)) + supplies_of(shelf.deliveries)
 }
@@ -46,7 +46,7 @@ pub spec fn received_by(county: County, transfers: [Transfer], shelf: ShelfId) -
 }
 
 pub spec fn held_by(county: County, transfers: [Transfer], shelf: ShelfId) -> [Supply] {
-  kept_by(county, transfers, shelf) + received_by(county, transfers, shelf)
+  staying_at(county, transfers, shelf) + received_by(county, transfers, shelf)
 }
 
 pub spec fn runs_short(county: County, transfers: [Transfer], id: ShelfId) -> Bool {
@@ -95,8 +95,8 @@ pub spec fn gives_only_spare(county: County, transfers: [Transfer], id: ShelfId)
       if is_from(county, transfer, id)
           and has_to_cover(county, shelf, leaves_on(county, transfer), day) {
         gone = if day < county.period_end { [] } else { early_ones(county, transfers) }
-        daily.missed_on(kept_by(county, transfers, id), shelf.usage, day)
-          <= daily.missed_on(kept_by(county, gone, id), shelf.usage, day)
+        daily.missed_on(staying_at(county, transfers, id), shelf.usage, day)
+          <= daily.missed_on(staying_at(county, gone, id), shelf.usage, day)
       }
     }
   }
@@ -118,21 +118,21 @@ pub proof fn lasts_until_delivery(county: County, transfers: [Transfer], id: She
     }
   }
 
-  claim daily.missed_on(kept_by(county, transfers, id), county.shelves[id].usage, day)
-    <= daily.missed_on(kept_by(county, [], id), county.shelves[id].usage, day)
+  claim daily.missed_on(staying_at(county, transfers, id), county.shelves[id].usage, day)
+    <= daily.missed_on(staying_at(county, [], id), county.shelves[id].usage, day)
 
-  keeps_all(county, transfers, id)
-  keeps_all(county, early_ones(county, transfers), id)
+  all_stays(county, transfers, id)
+  all_stays(county, early_ones(county, transfers), id)
 }
 
 // Whatever the days to keep and the deliveries are, giving leaves no day of the period shorter.
 pub proof fn lasts_the_period(county: County, transfers: [Transfer], id: ShelfId, day: Int) {
   require are_linked(county.shelves, county.batches), Int(id) < county.shelves.size
   require gives_only_spare(county, transfers, id), 0 <= day < county.period_end
-  claim daily.missed_on(kept_by(county, transfers, id), county.shelves[id].usage, day)
-    <= daily.missed_on(kept_by(county, [], id), county.shelves[id].usage, day)
+  claim daily.missed_on(staying_at(county, transfers, id), county.shelves[id].usage, day)
+    <= daily.missed_on(staying_at(county, [], id), county.shelves[id].usage, day)
 
-  keeps_all(county, transfers, id)
+  all_stays(county, transfers, id)
 }
 
 // **Cartons are used before they expire.** They add nothing to any day's waste, so nor does other
@@ -141,7 +141,7 @@ pub proof fn lasts_the_period(county: County, transfers: [Transfer], id: ShelfId
 pub spec fn uses_in_time(county: County, transfers: [Transfer], id: ShelfId) -> Bool {
   shelf = county.shelves.get(Int(id)) else return false
   daily.adds_no_waste(
-    kept_by(county, transfers, id),
+    staying_at(county, transfers, id),
     received_by(county, transfers, id),
     shelf.usage,
   )

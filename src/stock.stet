@@ -7,15 +7,16 @@ import ./plan { Plan, Transfer, units_sent }
 import ./projection { Count, Day, Lot, Usage, end_of_time, project }
 import ./rules
 
-// `kept` has a lot for each of the shelf's batches and deliveries. Cartons that will leave are set
-// aside on day 0, so they're in none of them. `last_departure` is the day that the last one leaves.
+// `staying` has a lot for each of the shelf's batches and deliveries. Cartons that will leave are
+// set aside on day 0, so they're in none of them. `last_departure` is the day that the last one
+// leaves.
 //
 // A carton leaves early if a delivery follows it by the end of the period, and otherwise late.
-// `kept_or_late` is what would be kept if only the early ones left.
+// `staying_or_late` is what would stay if only the early ones left.
 pub data Stock {
   shelf: ShelfId,
-  kept: List<Lot>,
-  kept_or_late: List<Lot>,
+  staying: List<Lot>,
+  staying_or_late: List<Lot>,
   received: List<Lot> = [],
   last_departure: Day? = none,
 }
@@ -28,9 +29,9 @@ pub spec fn follows(held: Stock, county: County, transfers: [Transfer]) -> Bool 
 }
 
 pub spec fn knows_what_stays(held: Stock, county: County, transfers: [Transfer]) -> Bool {
-  supplies_of(held.kept) == rules.kept_by(county, transfers, held.shelf)
-    and supplies_of(held.kept_or_late)
-      == rules.kept_by(county, rules.early_ones(county, transfers), held.shelf)
+  supplies_of(held.staying) == rules.staying_at(county, transfers, held.shelf)
+    and supplies_of(held.staying_or_late)
+      == rules.staying_at(county, rules.early_ones(county, transfers), held.shelf)
 }
 
 pub spec fn knows_departures(held: Stock, county: County, transfers: [Transfer]) -> Bool {
@@ -41,7 +42,7 @@ pub spec fn knows_departures(held: Stock, county: County, transfers: [Transfer])
   }
 }
 
-pub fn Stock.lots(self) -> List<Lot> { @kept + @received }
+pub fn Stock.lots(self) -> List<Lot> { @staying + @received }
 
 pub fn Stock.receive(edit self, lot: Lot) {
   claim @received.sum(each => each.units) == (old @received).sum(each => each.units) + lot.units
@@ -68,7 +69,7 @@ pub fn is_early(county: County, giver: Shelf, departure: Day) -> Bool {
 }
 
 // For each batch, the units that don't leave early.
-fn units_kept_or_late(plan: Plan) -> List<Count> {
+fn units_staying_or_late(plan: Plan) -> List<Count> {
   claim result.size == plan.county.batches.size
   claim every at, batch in plan.county.batches {
     result[at] + units_sent(plan.county, rules.early_ones(plan.county, plan.transfers), at)
@@ -104,15 +105,16 @@ pub fn after(plan: Plan) -> SideTable<ShelfId, Stock> {
   }
 
   county = plan.county
-  not_early = units_kept_or_late(plan)
+  staying_or_late = units_staying_or_late(plan)
   var stocks = SideTable<ShelfId, Stock>()
   for id: ShelfId, shelf in county.shelves {
-    kept = shelf.batches.map(batch => county.batches[batch].lot(plan.units_kept(batch)))
-    kept_or_late = shelf.batches.map(batch => county.batches[batch].lot(not_early[Int(batch)]))
     stocks.push(Stock {
       shelf: id,
-      kept: kept + shelf.deliveries,
-      kept_or_late: kept_or_late + shelf.deliveries,
+      staying: shelf.batches.map(batch => county.batches[batch].lot(plan.units_staying(batch)))
+        + shelf.deliveries,
+      staying_or_late: shelf.batches.map(
+        batch => county.batches[batch].lot(staying_or_late[Int(batch)])
+      ) + shelf.deliveries,
     })
   }
 
@@ -176,12 +178,12 @@ pub spec fn is_never_shorter(held: Stock, county: County) -> Bool {
   every day in 0..end_of_time {
     if rules.has_to_cover(county, shelf, departure, day) {
       otherwise = if day < county.period_end {
-        rules.kept_by(county, [], held.shelf)
+        rules.staying_at(county, [], held.shelf)
       } else {
-        supplies_of(held.kept_or_late)
+        supplies_of(held.staying_or_late)
       }
 
-      daily.missed_on(supplies_of(held.kept), shelf.usage, day)
+      daily.missed_on(supplies_of(held.staying), shelf.usage, day)
         <= daily.missed_on(otherwise, shelf.usage, day)
     }
   }
@@ -189,15 +191,15 @@ pub spec fn is_never_shorter(held: Stock, county: County) -> Bool {
 
 pub spec fn wastes_no_more(held: Stock, county: County) -> Bool {
   shelf = county.shelves.get(Int(held.shelf)) else return held.received.is_empty()
-  daily.adds_no_waste(supplies_of(held.kept), supplies_of(held.received), shelf.usage)
+  daily.adds_no_waste(supplies_of(held.staying), supplies_of(held.received), shelf.usage)
 }
 
 // The giver's rule: what has left causes no shortage while the shelf has to cover itself. Cartons
 // that it's due to receive don't count, since their trip could be called off.
 pub fn Stock.keeps_what_it_needs(self, county: County) -> Bool {
-  spec own = rules.kept_by(county, [], @shelf)
-  spec is_within = daily.is_part_of(supplies_of(@kept), supplies_of(@kept_or_late))
-    and daily.is_part_of(supplies_of(@kept_or_late), own)
+  spec own = rules.staying_at(county, [], @shelf)
+  spec is_within = daily.is_part_of(supplies_of(@staying), supplies_of(@staying_or_late))
+    and daily.is_part_of(supplies_of(@staying_or_late), own)
   claim if is_within { result == is_never_shorter(self, county) }
 
   departure = @last_departure else return true
@@ -207,14 +209,19 @@ pub fn Stock.keeps_what_it_needs(self, county: County) -> Bool {
   )
   usage = county.shelves[@shelf].usage
   proof if is_within {
-    daily.compare_missed(supplies_of(@kept), supplies_of(@kept_or_late), usage, county.period_end)
-    daily.compare_missed(supplies_of(@kept_or_late), own, usage, county.period_end)
+    daily.compare_missed(
+      supplies_of(@staying),
+      supplies_of(@staying_or_late),
+      usage,
+      county.period_end,
+    )
+    daily.compare_missed(supplies_of(@staying_or_late), own, usage, county.period_end)
   }
 
   // The early cartons are replaced in the period, so only the late ones answer for the days after
   // it.
-  misses_no_more(@kept_or_late, county.own_lots(@shelf), usage, county.period_end)
-    and misses_no_more(@kept, @kept_or_late, usage, until)
+  misses_no_more(@staying_or_late, county.own_lots(@shelf), usage, county.period_end)
+    and misses_no_more(@staying, @staying_or_late, usage, until)
 }
 
 // **--keep only frees stock.** `keeps_what_it_needs` accepts just what `is_never_shorter` does, and
@@ -248,11 +255,11 @@ fn misses_no_more(fewer: [Lot], more: [Lot], usage: Usage, end: Day) -> Bool {
 pub fn Stock.uses_what_it_receives(self, county: County) -> Bool {
   claim result == wastes_no_more(self, county)
 
-  prove supplies_of(@kept + @received) == supplies_of(@kept) + supplies_of(@received)
+  prove supplies_of(@staying + @received) == supplies_of(@staying) + supplies_of(@received)
   proof if county.shelves.get(Int(@shelf)) is some(shelf) {
     daily.compare_wasted(
-      supplies_of(@kept),
-      supplies_of(@kept + @received),
+      supplies_of(@staying),
+      supplies_of(@staying + @received),
       shelf.usage,
       end_of_time,
     )
@@ -260,5 +267,5 @@ pub fn Stock.uses_what_it_receives(self, county: County) -> Bool {
 
   @received.is_empty()
     or project(@lots(), @shelf.usage, end_of_time).unused.sum()
-      == project(@kept, @shelf.usage, end_of_time).unused.sum()
+      == project(@staying, @shelf.usage, end_of_time).unused.sum()
 }

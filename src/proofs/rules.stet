@@ -11,18 +11,18 @@ pub spec fn may_add(county: County, transfers: [Transfer], carton: Transfer) -> 
     and uses_in_time(county, transfers + [carton], carton.to)
 }
 
-proof fn keeps_all(county: County, transfers: [Transfer], id: ShelfId) {
+proof fn all_stays(county: County, transfers: [Transfer], id: ShelfId) {
   require are_linked(county.shelves, county.batches)
   claim if every transfer in transfers { not is_from(county, transfer, id) } {
-    kept_by(county, transfers, id) == kept_by(county, [], id)
+    staying_at(county, transfers, id) == staying_at(county, [], id)
   }
 }
 
 pub proof fn carton_moves(county: County, transfers: [Transfer], carton: Transfer, id: ShelfId) {
   require are_linked(county.shelves, county.batches), Int(id) < county.shelves.size
 
-  spec was = kept_by(county, transfers, id)
-  spec now = kept_by(county, transfers + [carton], id)
+  spec was = staying_at(county, transfers, id)
+  spec now = staying_at(county, transfers + [carton], id)
   claim now.size == was.size
   claim every at, supply in was {
     now[at]
@@ -60,9 +60,9 @@ pub proof fn carton_joins(
   id: ShelfId,
 ) {
   require plan.adds_carton(before, after, carton)
-  claim kept_by(county, after, id) == kept_by(county, before + [carton], id)
-  claim kept_by(county, early_ones(county, after), id)
-    == kept_by(county, early_ones(county, before + [carton]), id)
+  claim staying_at(county, after, id) == staying_at(county, before + [carton], id)
+  claim staying_at(county, early_ones(county, after), id)
+    == staying_at(county, early_ones(county, before + [carton]), id)
   claim daily.are_alike(received_by(county, after, id), received_by(county, before + [carton], id))
   claim every transfer in after {
     any other in before + [carton] {
@@ -81,24 +81,24 @@ pub proof fn stays_unharmed(
   require are_linked(county.shelves, county.batches), Int(id) < county.shelves.size
   require plan.adds_carton(before, after, carton), may_add(county, before, carton)
   require gives_only_spare(county, before, id), uses_in_time(county, before, id)
-  require every supply in kept_by(county, after, id) { supply.units >= 0 }
+  require every supply in staying_at(county, after, id) { supply.units >= 0 }
   claim gives_only_spare(county, after, id)
   claim uses_in_time(county, after, id)
 
   more = before + [carton]
   usage = county.shelves[id].usage
-  kept = kept_by(county, more, id)
+  staying = staying_at(county, more, id)
   carton_moves(county, before, carton, id)
   carton_moves(county, early_ones(county, before), carton, id)
   carton_joins(county, before, after, carton, id)
   daily.giving_adds_no_waste(
-    kept,
-    kept_by(county, before, id),
+    staying,
+    staying_at(county, before, id),
     received_by(county, before, id),
     usage,
   )
   daily.alike_add_no_waste(
-    kept,
+    staying,
     received_by(county, after, id),
     received_by(county, more, id),
     usage,

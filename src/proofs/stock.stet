@@ -3,13 +3,16 @@ part of stock
 
 pub proof fn checks_are_the_rules(held: Stock, county: County, transfers: [Transfer]) {
   require follows(held, county, transfers), Int(held.shelf) < county.shelves.size
-  claim daily.is_part_of(supplies_of(held.kept), supplies_of(held.kept_or_late))
-  claim daily.is_part_of(supplies_of(held.kept_or_late), rules.kept_by(county, [], held.shelf))
+  claim daily.is_part_of(supplies_of(held.staying), supplies_of(held.staying_or_late))
+  claim daily.is_part_of(
+    supplies_of(held.staying_or_late),
+    rules.staying_at(county, [], held.shelf),
+  )
   claim if is_never_shorter(held, county) { rules.gives_only_spare(county, transfers, held.shelf) }
   claim wastes_no_more(held, county) == rules.uses_in_time(county, transfers, held.shelf)
 
   daily.alike_add_no_waste(
-    supplies_of(held.kept),
+    supplies_of(held.staying),
     supplies_of(held.received),
     rules.received_by(county, transfers, held.shelf),
     county.shelves[held.shelf].usage,
