@@ -147,29 +147,35 @@ pub fn after(plan: Plan) -> SideTable<ShelfId, Stock> {
   stocks
 }
 
-// A shelf that gives on the day `departure` has to cover itself until its next delivery after that,
-// or for good if it expects none. It also covers the whole period, or the transfer would only move
-// a shortage from one facility to another.
-fn covered_until(deliveries: [Lot], departure: Day, period_end: Day) -> Day {
-  claim result >= period_end
-  claim result == end_of_time or deliveries.any(delivery => departure < delivery.ready <= result)
-  claim every delivery in deliveries {
-    if departure < delivery.ready { result <= max(period_end, delivery.ready) }
+// A shelf that gives on the day `departure` has to cover itself until it's restocked or --keep
+// frees it, and for good if neither happens. It always covers the whole period, or the transfer
+// would only move a shortage from one facility to another.
+fn covered_until(county: County, giver: Shelf, departure: Day) -> Day {
+  claim result >= county.period_end
+  claim every day in 0..end_of_time {
+    (day < result) == rules.has_to_cover(county, giver, departure, day)
   }
 
-  next =
-    deliveries.filter(delivery => delivery.ready > departure).min_by(delivery => delivery.ready)
-  max(period_end, next?.ready else end_of_time)
+  max(county.period_end, min(restocked_on(giver, departure), freed_from(county, giver)))
+}
+
+// The day of the next delivery after `departure`, or the end of time if there's none.
+fn restocked_on(giver: Shelf, departure: Day) -> Day {
+  claim result == end_of_time
+    or giver.deliveries.any(delivery => departure < delivery.ready <= result)
+  claim every delivery in giver.deliveries {
+    if departure < delivery.ready { result <= delivery.ready }
+  }
+
+  later = giver.deliveries.filter(delivery => delivery.ready > departure)
+  later.min_by(delivery => delivery.ready)?.ready else end_of_time
 }
 
 // The day from which --keep lets a shelf do without its stock. A delivery that's later than the
 // days to keep outranks them, since no facility may give away what it needs before its next one.
-fn freed_from(county: County, deliveries: [Lot]) -> Day {
-  if county.keep is some(days) and deliveries.all(delivery => delivery.ready <= days) {
-    max(days, county.period_end)
-  } else {
-    end_of_time
-  }
+fn freed_from(county: County, giver: Shelf) -> Day {
+  days = county.keep else return end_of_time
+  if giver.deliveries.all(delivery => delivery.ready <= days) { days } else { end_of_time }
 }
 
 pub spec fn is_never_shorter(held: Stock, county: County) -> Bool {
@@ -203,10 +209,7 @@ pub fn Stock.keeps_what_it_needs(self, county: County) -> Bool {
   claim if is_within { result == is_never_shorter(self, county) }
 
   departure = @last_departure else return true
-  until = min(
-    covered_until(@shelf.deliveries, departure, county.period_end),
-    freed_from(county, @shelf.deliveries),
-  )
+  until = covered_until(county, county.shelves[@shelf], departure)
   usage = county.shelves[@shelf].usage
   proof if is_within {
     daily.compare_missed(
