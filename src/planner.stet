@@ -204,12 +204,8 @@ fn Planner.giver_after(self, offer: Offer) -> Stock {
   }
 
   batch = offer.spare.batch
-  giver = without_carton(
-    @county,
-    @standings[@county.batches[batch].shelf].stock,
-    batch,
-    offer.route.departure(@county),
-  )
+  var giver = @standings[@county.batches[batch].shelf].stock
+  giver.give(@county, batch, offer.route.departure(@county))
   proof rules.carton_moves(
     @county,
     rules.early_ones(@county, @decided.transfers),
@@ -298,7 +294,8 @@ fn spares_of(county: County, held: Stock) -> List<Spare> {
     if held.staying[at].units < held.shelf.item.units_per_carton { continue }
 
     // What can't be spared on day 0 can't be spared on a later day either.
-    giver = without_carton(county, copy held, batch, 0)
+    var giver = copy held
+    giver.give(county, batch, 0)
     if giver.keeps_what_it_needs(county) {
       waste_saved = waste(county, held) - waste(county, giver)
       spares.push(Spare { batch, from: held.shelf.facility, waste_saved })
@@ -306,17 +303,6 @@ fn spares_of(county: County, held: Stock) -> List<Spare> {
   }
 
   spares
-}
-
-fn without_carton(county: County, take held: Stock, batch: BatchId, departure: Day) -> Stock {
-  at = held.shelf.batches.find(batch) else panic("a batch is on its own shelf")
-  held.staying[at].units -= held.shelf.item.units_per_carton
-  if stock.is_early(county, county.shelves[held.shelf], departure) {
-    held.staying_or_late[at].units -= held.shelf.item.units_per_carton
-  }
-
-  held.note_departure(departure)
-  held
 }
 
 // The units that expire unused in the period. Lots that expire later are used after these, so they

@@ -1,7 +1,7 @@
 // What each shelf has once transfers are made, and the two rules that protect it.
 part proofs/stock
 
-import ./county { County, Shelf, ShelfId, are_linked }
+import ./county { BatchId, County, Shelf, ShelfId, are_linked }
 import ./daily { are_alike, supplies_of }
 import ./plan { Plan, Transfer, units_sent }
 import ./projection { Count, Day, Lot, Usage, end_of_time, project }
@@ -13,12 +13,12 @@ import ./rules
 //
 // A carton leaves early if a delivery follows it by the end of the period, and otherwise late.
 // `staying_or_late` is what would stay if only the early ones left.
-pub data Stock {
-  shelf: ShelfId,
-  staying: List<Lot>,
-  staying_or_late: List<Lot>,
-  received: List<Lot> = [],
-  last_departure: Day? = none,
+pub type Stock {
+  pub readonly shelf: ShelfId,
+  pub readonly staying: List<Lot>,
+  pub readonly staying_or_late: List<Lot>,
+  pub readonly received: List<Lot> = [],
+  pub readonly last_departure: Day? = none,
 }
 
 // This is what the transfers leave on the shelf.
@@ -58,11 +58,20 @@ pub fn Stock.receive(edit self, lot: Lot) {
   if like is some(at) { @received[at].units += lot.units } else { @received.push(lot) }
 }
 
-pub fn Stock.note_departure(edit self, day: Day) {
+// Sets aside a carton of one of the shelf's own batches, which leaves on the day `departure`.
+pub fn Stock.give(edit self, county: County, batch: BatchId, departure: Day) {
+  at = @shelf.batches.find(batch) else panic("a batch is on its own shelf")
+  units = @shelf.item.units_per_carton
+  @staying[at].units -= units
+  if is_early(county, county.shelves[@shelf], departure) { @staying_or_late[at].units -= units }
+  @note_departure(departure)
+}
+
+fn Stock.note_departure(edit self, day: Day) {
   @last_departure = max(day, @last_departure else day)
 }
 
-pub fn is_early(county: County, giver: Shelf, departure: Day) -> Bool {
+fn is_early(county: County, giver: Shelf, departure: Day) -> Bool {
   claim result == rules.is_restocked(giver, departure, county.period_end)
 
   giver.deliveries.any(delivery => departure < delivery.ready <= county.period_end)
