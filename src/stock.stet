@@ -114,16 +114,15 @@ pub fn after(plan: Plan) -> SideTable<ShelfId, Stock> {
   }
 
   county = plan.county
-  staying_or_late = units_staying_or_late(plan)
+  units = units_staying_or_late(plan)
   var stocks = SideTable<ShelfId, Stock>()
   for id: ShelfId, shelf in county.shelves {
+    staying = shelf.batches.map(batch => county.batches[batch].lot(plan.units_staying(batch)))
+    staying_or_late = shelf.batches.map(batch => county.batches[batch].lot(units[Int(batch)]))
     stocks.push(Stock {
       shelf: id,
-      staying: shelf.batches.map(batch => county.batches[batch].lot(plan.units_staying(batch)))
-        + shelf.deliveries,
-      staying_or_late: shelf.batches.map(
-        batch => county.batches[batch].lot(staying_or_late[Int(batch)])
-      ) + shelf.deliveries,
+      staying: staying + shelf.deliveries,
+      staying_or_late: staying_or_late + shelf.deliveries,
     })
   }
 
