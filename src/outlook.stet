@@ -2,9 +2,9 @@
 import ./county { BatchId, County, Item, ShelfId }
 import ./order { Order }
 import ./plan { Plan }
-import ./projection { Day, Gap, Usage, are_in_order, are_missed, has_day }
+import ./projection { Day, Gap, Lot, Projection, Usage, are_in_order, are_missed, has_day }
 import ./rules
-import ./daily
+import ./daily { Supply }
 import ./stock
 
 // Each spell is an unbroken run of days on which the shelf can't meet its need.
@@ -28,14 +28,17 @@ pub fn Shortage.cartons(self, item: Item) -> Int {
 
 pub fn if_nothing_moves(county: County) -> Outlook { under(Plan(county)) }
 
-// The shortage has just the units and the days that its shelf misses once the transfers are made.
+// The shortage has just the units and the days that its shelf misses, if it holds these supplies.
+spec fn describes(shortage: Shortage, county: County, held: [Supply]) -> Bool {
+  shelf = county.shelves.get(Int(shortage.shelf)) else return false
+  shortage.spells.size > 0
+    and are_in_order(shortage.spells, county.period_end)
+    and are_missed(shortage.spells, held, shelf.usage, county.period_end)
+}
+
 pub spec fn is_exact(shortage: Shortage, plan: Plan) -> Bool {
-  shelf = plan.county.shelves.get(Int(shortage.shelf)) else return false
-  held = rules.held_by(plan.county, plan.transfers, shortage.shelf)
   rules.runs_short(plan.county, plan.transfers, shortage.shelf)
-    and shortage.spells.size > 0
-    and are_in_order(shortage.spells, plan.county.period_end)
-    and are_missed(shortage.spells, held, shelf.usage, plan.county.period_end)
+    and describes(shortage, plan.county, rules.held_by(plan.county, plan.transfers, shortage.shelf))
 }
 
 pub fn under(plan: Plan) -> Outlook {
@@ -71,22 +74,12 @@ pub fn under(plan: Plan) -> Outlook {
     spec held = rules.held_by(county, plan.transfers, shelf)
     proof daily.alike_fare_alike(daily.supplies_of(lots), held, usage)
     projected = projection.project(lots, usage, county.period_end)
-    if not projected.gaps.is_empty() {
+    if shortage_of(county, shelf, projected) is some(shortage) {
       proof daily.missed_on_some_day(held, usage, county.period_end)
-      expected.shortages.push(Shortage { shelf, spells: spells_of(projected.gaps, usage) })
+      expected.shortages.push(shortage)
     }
 
-    for at, lot in lots {
-      units = projected.unused[at]
-      if units > 0 and lot.expired <= county.period_end {
-        expected.waste.push(Waste {
-          shelf,
-          batch: county.shelves[shelf].batches.get(at),
-          expired: lot.expired,
-          units,
-        })
-      }
-    }
+    expected.waste.append(waste_of(county, shelf, lots, projected))
   }
 
   expected
@@ -100,16 +93,7 @@ spec fn is_still_short(bought: Order, id: ShelfId) -> Bool {
 }
 
 spec fn is_exact_after(shortage: Shortage, bought: Order) -> Bool {
-  county = bought.decided.county
-  shelf = county.shelves.get(Int(shortage.shelf)) else return false
-  shortage.spells.size > 0
-    and are_in_order(shortage.spells, county.period_end)
-    and are_missed(
-      shortage.spells,
-      order.held_with(bought, shortage.shelf),
-      shelf.usage,
-      county.period_end,
-    )
+  describes(shortage, bought.decided.county, order.held_with(bought, shortage.shelf))
 }
 
 pub fn shortages_after(bought: Order) -> List<Shortage> {
@@ -131,14 +115,18 @@ pub fn shortages_after(bought: Order) -> List<Shortage> {
       Int(shortage.shelf) < shelf and is_exact_after(shortage, bought)
     }
 
-    usage = county.shelves[shelf].usage
-    gaps = bought.projected(shelf, county.period_end).gaps
-    if not gaps.is_empty() {
-      shortages.push(Shortage { shelf, spells: spells_of(gaps, usage) })
-    }
+    projected = bought.projected(shelf, county.period_end)
+    if shortage_of(county, shelf, projected) is some(shortage) { shortages.push(shortage) }
   }
 
   shortages
+}
+
+fn shortage_of(county: County, shelf: ShelfId, projected: Projection) -> Shortage? {
+  proved require are_in_order(projected.gaps, projection.end_of_time)
+
+  if projected.gaps.is_empty() { return none }
+  Shortage { shelf, spells: spells_of(projected.gaps, county.shelves[shelf].usage) }
 }
 
 // Joins the gaps that have no day between them on which a need was met.
@@ -179,4 +167,17 @@ fn spells_of(gaps: [Gap], usage: Usage) -> List<Gap> {
   }
 
   spells
+}
+
+// `lots` are those that were projected, and begin with the shelf's own batches.
+fn waste_of(county: County, shelf: ShelfId, lots: [Lot], projected: Projection) -> List<Waste> {
+  var waste = List<Waste>()
+  for at, lot in lots {
+    units = projected.unused[at]
+    if units > 0 and lot.expired <= county.period_end {
+      waste.push(Waste { shelf, batch: shelf.batches.get(at), expired: lot.expired, units })
+    }
+  }
+
+  waste
 }
