@@ -2,7 +2,7 @@
 import ./buyer
 import ./county { County, ItemId, Price, ShelfId, TripId }
 import ./driver_notes
-import ./layout { grid, heading, number, words }
+import ./layout { Column, grid, heading, number, words }
 import ./order { Line, Order }
 import ./outlook { Outlook, Shortage, Waste }
 import ./plan { Plan, Transfer }
@@ -20,9 +20,16 @@ pub fn forecast(county: County) -> Text {
 pub fn whole_plan(plan: Plan, bought: Order? = none) -> Text {
   proved require rules.harms_nobody(plan.county, plan.transfers)
 
-  // The list of purchases is made from the shortages that this plan leaves.
-  claim shortage_rows returned _
-  claim before shortage_rows(_, listed) { listed == outlook.under(plan).shortages }
+  // The list of purchases is made from the shortages that this plan leaves, and the list after an
+  // order from those that the order leaves.
+  claim any shortage_rows(_, _, after) returned _ { after is none }
+  claim before shortage_rows(_, listed, after) {
+    if after is some(placed) {
+      listed == outlook.shortages_after(placed)
+    } else {
+      listed == outlook.under(plan).shortages
+    }
+  }
 
   county = plan.county
   remaining = outlook.under(plan)
@@ -100,30 +107,30 @@ fn set_aside_table(county: County, transfers: [Transfer]) -> Text {
   )
 }
 
-fn shortage_table(county: County, shortages: [Shortage]) -> Text {
-  grid(
-    [words("Item"), words("Facility"), number("Units"), number("Cartons"), words("Short on")],
-    shortage_rows(county, shortages),
-  )
+// After an order, the table also says why each shortage is left.
+fn shortage_table(county: County, shortages: [Shortage], after: read Order? = none) -> Text {
+  var columns: List<Column> = [words("Item"), words("Facility"), number("Units"), number("Cartons")]
+  if after is not none { columns.push(words("Why")) }
+  columns.push(words("Short on"))
+  grid(columns, shortage_rows(county, shortages, after))
 }
 
-fn shortage_rows(county: County, shortages: [Shortage]) -> List<List<Text>> {
+fn shortage_rows(county: County, shortages: [Shortage], after: read Order?) -> List<List<Text>> {
   claim result.size == shortages.size
-  claim every shortage in shortages { result.has(shortage_row(county, shortage)) }
+  claim every shortage in shortages { result.has(shortage_row(county, shortage, after)) }
 
   shortages
     .sorted_by(shortage => listing_order(county, shortage.shelf))
-    .map(shortage => shortage_row(county, shortage))
+    .map(shortage => shortage_row(county, shortage, after))
 }
 
-fn shortage_row(county: County, shortage: Shortage) -> List<Text> {
-  [
-    shortage.shelf.item.name,
-    shortage.shelf.facility.name,
-    "{shortage.units()}",
-    "{shortage.cartons(county.items[shortage.shelf.item])}",
-    shortage.spells.map(spell => layout.dates(county, spell.first, spell.last)).join(", "),
-  ]
+fn shortage_row(county: County, shortage: Shortage, after: read Order?) -> List<Text> {
+  shelf = county.shelves[shortage.shelf]
+  (item, facility) = (county.items[shelf.item], county.facilities[shelf.facility])
+  var row: List<Text> = [item.name, facility.name, "{shortage.units()}", "{shortage.cartons(item)}"]
+  if after is some(bought) { row.push(buyer.obstacle(bought, shortage.shelf).words) }
+  row.push(shortage.spells.map(spell => layout.dates(county, spell.first, spell.last)).join(", "))
+  row
 }
 
 fn order_sections(bought: Order) -> Text {
@@ -182,23 +189,7 @@ fn destination_table(county: County, lines: [Line]) -> Text {
 }
 
 fn still_short_table(bought: Order) -> Text {
-  county = bought.decided.county
-  shortages = outlook.shortages_after(bought)
-  grid(
-    [
-      words("Item"),
-      words("Facility"),
-      number("Units"),
-      number("Cartons"),
-      words("Why"),
-      words("Short on"),
-    ],
-    shortages.sorted_by(shortage => listing_order(county, shortage.shelf)).map(shortage => {
-      var row = shortage_row(county, shortage)
-      row.insert(row.size - 1, buyer.obstacle(bought, shortage.shelf).words)
-      row
-    }),
-  )
+  shortage_table(bought.decided.county, outlook.shortages_after(bought), after: bought)
 }
 
 fn waste_table(county: County, waste: [Waste]) -> Text {
