@@ -4,7 +4,8 @@ part proofs/order
 
 import ./county { County, Item, ItemId, Price, ShelfId, Space, Storage }
 import ./daily { Supply, supplies_of }
-import ./plan { Plan, take_places }
+import ./free_space { FreeSpace }
+import ./plan { Plan }
 import ./projection { Count, Day, Lot, Projection, end_of_time, project }
 import ./routes { Ride }
 import ./rules
@@ -19,8 +20,8 @@ pub type Order {
   pub readonly budget: Count,
   pub readonly unspent: Int,
   pub readonly lines: List<List<Line>>,  // for each shelf
-  free: List<List<Space>>,               // for each leg of each trip, the space that's still unused
-  stocks: SideTable<ShelfId, Stock>,     // what the transfers leave, without the order
+  pub readonly free: FreeSpace,
+  stocks: SideTable<ShelfId, Stock>,  // what the transfers leave, without the order
 
   // For each shelf, the bought units that it has as the last day that was bought for begins. From
   // that day on, this one lot can stand for all its lines, which keeps buying quick.
@@ -35,7 +36,7 @@ pub type Order {
   claim cost_of(@decided.county, @prices, @lines) + @unspent == @budget and @unspent >= 0
 
   // **Transfers and bought cartons together fit the space on every leg.**
-  claim fits(@decided, @lines, @free)
+  claim fits(@decided, @lines, @free.trips)
 
   // **Planned trips.** A clinic's cartons ride one trip from the hospital, after they're due.
   claim every at, own in @lines {
@@ -175,12 +176,6 @@ pub fn Order.cost(self) -> Int {
 
 pub fn Order.all_lines(self) -> List<Line> { @lines.flat_map(own => own) }
 
-// The number of cartons that still fit on every leg of this ride.
-pub fn Order.room(self, ride: Ride, storage: Storage) -> Count {
-  @free[Int(ride.trip)][ride.board..ride.alight].map(space => space.holding(storage)).min()
-    else panic("a ride has a leg")
-}
-
 pub fn Line.units(self, county: County) -> Size { @cartons * @to.item.units_per_carton }
 
 fn Line.lot(self, county: County, prices: Map<ItemId, Price>) -> Lot {
@@ -258,7 +253,7 @@ pub fn Order.buy(edit self, to: ShelfId, day: Day, ride: Ride?) {
   missing = @short_without(to, day + 1) - short_before - left
 
   var cartons: Count = min(missing.ceil_div(item.units_per_carton), @unspent / price.per_carton)
-  if ride is some(taken) { cartons = min(cartons, @room(taken, item.storage)) }
+  if ride is some(taken) { cartons = min(cartons, @free.room(taken, item.storage)) }
   added = Line { to, ride, cartons }
   if cartons == 0 or not added.is_in_time(county, price, day) {
     panic("a carton can be bought for this day")
@@ -266,12 +261,10 @@ pub fn Order.buy(edit self, to: ShelfId, day: Day, ride: Ride?) {
 
   @reserves[Int(to)] = lasting(left + cartons * item.units_per_carton, day)
   @unspent -= cartons * price.per_carton
-  if ride is some(taken) {
-    take_places(edit @free[Int(taken.trip)], taken, item.storage, cartons)
-  }
+  if ride is some(taken) { @free.take_places(taken, item.storage, cartons) }
 
   add_line(edit @lines[Int(to)], added)
-  proof still_fits(@decided, old @lines, @lines, old @free, @free, added, item.storage)
+  proof still_fits(@decided, old @lines, @lines, old @free.trips, @free.trips, added, item.storage)
   proof still_needed(
     @decided,
     @prices,

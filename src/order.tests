@@ -44,8 +44,9 @@ test "bought cartons get their own kind of the space that transfers leave" {
   bought.buy(bondo_gloves, 3, to_bondo)
   bought.buy(bondo_vaccine, 3, to_bondo)
   expect bought.lines[2][0].cartons == 3 and bought.lines[3][0].cartons == 1
-  expect bought.room(to_bondo, :ordinary) == 0 and bought.room(to_ahero, :ordinary) == 2
-  expect bought.room(to_bondo, :chilled) == 0 and bought.room(ahero_to_bondo, :chilled) == 1
+  expect bought.free.room(to_bondo, :ordinary) == 0 and bought.free.room(to_ahero, :ordinary) == 2
+  expect bought.free.room(to_bondo, :chilled) == 0
+    and bought.free.room(ahero_to_bondo, :chilled) == 1
 }
 
 test "a carton is in time if it's due, then rides from the hospital, and then is needed" {

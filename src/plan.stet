@@ -1,5 +1,6 @@
 // The transfers that have been decided. Whatever the planner does, a Plan keeps the claims below.
-import ./county { BatchId, County, FacilityId, Item, ShelfId, Space, Storage, TripId }
+import ./county { BatchId, County, FacilityId, Item, ShelfId, Storage, TripId }
+import ./free_space { FreeSpace }
 import ./projection { Count }
 import ./routes { Ride, Route }
 
@@ -8,11 +9,11 @@ pub data Transfer { batch: BatchId, to: ShelfId, route: Route, cartons: Size }
 pub type Plan {
   pub readonly county: read County,
   pub readonly transfers: List<Transfer>,
-  staying: List<Count>,                  // for each batch, the units that stay where they are
-  pub readonly free: List<List<Space>>,  // for each leg of each trip, the space that's still unused
+  staying: List<Count>,  // for each batch, the units that stay where they are
+  pub readonly free: FreeSpace,
 }
-  claim @staying.size == @county.batches.size and @free.size == @county.trips.size
-  claim every at, trip in @county.trips { @free[at].size == trip.spare.size }
+  claim @staying.size == @county.batches.size and @free.trips.size == @county.trips.size
+  claim every at, trip in @county.trips { @free.trips[at].size == trip.spare.size }
 
   // **No unit is created or lost.** Each batch is what stays, plus the whole cartons that leave.
   claim every at, batch in @county.batches {
@@ -22,12 +23,13 @@ pub type Plan {
   // **Space.** On every leg, chilled cartons fit the cold space, and the rest fit the ordinary.
   claim every at, trip in @county.trips {
     every leg, spare in trip.spare {
-      on_board(@county, @transfers, at, leg, :chilled) + @free[at][leg].cold == spare.cold
+      on_board(@county, @transfers, at, leg, :chilled) + @free.trips[at][leg].cold == spare.cold
     }
   }
   claim every at, trip in @county.trips {
     every leg, spare in trip.spare {
-      on_board(@county, @transfers, at, leg, :ordinary) + @free[at][leg].ordinary == spare.ordinary
+      on_board(@county, @transfers, at, leg, :ordinary) + @free.trips[at][leg].ordinary
+        == spare.ordinary
     }
   }
 
@@ -106,17 +108,13 @@ pub fn Plan.new(county: County) -> Plan {
     county,
     transfers: [],
     staying: county.batches.map(batch => batch.units),
-    free: county.trips.map(trip => trip.spare),
+    free: FreeSpace(county),
   }
 }
 
 pub fn Plan.carton_count(self) -> Int { @transfers.sum(transfer => transfer.cartons) }
 
 pub fn Plan.units_staying(self, batch: BatchId) -> Count { @staying[Int(batch)] }
-
-pub fn Plan.has_room(self, ride: Ride, storage: Storage) -> Bool {
-  @free[Int(ride.trip)][ride.board..ride.alight].all(space => space.holding(storage) > 0)
-}
 
 // The carton is a new transfer, or joins one that goes the same way.
 pub spec fn adds_carton(before: [Transfer], after: [Transfer], carton: Transfer) -> Bool {
@@ -139,10 +137,8 @@ pub fn Plan.send_carton(edit self, batch: BatchId, to: ShelfId, route: Route) {
 
   item = @county.items[batch.shelf.item]
   @staying[Int(batch)] -= item.units_per_carton
-  take_places(edit @free[Int(route.first.trip)], route.first, item.storage, 1)
-  if route.onward is some(ride) {
-    take_places(edit @free[Int(ride.trip)], ride, item.storage, 1)
-  }
+  @free.take_places(route.first, item.storage, 1)
+  if route.onward is some(ride) { @free.take_places(ride, item.storage, 1) }
 
   same = @transfers.find_last_where(
     sent => sent.batch == batch and sent.to == to and sent.route == route
@@ -152,25 +148,4 @@ pub fn Plan.send_carton(edit self, batch: BatchId, to: ShelfId, route: Route) {
   } else {
     @transfers.push(Transfer { batch, to, route, cartons: 1 })
   }
-}
-
-pub spec fn takes_places(
-  before: [Space],
-  after: [Space],
-  ride: Ride,
-  storage: Storage,
-  cartons: Int,
-) -> Bool {
-  after.size == before.size and every leg, space in after {
-    every kind: Storage {
-      taken = if kind == storage and ride.board <= leg < ride.alight { cartons } else { 0 }
-      space.holding(kind) == before[leg].holding(kind) - taken
-    }
-  }
-}
-
-pub fn take_places(edit legs: List<Space>, ride: Ride, storage: Storage, cartons: Count) {
-  claim takes_places(old legs, legs, ride, storage, cartons)
-
-  for leg in ride.board..ride.alight { legs[leg].holding(storage) -= cartons }
 }

@@ -32,11 +32,13 @@ test "cartons come out of their batch, and take their own kind of space on each 
 
   expect decided.transfers == [Transfer { batch: gloves, to: bondo_gloves, route, cartons: 2 }]
   expect decided.units_staying(gloves) == 5 and decided.transfers[0].units(entered) == 20
-  expect not decided.has_room(route.first, :ordinary) and decided.has_room(ride(0, 1, 2), :ordinary)
-  expect decided.has_room(route.first, :chilled)
+  expect decided.free.room(route.first, :ordinary) == 0
+  expect decided.free.room(ride(0, 1, 2), :ordinary) == 1
+  expect decided.free.room(route.first, :chilled) == 1
 
   decided.send_carton(vaccine, bondo_vaccine, route)
-  expect not decided.has_room(route.first, :chilled) and decided.has_room(ride(2, 0, 2), :chilled)
+  expect decided.free.room(route.first, :chilled) == 0
+  expect decided.free.room(ride(2, 0, 2), :chilled) == 1
 }
 
 test "a route that doesn't get there isn't a way" {

@@ -121,7 +121,8 @@ fn Planner.best_relief(self, to: ShelfId) -> Offer? {
 fn Planner.soonest_relief(self, to: ShelfId) -> Int? {
   shelf = @county.shelves[to]
   storage = @county.items[shelf.item].storage
-  ready = try @timetable.soonest_ready(shelf.facility, ride => @decided.has_room(ride, storage))
+  ready =
+    try @timetable.soonest_ready(shelf.facility, ride => @decided.free.room(ride, storage) > 0)
   @standings[to].projected.next_shortage(shelf.usage, ready)
 }
 
@@ -160,7 +161,7 @@ fn Planner.consider(self, spare: Spare, to: ShelfId, edit best: Offer?) {
   for route in @timetable.routes(
     spare.from,
     receiver.facility,
-    ride => @decided.has_room(ride, storage),
+    ride => @decided.free.room(ride, storage) > 0,
   ) {
     short_on = @standings[to].projected.next_shortage(receiver.usage, route.ready(@county))
     offer = Offer { spare, to, route, relieves: short_on else @county.period_end }

@@ -47,7 +47,7 @@ proof fn still_fits(
   require fits(decided, before, was_free), item_of(decided.county, added.to)?.storage == kind
   require every at, legs in free {
     if added.ride is some(ride) and Int(ride.trip) == at {
-      plan.takes_places(was_free[at], legs, ride, kind, added.cartons)
+      free_space.takes_places(was_free[at], legs, ride, kind, added.cartons)
     } else {
       legs == was_free[at]
     }
