@@ -5,13 +5,10 @@ import ./order { Order }
 import ./plan { Plan }
 import ./projection { Count, Day }
 import ./routes { Ride, Timetable }
+import ./waiting_line { WaitingLine }
 
 // The first day of a shelf's shortage that one more carton can reach, and the ride that it takes.
 data Relief { day: Day, ride: Ride? }
-
-data Turn { priority: Int, day: Day, shelf: ShelfId }
-
-Turn is Ordered
 
 pub fn make_order(decided: Plan, prices: Map<ItemId, Price>, budget: Count) -> Order {
   claim identical(result.decided, decided) and identical(result.prices, prices)
@@ -21,14 +18,13 @@ pub fn make_order(decided: Plan, prices: Map<ItemId, Price>, budget: Count) -> O
   timetable = Timetable(county)
   var bought = Order(decided, prices, budget)
 
-  // Each shelf waits under a day that's no later than the first on which it can be relieved.
-  var waiting = Heap<Turn>()
+  var waiting = WaitingLine()
   for shelf: ShelfId, _ in county.shelves {
     price = prices.get(county.shelves[shelf].item) else continue
-    waiting.push(Turn { priority: price.priority, day: 0, shelf }, is_sooner)
+    waiting.join(shelf, price.priority)
   }
 
-  while waiting.pop(is_sooner) is some(turn) {
+  while waiting.next() is some(turn) {
     // Money and room only get less, so a shelf that lacks either needs no other turn.
     relief = next_relief(bought, timetable, turn.shelf) else continue
     if relief.day <= turn.day {
@@ -42,13 +38,11 @@ pub fn make_order(decided: Plan, prices: Map<ItemId, Price>, budget: Count) -> O
       bought.buy(turn.shelf, relief.day, relief.ride)
     }
 
-    waiting.push(Turn { ..turn, day: relief.day }, is_sooner)
+    waiting.put_back(turn, relief.day)
   }
 
   bought
 }
-
-fn is_sooner(a: Turn, b: Turn) -> Bool { a < b }
 
 pub table Obstacle | words: Str {
   no_price         | "no price"

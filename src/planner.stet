@@ -7,6 +7,7 @@ import ./rules
 import ./projection { Day, Lot, Projection, project }
 import ./routes { Route, Timetable }
 import ./stock { Stock }
+import ./waiting_line { WaitingLine }
 
 // A batch that may have a carton to give, and the waste in the period that giving it would prevent.
 data Spare { batch: BatchId, from: FacilityId, waste_saved: Int }
@@ -83,18 +84,15 @@ fn Planner.new(county: County) -> Planner {
 
 // Serving the earliest day first makes facilities take turns when stock or space is scarce.
 fn Planner.relieve_shortages(edit self) {
-  // Each shelf waits under a day that's no later than the first on which it can be relieved.
-  var waiting = Heap<(Int, ShelfId)>()
-  for shelf: ShelfId, _ in @county.shelves { waiting.push((0, shelf), is_sooner) }
+  var waiting = WaitingLine()
+  for shelf: ShelfId, _ in @county.shelves { waiting.join(shelf) }
 
-  while waiting.pop(is_sooner) is some((day, shelf)) {
-    offer = @best_relief(shelf) else continue
-    if offer.relieves <= day { @send(offer) }
-    waiting.push((offer.relieves, shelf), is_sooner)
+  while waiting.next() is some(turn) {
+    offer = @best_relief(turn.shelf) else continue
+    if offer.relieves <= turn.day { @send(offer) }
+    waiting.put_back(turn, offer.relieves)
   }
 }
-
-fn is_sooner(a: (Int, ShelfId), b: (Int, ShelfId)) -> Bool { a < b }
 
 fn Planner.best_relief(self, to: ShelfId) -> Offer? {
   claim if result is some(offer) {
