@@ -43,7 +43,7 @@ pub type Order {
     every line in own {
       Int(line.to) == at
         and line.cartons > 0
-        and gets_there(@decided.county, @prices, line.to, line.ride)
+        and purchase_gets_there(@decided.county, @prices, line.to, line.ride)
     }
   }
 
@@ -59,7 +59,7 @@ pub type Order {
   // **Every carton lessens a shortage,** whatever was bought after it.
   claim every at, own in @lines { are_needed(@decided, @prices, ShelfId(at), own) }
 
-spec fn item_of(county: County, shelf: ShelfId) -> Item? {
+spec fn item_of_shelf(county: County, shelf: ShelfId) -> Item? {
   county.items.get(Int((try county.shelves.get(Int(shelf))).item))
 }
 
@@ -76,11 +76,11 @@ spec fn cost_of(county: County, prices: Map<ItemId, Price>, lines: [List<Line>])
 spec fn places_of(county: County, lines: [Line], trip: Int, leg: Int, storage: Storage) -> Int {
   lines.sum(line => {
     is_aboard = plan.covers(line.ride, trip, leg)
-    if is_aboard and item_of(county, line.to)?.storage == storage { line.cartons } else { 0 }
+    if is_aboard and item_of_shelf(county, line.to)?.storage == storage { line.cartons } else { 0 }
   })
 }
 
-spec fn on_board(
+spec fn bought_on_board(
   county: County,
   lines: [List<Line>],
   trip: Int,
@@ -98,8 +98,8 @@ spec fn fits(decided: Plan, lines: [List<Line>], free: [List<Space>]) -> Bool {
     and every at, trip in county.trips {
       every leg, spare in trip.spare {
         every storage: Storage {
-          plan.on_board(county, decided.transfers, at, leg, storage)
-              + on_board(county, lines, at, leg, storage)
+          plan.transferred_on_board(county, decided.transfers, at, leg, storage)
+              + bought_on_board(county, lines, at, leg, storage)
               + free[at][leg].holding(storage)
             == if storage is :chilled { spare.cold } else { spare.ordinary }
         }
@@ -107,7 +107,12 @@ spec fn fits(decided: Plan, lines: [List<Line>], free: [List<Space>]) -> Bool {
     }
 }
 
-spec fn gets_there(county: County, prices: Map<ItemId, Price>, to: ShelfId, ride: Ride?) -> Bool {
+spec fn purchase_gets_there(
+  county: County,
+  prices: Map<ItemId, Price>,
+  to: ShelfId,
+  ride: Ride?,
+) -> Bool {
   shelf = county.shelves.get(Int(to)) else return false
   price = prices.get(shelf.item) else return false
   taken = ride else return shelf.facility == county.hospital
@@ -119,7 +124,7 @@ spec fn gets_there(county: County, prices: Map<ItemId, Price>, to: ShelfId, ride
 // trip.
 spec fn supply_of(county: County, prices: Map<ItemId, Price>, line: Line) -> Supply {
   Supply {
-    units: line.cartons * (item_of(county, line.to)?.units_per_carton else 0),
+    units: line.cartons * (item_of_shelf(county, line.to)?.units_per_carton else 0),
     ready: if line.ride is some(ride) {
       rules.day_of(county, ride.trip) + 1
     } else {
@@ -147,7 +152,7 @@ spec fn are_needed(decided: Plan, prices: Map<ItemId, Price>, id: ShelfId, lines
     rules.held_by(county, decided.transfers, id),
     brought_by(county, prices, lines),
     shelf.usage,
-    item_of(county, id)?.units_per_carton else 0,
+    item_of_shelf(county, id)?.units_per_carton else 0,
     county.period_end,
   )
 }

@@ -23,22 +23,24 @@ pub type Plan {
   // **Space.** On every leg, chilled cartons fit the cold space, and the rest fit the ordinary.
   claim every at, trip in @county.trips {
     every leg, spare in trip.spare {
-      on_board(@county, @transfers, at, leg, :chilled) + @free.trips[at][leg].cold == spare.cold
+      transferred_on_board(@county, @transfers, at, leg, :chilled) + @free.trips[at][leg].cold
+        == spare.cold
     }
   }
   claim every at, trip in @county.trips {
     every leg, spare in trip.spare {
-      on_board(@county, @transfers, at, leg, :ordinary) + @free.trips[at][leg].ordinary
+      transferred_on_board(@county, @transfers, at, leg, :ordinary) + @free.trips[at][leg].ordinary
         == spare.ordinary
     }
   }
 
   // **Planned trips.** Each transfer's route takes it from where its batch is to where it's going.
   claim every transfer in @transfers {
-    transfer.cartons > 0 and gets_there(@county, transfer.batch, transfer.to, transfer.route)
+    transfer.cartons > 0
+      and transfer_gets_there(@county, transfer.batch, transfer.to, transfer.route)
   }
 
-pub spec fn item_of(county: County, batch: BatchId) -> Item? {
+pub spec fn item_of_batch(county: County, batch: BatchId) -> Item? {
   held = try county.batches.get(Int(batch))
   shelf = try county.shelves.get(Int(held.shelf))
   county.items.get(Int(shelf.item))
@@ -46,7 +48,7 @@ pub spec fn item_of(county: County, batch: BatchId) -> Item? {
 
 pub spec fn units_sent(county: County, transfers: [Transfer], batch: Int) -> Int {
   transfers.sum(transfer => {
-    if Int(transfer.batch) == batch and item_of(county, transfer.batch) is some(item) {
+    if Int(transfer.batch) == batch and item_of_batch(county, transfer.batch) is some(item) {
       transfer.cartons * item.units_per_carton
     } else {
       0
@@ -58,7 +60,7 @@ pub spec fn covers(ride: Ride?, trip: Int, leg: Int) -> Bool {
   ride is some(taken) and Int(taken.trip) == trip and taken.board <= leg < taken.alight
 }
 
-pub spec fn on_board(
+pub spec fn transferred_on_board(
   county: County,
   transfers: [Transfer],
   trip: Int,
@@ -67,7 +69,7 @@ pub spec fn on_board(
 ) -> Int {
   transfers.sum(transfer => {
     is_aboard = covers(transfer.route.first, trip, leg) or covers(transfer.route.onward, trip, leg)
-    if is_aboard and item_of(county, transfer.batch)?.storage == storage {
+    if is_aboard and item_of_batch(county, transfer.batch)?.storage == storage {
       transfer.cartons
     } else {
       0
@@ -82,7 +84,7 @@ pub spec fn carries(county: County, ride: Ride, from: FacilityId, to: FacilityId
     and trip.stops[ride.alight] == to
 }
 
-spec fn gets_there(county: County, batch: BatchId, to: ShelfId, route: Route) -> Bool {
+spec fn transfer_gets_there(county: County, batch: BatchId, to: ShelfId, route: Route) -> Bool {
   held = county.batches.get(Int(batch)) else return false
   giver = county.shelves.get(Int(held.shelf)) else return false
   taker = county.shelves.get(Int(to)) else return false
@@ -94,7 +96,7 @@ spec fn gets_there(county: County, batch: BatchId, to: ShelfId, route: Route) ->
 }
 
 fn is_a_way(county: County, batch: BatchId, to: ShelfId, route: Route) -> Bool {
-  claim if result { gets_there(county, batch, to, route) }
+  claim if result { transfer_gets_there(county, batch, to, route) }
 
   batch.shelf.item == to.item and route.joins(county, batch.shelf.facility, to.facility)
 }

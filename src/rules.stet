@@ -29,7 +29,7 @@ pub spec fn rest_of(county: County, transfers: [Transfer], id: BatchId) -> Suppl
 // Cartons can be used from the day after their last trip.
 pub spec fn cartons_of(county: County, transfer: Transfer) -> Supply {
   Supply {
-    units: transfer.cartons * (plan.item_of(county, transfer.batch)?.units_per_carton else 0),
+    units: transfer.cartons * (plan.item_of_batch(county, transfer.batch)?.units_per_carton else 0),
     ready: day_of(county, (transfer.route.onward else transfer.route.first).trip) + 1,
     expired: county.batches.get(Int(transfer.batch))?.expired else 0,
   }

@@ -24,8 +24,9 @@ proof fn line_takes_space(
   require Int(added.to) < before.size, after.size == before.size
   require after == before.with_item_at(Int(added.to), after[Int(added.to)])
   require adds_line(before[Int(added.to)], after[Int(added.to)], added)
-  claim on_board(county, after, trip, leg, storage)
-    == on_board(county, before, trip, leg, storage) + places_of(county, [added], trip, leg, storage)
+  claim bought_on_board(county, after, trip, leg, storage)
+    == bought_on_board(county, before, trip, leg, storage)
+      + places_of(county, [added], trip, leg, storage)
 
   prove places_of(county, after[Int(added.to)], trip, leg, storage)
     == places_of(county, before[Int(added.to)], trip, leg, storage)
@@ -44,7 +45,7 @@ proof fn still_fits(
   require Int(added.to) < before.size, after.size == before.size, free.size == was_free.size
   require after == before.with_item_at(Int(added.to), after[Int(added.to)])
   require adds_line(before[Int(added.to)], after[Int(added.to)], added)
-  require fits(decided, before, was_free), item_of(decided.county, added.to)?.storage == kind
+  require fits(decided, before, was_free), item_of_shelf(decided.county, added.to)?.storage == kind
   require every at, legs in free {
     if added.ride is some(ride) and Int(ride.trip) == at {
       free_space.takes_places(was_free[at], legs, ride, kind, added.cartons)
@@ -59,8 +60,8 @@ proof fn still_fits(
   prove every at, legs in free {
     every leg, space in legs {
       every storage: Storage {
-        on_board(county, after, at, leg, storage) + space.holding(storage)
-          == on_board(county, before, at, leg, storage) + was_free[at][leg].holding(storage)
+        bought_on_board(county, after, at, leg, storage) + space.holding(storage)
+          == bought_on_board(county, before, at, leg, storage) + was_free[at][leg].holding(storage)
       }
     }
   } by {
@@ -92,7 +93,7 @@ spec fn tops_up(
 ) -> Bool {
   county = decided.county
   shelf = county.shelves.get(Int(added.to)) else return false
-  item = item_of(county, added.to) else return false
+  item = item_of_shelf(county, added.to) else return false
   held = rules.held_by(county, decided.transfers, added.to)
   coming = supply_of(county, prices, added)
   used = daily.missed_before(held, shelf.usage, now.ready)
@@ -135,7 +136,7 @@ proof fn still_needed(
 
   county = decided.county
   usage = county.shelves[added.to].usage
-  carton = item_of(county, added.to)?.units_per_carton else 0
+  carton = item_of_shelf(county, added.to)?.units_per_carton else 0
   held = rules.held_by(county, decided.transfers, added.to)
   fewer = brought_by(county, prices, before)
   more = brought_by(county, prices, after)
