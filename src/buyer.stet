@@ -60,7 +60,7 @@ pub fn obstacle(bought: Order, shelf: ShelfId) -> Obstacle {
 fn next_relief(bought: Order, timetable: Timetable, to: ShelfId) -> Relief? {
   county = bought.decided.county
   shelf = county.shelves[to]
-  due = (try bought.prices.get(shelf.item)).lead_days
+  due = (try bought.prices.get(shelf.item)).due_day()
   if due >= county.period_end { return none }
   if shelf.facility == county.hospital {
     return Relief { day: try bought.next_shortage(to, due), ride: none }

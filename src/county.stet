@@ -20,6 +20,13 @@ pub data Item { name: Text, units_per_carton: PositiveCount, storage: Storage }
 // The supplier's terms for an item. They're no part of a County, so they can't change a transfer.
 pub data Price { per_carton: PositiveCount, lead_days: Count, priority: PositiveCount }
 
+// The order is placed on the day of the stock count.
+const order_day: Day = 0
+
+// The day on which an item that's ordered is due at the hospital. It may be too far off to be a
+// Day.
+pub fn Price.due_day(self) -> Int { order_day + @lead_days }
+
 // One item at one facility.
 pub data Shelf {
   facility: FacilityId,

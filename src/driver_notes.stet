@@ -84,7 +84,7 @@ fn cargo_of(transfer: Transfer, ride: Ride, stage: Stage) -> Cargo {
 
 fn ordered_cargo(bought: Order) -> List<Cargo> {
   bought.all_lines().filter_map(line => {
-    due = bought.prices[bought.decided.county.shelves[line.to].item].lead_days
+    due = bought.prices[bought.decided.county.shelves[line.to].item].due_day()
     line.ride.map(ride => Cargo { to: line.to, cartons: line.cartons, ride, source: :ordered(due) })
   })
 }

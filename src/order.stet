@@ -67,6 +67,9 @@ spec fn price_of(county: County, prices: Map<ItemId, Price>, shelf: ShelfId) -> 
   prices.get((try county.shelves.get(Int(shelf))).item)
 }
 
+// The order is placed on day 0, so an item's lead time is also the number of the day that it's due.
+spec fn due_on(price: Price) -> Int { price.lead_days }
+
 spec fn cost_of(county: County, prices: Map<ItemId, Price>, lines: [List<Line>]) -> Int {
   lines.sum(
     own => own.sum(line => line.cartons * (price_of(county, prices, line.to)?.per_carton else 0))
@@ -117,7 +120,7 @@ spec fn purchase_gets_there(
   price = prices.get(shelf.item) else return false
   taken = ride else return shelf.facility == county.hospital
   plan.carries(county, taken, county.hospital, shelf.facility)
-    and price.lead_days < county.trips[taken.trip].day
+    and due_on(price) < county.trips[taken.trip].day
 }
 
 // The hospital can use its cartons on the day that they're due, and a clinic the day after their
@@ -128,7 +131,7 @@ spec fn supply_of(county: County, prices: Map<ItemId, Price>, line: Line) -> Sup
     ready: if line.ride is some(ride) {
       rules.day_of(county, ride.trip) + 1
     } else {
-      price_of(county, prices, line.to)?.lead_days else 0
+      price_of(county, prices, line.to).map(price => due_on(price)) else 0
     },
     expired: end_of_time,
   }
@@ -186,7 +189,7 @@ pub fn Line.units(self, county: County) -> Size { @cartons * @to.item.units_per_
 fn Line.lot(self, county: County, prices: Map<ItemId, Price>) -> Lot {
   claim supplies_of([result]) == [supply_of(county, prices, self)]
 
-  ready = if @ride is some(ride) { ride.ready(county) } else { prices[@to.item].lead_days }
+  ready = if @ride is some(ride) { ride.ready(county) } else { prices[@to.item].due_day() }
   lasting(@units(county), ready)
 }
 
@@ -236,8 +239,8 @@ fn Order.short_without(self, shelf: ShelfId, end: Day) -> Int {
 
 // The cartons reach their shelf by this day, and don't leave the hospital until after they're due.
 fn Line.is_in_time(self, county: County, price: Price, day: Day) -> Bool {
-  ride = @ride else return @to.facility == county.hospital and price.lead_days <= day
-  ride.joins(county, county.hospital, @to.facility) and price.lead_days < ride.trip.day < day
+  ride = @ride else return @to.facility == county.hospital and price.due_day() <= day
+  ride.joins(county, county.hospital, @to.facility) and price.due_day() < ride.trip.day < day
 }
 
 // Buys the cartons that a shelf lacks on this day, or as many of them as the money and the room

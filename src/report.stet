@@ -163,7 +163,7 @@ fn order_table(county: County, prices: Map<ItemId, Price>, lines: [Line]) -> Tex
       "{cartons[item] * item.units_per_carton}",
       "{prices[item].per_carton}",
       "{cartons[item] * prices[item].per_carton}",
-      "{county.date_of(prices[item].lead_days)}",
+      "{county.date_of(prices[item].due_day())}",
     ]),
   )
 }
