@@ -212,6 +212,13 @@ fn Planner.giver_after(self, offer: Offer) -> Stock {
     giver.shelf,
   )
   proof rules.carton_moves(@county, @decided.transfers, as_transfer(offer), giver.shelf)
+
+  // The prover is slow to find these three facts unless it takes them one at a time.
+  spec more = @decided.transfers + [as_transfer(offer)]
+  prove daily.supplies_of(giver.staying) == rules.staying_at(@county, more, giver.shelf)
+  prove daily.supplies_of(giver.staying_or_late)
+    == rules.staying_at(@county, rules.early_ones(@county, more), giver.shelf)
+  prove stock.knows_departures(giver, @county, more)
   giver
 }
 
