@@ -71,14 +71,14 @@ fn next_relief(bought: Order, timetable: Timetable, to: ShelfId) -> Relief? {
     county.hospital,
     shelf.facility,
     due + 1,
-    ride => bought.free.room(ride, storage) > 0,
+    ride => bought.free.has_room(ride, storage),
   )
   day = try bought.next_shortage(to, soonest.ready(county))
   latest = timetable.latest(
     county.hospital,
     shelf.facility,
     day,
-    ride => bought.free.room(ride, storage) > 0,
+    ride => bought.free.has_room(ride, storage),
   ) else panic("the soonest ride is in time")
   Relief { day, ride: latest }
 }

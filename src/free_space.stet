@@ -1,6 +1,6 @@
 // The space on the planned trips that no carton has taken yet.
 import ./county { County, Space, Storage }
-import ./projection { Count, max_count }
+import ./projection { Count }
 import ./routes { Ride }
 
 // `trips[trip][leg]` is what's left on that leg.
@@ -12,15 +12,15 @@ pub fn FreeSpace.new(county: County) -> FreeSpace {
 
 // The number of cartons that still fit on every leg of this ride.
 pub fn FreeSpace.room(self, ride: Ride, storage: Storage) -> Count {
-  var least: Count = max_count
-  for space in @trips[Int(ride.trip)][ride.board..ride.alight] {
-    // The planner asks this very often, so it stops at the first full leg.
-    if space.holding(storage) == 0 { return 0 }
-    least = min(least, space.holding(storage))
-  }
-
-  least
+  @along(ride).map(space => space.holding(storage)).min() else panic("a ride has a leg")
 }
+
+// Finding routes asks this very often, and would be slower if it counted the room.
+pub fn FreeSpace.has_room(self, ride: Ride, storage: Storage) -> Bool {
+  @along(ride).all(space => space.holding(storage) > 0)
+}
+
+fn FreeSpace.along(self, ride: Ride) -> [Space] { @trips[Int(ride.trip)][ride.board..ride.alight] }
 
 pub spec fn takes_places(
   before: [Space],

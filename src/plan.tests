@@ -35,10 +35,13 @@ test "cartons come out of their batch, and take their own kind of space on each 
   expect decided.free.room(route.first, :ordinary) == 0
   expect decided.free.room(ride(0, 1, 2), :ordinary) == 1
   expect decided.free.room(route.first, :chilled) == 1
+  expect not decided.free.has_room(route.first, :ordinary)
+  expect decided.free.has_room(ride(0, 1, 2), :ordinary)
+    and decided.free.has_room(route.first, :chilled)
 
   decided.send_carton(vaccine, bondo_vaccine, route)
-  expect decided.free.room(route.first, :chilled) == 0
-  expect decided.free.room(ride(2, 0, 2), :chilled) == 1
+  expect not decided.free.has_room(route.first, :chilled)
+  expect decided.free.has_room(ride(2, 0, 2), :chilled)
 }
 
 test "a route that doesn't get there isn't a way" {

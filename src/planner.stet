@@ -120,7 +120,7 @@ fn Planner.soonest_relief(self, to: ShelfId) -> Int? {
   shelf = @county.shelves[to]
   storage = @county.items[shelf.item].storage
   ready =
-    try @timetable.soonest_ready(shelf.facility, ride => @decided.free.room(ride, storage) > 0)
+    try @timetable.soonest_ready(shelf.facility, ride => @decided.free.has_room(ride, storage))
   @standings[to].projected.next_shortage(shelf.usage, ready)
 }
 
@@ -159,7 +159,7 @@ fn Planner.consider(self, spare: Spare, to: ShelfId, edit best: Offer?) {
   for route in @timetable.routes(
     spare.from,
     receiver.facility,
-    ride => @decided.free.room(ride, storage) > 0,
+    ride => @decided.free.has_room(ride, storage),
   ) {
     short_on = @standings[to].projected.next_shortage(receiver.usage, route.ready(@county))
     offer = Offer { spare, to, route, relieves: short_on else @county.period_end }
