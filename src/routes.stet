@@ -68,7 +68,7 @@ pub fn Timetable.soonest_ready(self, at: FacilityId, has_room: fn(Ride) -> Bool)
 
 // Returns the earliest direct route and the earliest through the hospital, of those that have room.
 // A later one can't do better for either facility.
-pub fn Timetable.routes(
+pub inline fn Timetable.routes(
   self,
   from: FacilityId,
   to: FacilityId,

@@ -92,7 +92,7 @@ fn read_headings(edit reader: csv.Reader) -> List<Text> {
 }
 
 // With too few cells or too many, any of them may be under the wrong heading, so none can be read.
-pub fn Row.cell(self, column: Str) -> Str {
+pub inline fn Row.cell(self, column: Str) -> Str {
   if @cells.size != @names.size {
     fail InvalidRow { reason: "a row has a different number of cells than the header" }
   }
