@@ -1,26 +1,70 @@
 # clinic-share
 
-Moves spare medical supplies among a county's clinics on trips that are already planned, so that stock is used before it expires. It projects shortages and waste, gives whole cartons the spare space on those trips, through the hospital where that's needed, and prints each driver's transfer notes and the shortages that still require a purchase. Given a budget, it turns those into an order.
+One clinic has gloves that are about to expire, while another has none. clinic-share is a command for a county hospital's supplies officer, which moves such spare stock on vehicle trips that are already planned. It reads the county's stock, usage, deliveries and trips from spreadsheets. It prints a note for each driver, saying which cartons to load and unload at each stop, and lists the shortages that still require a purchase.
 
-## Running it
+## Making a plan
+
+The folder [example/](example) has the sheets of a small county. Its stock.csv lists each batch, in rows such as these:
+
+    facility,item,batch,units,expires
+    County Hospital,Oxytocin,OX-114,700,2027-03-31
+    Ahero,Gloves,GL-2403,4200,2027-02-28
+
+Build the command, and give it that folder and the date on which the stock was counted:
 
     stet build -o tmp/clinic-share
+    tmp/clinic-share example --counted 2027-01-08
 
-    tmp/clinic-share example --counted 2027-01-08                      # the whole plan
-    tmp/clinic-share example --counted 2027-01-08 --budget 20000       # the same, with an order
-    tmp/clinic-share example --counted 2027-01-08 --days 30 --keep 60  # 60 days of stock are enough
-    tmp/clinic-share example --counted 2027-01-08 --driver Akinyi      # one driver's notes
-    tmp/clinic-share example --counted 2027-01-08 --forecast           # what happens if nothing is moved
+The plan covers 90 days from that morning. It begins with what the transfers achieve:
 
-[example/plan.txt](example/plan.txt) is what the first prints. Every run needs `--counted`, the date of the stock count. The planning period starts that morning, and lasts 90 days unless you give `--days`. `--budget` is whole shillings, from 0 to 1,000,000,000. `--keep` is how many days of stock are enough, from the value of `--days` to 3650, so a number under 90 needs `--days` too. Both work with each other and with `--driver`, but not with `--forecast`.
+    Sharing plan for 2027-01-08 to 2027-04-07: 17 cartons to move
+
+    Units short and wasted, before and after the transfers
+    ======================================================
+    Item          Short before  Short after  Wasted before  Wasted after
+    Gloves                3160          780           3680           180
+    Malaria test           820          320            616            16
+    Oxytocin               125           25            285           185
+
+Next come the cartons that each facility has to set aside, and then a note for each trip. The first note begins like this:
+
+    Transfer note for Akinyi
+    ========================
+    Trip: Vaccine run
+    Date: Wednesday 2027-01-13
+    Plan: 2027-01-08 to 2027-04-07
+
+    Stop 1: County Hospital
+    Action  Cartons  Units  Item      Batch    Expires     Space     Details
+    Load          1    500  Gloves    GL-2611  2029-10-31  ordinary  for Kombewa
+    Load          2   1000  Gloves    GL-2403  2027-02-28  ordinary  for Kombewa, left by Lab run on 2027-01-11
+    Load          2    100  Oxytocin  OX-114   2027-03-31  COLD      for Kombewa
+    Signed for the facility: ____________________  Driver: ____________________
+
+The plan ends with what still has to be bought, and what will still expire. [example/plan.txt](example/plan.txt) has all of it.
+
+To plan for your own county, copy the folder and edit its sheets. The command changes no files. It exits with 1 for mistakes in a sheet, which it lists by line, and with 2 for a wrong option or a file that can't be read.
+
+## Other things to ask for
+
+    tmp/clinic-share example --counted 2027-01-08 --driver Akinyi
+    tmp/clinic-share example --counted 2027-01-08 --budget 20000
+    tmp/clinic-share example --counted 2027-01-08 --days 30 --keep 60
+    tmp/clinic-share example --counted 2027-01-08 --forecast
+
+- `--driver NAME` prints only that driver's notes.
+- `--budget N` adds an order for what's still short, which costs at most N whole shillings. N can be from 0 to 1,000,000,000.
+- `--days N` plans for N days in place of 90.
+- `--keep N` says that N days of stock are enough for a facility with no delivery to come, so it can give the rest. N can be from the value of `--days` to 3650, so a number under 90 needs `--days` too.
+- `--forecast` prints only the shortages and waste to expect if nothing is moved.
+
+Every run needs `--counted`. The options work together, except that `--forecast` can't have `--driver`, `--budget` or `--keep`.
 
 **To print a note again on a later day, use the same sheets, `--counted`, `--days`, `--keep` and `--budget`.** Changing any of them can make another plan, which knows nothing of the cartons that are on their way. Each note's `Plan:` line has its plan's first and last days, to compare with the plan's title, and its `--keep` and budget if it had them. A note that's printed without the budget leaves out the bought cartons. It doesn't show whether a sheet was edited, so keep a copy of the folder until the last trip is done.
 
-The command changes no files. It exits with 1 for mistakes in a sheet, which it lists by line, and with 2 for a wrong option or a file that can't be read.
-
 ## The sheets
 
-Copy [example/](example) and edit its seven sheets in a spreadsheet. prices.csv is needed, and read, only with a budget. Save them as CSV in UTF-8, with dates written as 2027-03-31. Other columns are ignored. When names are compared, in the sheets or with `--driver`, capitals and the invisible characters U+00AD, U+200B to U+200D, U+2060 and U+FEFF are ignored. A run of spaces of any kind counts as one, or as none at either end, and a name with nothing left is blank. Names are printed as they were typed, and one that has a control character is refused.
+Save the sheets as CSV in UTF-8, with dates written as 2027-03-31. Other columns are ignored. prices.csv is needed, and read, only with a budget.
 
 | Sheet | Columns | Each row is |
 |-|-|-|
@@ -31,6 +75,10 @@ Copy [example/](example) and edit its seven sheets in a spreadsheet. prices.csv 
 | deliveries.csv | facility, item, date, units, expires | a delivery that isn't in the stock count yet. Leave `expires` blank if it isn't known |
 | trips.csv | trip, date, driver, from, to, ordinary_space, cold_space | one leg of a trip, in the order that it's driven, with its spare space in cartons |
 | prices.csv | item, price, lead_days, priority | an item that can be bought: its price per carton, the days until it's due at the hospital, and its priority, where 1 comes first |
+
+When names are compared, in the sheets or with `--driver`, capitals and the invisible characters U+00AD, U+200B to U+200D, U+2060 and U+FEFF are ignored. A run of spaces of any kind counts as one, or as none at either end, and a name with nothing left is blank. Names are printed as they were typed, and one that has a control character is refused.
+
+### Warnings
 
 Likely slips get a warning on standard error, by sheet as read and then by line. On one line, "runs on" comes first. A warning changes neither the report nor the exit code, and a run with mistakes in a sheet lists only those.
 
@@ -49,13 +97,11 @@ Likely slips get a warning on standard error, by sheet as read and then by line.
 
 Staff are assumed to use what expires first. The next carton always goes to the earliest shortage that one can reach, and comes from stock that would be wasted where there's a choice. Space that's left goes to cartons that would expire where they are, and that another facility will use in time.
 
-A facility gives a carton only if that adds no shortage of its own, in the planning period or before its next delivery after the trip. **With no such delivery listed, it gives only what it would never use,** such as stock that would expire, unless you give `--keep`. It receives a carton only if it will use all of it in time, without any of its own stock expiring in its place.
+A facility gives a carton only if that adds no shortage of its own, in the planning period or before its next delivery after the trip. **With no such delivery listed, it gives only what it would never use,** such as stock that would expire, unless you give `--keep`. It receives a carton only if it will use all of it in time, without any of its own stock expiring in its place. Otherwise the carton stays, even if it will expire where it is.
 
 With `--keep N`, a facility with no such delivery keeps what it will use in the first N days, starting with the day of the count, and the rest is spare. So a clinic that has 500 gloves and uses 10 a day can give two cartons of 100 with `--keep 30`, and one with `--keep 31`. Stock counts only until it expires, and cartons that it's due to receive don't count. **A facility with a delivery listed after the trip keeps enough to reach it, as above,** whether that's sooner or later than N days.
 
 **A delivery isn't shared until it's counted as stock.** Until it has come and is in stock.csv, only its own facility uses it, even if some of it will expire there while the order buys the same item.
-
-The plan is made a carton at a time, so where space or spare stock is scarce, another arrangement may save more.
 
 ### The order
 
@@ -71,45 +117,47 @@ The drivers' notes show these cartons with the batch `(order)`. The title, the s
 | `budget` | a carton for this shortage would have been bought next, but cost more than was left, even if cheaper cartons then took the space |
 | `no way in time` | no further carton could reach it when its turn came, because of the lead time, the trips or their space |
 
-## What's proved, checked and tested
+## Limits
 
-The proofs start from the county as it was read from the sheets, and stop before the wording and layout of what's printed. They're about any plan that's made. That the command finishes, and that it moves anything at all, is only tested.
+- The plan is made a carton at a time, and none is reconsidered. A carton may take the only trip or giver that could have served another clinic, so where space or spare stock is scarce, another arrangement may save more.
+- `--keep` can make a plan worse, since a carton that it frees may be chosen in place of one that then expires, so compare the plans with and without it.
+- A date of expiry that's cut short can pass for a month, so `2027-03-15` without its last three characters is read as March 31, with no warning.
+- Stock that all expires in the period is slow to plan, and so are many batches of one item at one facility.
 
-**The proofs take the sheets at their word:** stock is used at the listed rates, and every delivery that's counted comes in full on its date. So a facility that has given stock away can run short if its supplier is late.
+These times were measured in January 2027, one run at a time. With two runs at once, the largest county took 52 seconds. test/large.sh draws the counties of 200 and 300 facilities, apart from the one where all stock expires.
 
-**Proved of the projection** (src/projection.stet). It gives the same shortages and the same total of waste as a short day-by-day model, in src/daily.stet. So nothing is used before it arrives or after it expires, what expires first is used first, and a need is missed only when nothing usable is left.
+| County | Time | Memory |
+|-|-|-|
+| the example | under 0.1 s | |
+| 200 facilities, 100 items and 600 trips | 7 s | 30 MB |
+| 300 facilities, 200 items and 1,500 trips | 40 s | 85 MB |
+| the same, with the largest budget | 40 s | 110 MB |
+| 200 facilities, 100 items and 600 trips, where all stock expires in the period | 38 s | 45 MB |
+| 100 batches of one item at one facility | 2 s | |
+| 200 batches of one item at one facility | 23 s | |
 
-**Proved of the choice of transfers** (src/planner.stet, src/rules.stet). These hold for every plan whose notes are printed:
-- No facility gives away stock that it needs in the period. Giving leaves it no shorter on any of those days, with or without `--keep`, even if no carton from another facility reaches it.
-- Nor does a carton leave its giver shorter before the next delivery after its trip. If none is listed, the carton never leaves it shorter, or with `--keep N`, not in the first N days.
-- Cartons are transferred only where they can be used before expiry. They add nothing to the receiver's waste on any day, so none of its own stock expires in their place either.
+## What you can rely on
 
-Once the period is over and that next delivery has come, however small it is, the giver may run short, even within the N days of `--keep`.
+Stet's compiler proves some rules for every plan that's made, and the rest are only tested. The proofs start from the county as it was read, and stop before the wording and layout of what's printed. **They take the sheets at their word:** stock is used at the listed rates, and every delivery that's counted comes in full on its date. So a facility that has given stock away can run short if its supplier is late.
 
-**Proved of `--keep`** (src/stock.stet). A carton that a facility may give without the option, it may also give with it. The plan may still choose other cartons, since it has more to choose from. That the option reaches the plan, and that the stock it frees is then shared, is only tested.
+**These are proved:**
+- Giving leaves a facility no shorter on any day of the period, even if no carton from another facility reaches it.
+- Nor does a carton leave its giver shorter before the next delivery after its trip. If none is listed, it never does, or with `--keep N`, not in the first N days. Once the period is over and that delivery has come, however small it is, the giver may run short, even within those N days.
+- A carton that a facility may give without `--keep`, it may also give with it.
+- Transferred cartons are used before they expire, and none of the receiver's own stock expires in their place.
+- Every shortage that the transfers or the order leave is found, once, with the units and days that a simple day-by-day model gives. Writing those figures into the tables is only tested.
+- The order never costs more than the budget, and with any one of its cartons left out, a facility would miss more units in the period.
+- Neither a budget nor a warning changes a transfer. The command never reads the clock, so the same sheets and options give the same notes on any day.
 
-**Proved of the purchases** (src/outlook.stet, src/report.stet). There's one row for each item and facility that the transfers leave short in the period, and no other. Each shortage has exactly the units that are missed, and the fewest cartons that hold them. Its dates cover every day of the period on which a unit is missed, and no day whose need is met. Writing these figures into the row is only tested.
+**These are checked as each carton is added,** with a proof that no plan gets past the checks. A carton that failed one would stop the command before it printed a plan.
+- Only whole cartons move, and no unit of any batch is created or lost.
+- On every leg, the chilled cartons fit the cold space and the others fit the ordinary space, counting transfers and bought cartons together.
+- A transfer rides planned trips from its giver to its receiver, and changes vehicles only at the hospital, on a later day. A carton that's bought for a clinic rides one planned trip from the hospital, after it's due.
 
-**Proved of the order** (src/order.stet, src/outlook.stet, src/main.stet).
-- The order never costs more than the budget.
-- Every carton lessens a shortage. With any one of them left out of the finished order, its facility would miss more units in the period.
-- A budget never changes a transfer. The transfers that are printed are worked out without the budget or the prices.
-- Every shortage that the order leaves is found, once, with exactly its units and days, as for the purchases. Making the table from them, and its column `Why`, are only tested.
+**Everything else is only tested.** That includes reading the sheets and the options, comparing names, the warnings, the lists of waste, the column `Why`, the drivers' notes and all other printing. It also includes which of the allowed cartons are moved or bought, that any are at all, and that the command finishes. The main tests follow the printed notes for thousands of random counties through a separate model, which checks the rules above, every table and note, and that no single further carton could have helped.
 
-**Proved of the command** (src/main.stet). What it prints is the report for the county and the prices that were read, whatever the warnings say. That a row with a warning is read as the table of warnings says, and that the exit code stays 0, is only tested.
+## Changing it
 
-**Enforced by the compiler** (src/main.stet). The command reads only its command line and the text of files, and never the clock. So the same sheets and options give the same notes, whatever day they're printed on.
+src/main.stet is the command. It reads the sheets with src/load.stet, decides the transfers with src/planner.stet and the order with src/buyer.stet, and prints src/report.stet's text. src/rules.stet and src/daily.stet state what's proved of the transfers, and src/model.tests is the tests' model, so keep those apart from the code that they check. The tests in src/main.tests and src/scenes/ run the whole command. [NOTES.md](NOTES.md) has the rules that must always hold, and the finer ones that aren't given here.
 
-**Checked as each carton is added,** with a proof that no plan gets past those checks (src/plan.stet, src/order.stet). A carton that failed one would stop the command before it printed a plan.
-- Only whole cartons move, and what stays of a batch plus what leaves is exactly what was counted.
-- On every leg of every trip, the chilled cartons fit the cold space and the others fit the ordinary space, counting transfers and bought cartons together.
-- Each transfer rides planned trips from where its batch is to where it's going, and changes vehicles only at the hospital, to one that leaves on a later day.
-- Each carton that's bought for a clinic rides one planned trip from the hospital to that clinic, dated after it's due.
-
-**Only tested:** reading the sheets, comparing names, the warnings, which of the allowed cartons are moved or bought, and on which trips, that buying goes on while a carton could help, the lists of waste, the summary, the set-aside list, the drivers' notes and all other printing.
-
-One test follows the printed notes for a thousand random counties, carton by carton, through a separate unit-by-unit model. It checks the rules above, every cell of every table and note, and that no single further carton could have helped. Those counties have items that compete for space, stock that never expires, deliveries that are overdue, repeated or have no expiry, one batch number at several facilities, missing usage rows, shelves with stock to spare both before and after their last delivery, and rates over 1 to 30 days. Another gives those counties prices and a budget, and compares the order and the notes with a model that buys one carton at a time. Both are also run with `--keep`, the first for another thousand plans. The second is also run on a thousand counties where cheap and dear cartons compete for one trip.
-
-Other tests retype names with drawn capitals, spaces and invisible characters, put remarks of several lines in every sheet, and compare the warnings for drawn trips with a plain search.
-
-A county of 200 facilities, 100 items and 600 trips takes a few seconds. One of 300 facilities, 200 items and 1,500 trips took 17 to 30 seconds and 80 MB. The largest budget added under 2 seconds to that, and took up to 170 MB. With no deliveries listed, `--keep 90` added a fifth to the time. Time grows steeply with the batches of one item at one facility: 25 took a hundredth of a second, 100 took 2 seconds and 200 took 26.
+`stet test` runs the tests. A change has to pass `stet prove --thorough` and `stet test --thorough --scripts`.
